@@ -1,0 +1,43 @@
+// Exact amounts of money, in the contract's one currency, and how they're divided on cancellation.
+
+pub type Cash = Decimal(2)
+pub type Money = Cash where it >= 0
+pub type PositiveMoney = Cash where it > 0
+
+type Hundredths = Decimal(2)
+pub type Percent = Hundredths where 0 <= it <= 100
+
+// The `units` of a Percent that's 100.
+const whole = 10_000
+
+// What each side keeps of the buyer's payments when a contract is canceled.
+pub data Settlement { refund: Money, retained: Money }
+
+// Returns this share of an amount, without any fraction of a cent.
+pub fn share(amount: Money, percent: Percent) -> Money {
+  claim result.units * whole <= amount.units * percent.units < (result.units + 1) * whole
+
+  amount.mul_div(percent.units, whole, :floor) else never
+}
+
+// Returns whether `part` is at least this share of `amount`, with no rounding.
+pub fn reaches_share(part: Money, amount: Money, percent: Percent) -> Bool {
+  claim result == (part.units * whole >= amount.units * percent.units)
+
+  part >= (amount.mul_div(percent.units, whole, :ceiling) else never)
+}
+
+// Returns what's left to pay of `owed`.
+pub fn shortfall(owed: Money, paid: Money) -> Money {
+  if owed > paid { owed - paid } else { 0 }
+}
+
+// The developer retains the forfeit, as far as the payments cover it, and refunds the rest.
+pub fn settle(paid: Money, forfeit: Money) -> Settlement {
+  claim result.refund + result.retained == paid
+  claim result.retained <= forfeit
+  claim result.retained == forfeit or result.refund == 0
+
+  retained = min(paid, forfeit)
+  Settlement { refund: paid - retained, retained }
+}

@@ -1,0 +1,14 @@
+expect share(400_000, 10) == 40_000
+expect share(0.99, 50) == 0.49
+expect share(Cash.units(Int.max_value()), 100) == Cash.units(Int.max_value())
+
+expect reaches_share(30, 100, 30)
+expect not reaches_share(29.99, 100, 30)
+expect not reaches_share(0.49, 0.99, 50)
+
+expect shortfall(10, 4) == 6
+expect shortfall(10, 12) == 0
+
+expect settle(100, 30) == Settlement { refund: 70, retained: 30 }
+expect settle(20, 30) == Settlement { refund: 0, retained: 20 }
+expect settle(100, 0) == Settlement { refund: 100, retained: 0 }
