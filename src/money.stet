@@ -4,7 +4,7 @@ pub type Cash = Decimal(2)
 pub type Money = Cash where it >= 0
 pub type PositiveMoney = Cash where it > 0
 
-type Hundredths = Decimal(2)
+pub type Hundredths = Decimal(2)
 pub type Percent = Hundredths where 0 <= it <= 100
 
 // The `units` of a Percent that's 100.
