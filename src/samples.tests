@@ -1,4 +1,8 @@
 // The sale that the tests share. Its days are counted from the signing, so they're easy to add up.
+import ./calendar { Day }
+import ./contract { Contract }
+import ./events { Action, Payment }
+import ./money { PositiveMoney }
 import ./terms { DefaultTerms, Installment, Milestone, Terms }
 
 pub fn sample_terms() -> Terms {
@@ -24,4 +28,25 @@ pub fn sample_terms() -> Terms {
     forfeit_percent: 15,
     resale_percent: 40,
   }
+}
+
+pub fn sample_contract() -> Contract { Contract.new(sample_terms(), 0) }
+
+pub fn act(edit contract: Contract, day: Day, action: Action) {
+  contract.advance_to(day)
+  contract.record(action)
+}
+
+pub fn pay(edit contract: Contract, day: Day, amount: PositiveMoney) {
+  receipt = "R{contract.ledger.entries.size + 1}"
+  act(edit contract, day, :payment(Payment { receipt, amount }))
+}
+
+// The deposit is paid, and the first stage's 300 falls due on day 114.
+pub fn foundation_called() -> Contract {
+  var contract = sample_contract()
+  pay(edit contract, 0, 100)
+  act(edit contract, 95, :certificate("foundation"))
+  act(edit contract, 100, :payment_notice("foundation"))
+  contract
 }

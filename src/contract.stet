@@ -1,0 +1,88 @@
+// One contract, as it stands today. `record` is the only way to act on it.
+import ./building { Building }
+import ./calendar { BuyerClock, Day }
+import ./events { Action, Refusal }
+import ./ledger { Entry, Ledger }
+import ./money { Money, shortfall }
+import ./terms { Installment, Terms }
+
+pub type Contract {
+  pub readonly terms: Terms,
+  pub readonly clock: BuyerClock,
+  pub readonly building: Building,
+  pub readonly ledger: Ledger,
+  pub readonly buyer: Text,
+}
+
+// Opens a contract with no history. `today` may be before the signing. Fails with a terms.Flaw.
+pub fn Contract.new(take terms: Terms, today: Day) -> Contract {
+  terms.check()
+  Contract {
+    clock: BuyerClock.new(today),
+    building: Building.new(terms.milestones),
+    ledger: Ledger.new(),
+    buyer: terms.buyer,
+    terms,
+  }
+}
+
+pub fn Contract.today(self) -> Day { @clock.today }
+
+// Lets time pass, with nothing done by either side.
+pub fn Contract.advance_to(edit self, day: Day) {
+  require day >= @today()
+
+  @clock.advance_to(day, none)
+}
+
+// Records something that was done today, or fails with a Refusal.
+pub fn Contract.record(edit self, action: Action) {
+  // Work may be certified, and a reservation fee paid, before the buyer signs.
+  if @today() < @terms.signed and action is not :certificate(_) | :payment(_) {
+    fail Refusal.not_signed
+  }
+
+  today = @today()
+  match action {
+    :certificate(milestone) => @building.certify(milestone, today)
+    :payment_notice(milestone) => {
+      if @building.stages.has(milestone) and not @has_installment_at(milestone) {
+        fail Refusal.nothing_to_call
+      }
+
+      @building.call(milestone, today)
+    }
+    :payment(payment) => @ledger.add(Entry {
+      on: today,
+      payer: @buyer,
+      receipt: payment.receipt,
+      amount: payment.amount,
+    })
+  }
+}
+
+fn Contract.has_installment_at(self, milestone: Str) -> Bool {
+  @terms.installments.any(installment => installment.due is :milestone(name) and name == milestone)
+}
+
+// Returns the last day on which an installment is paid on time, or none if it hasn't been
+// triggered.
+pub fn Contract.due_day(self, installment: Installment) -> Day? {
+  match installment.due {
+    :on(day) => day
+    :milestone(name) => @clock.deadline(try @building.notice_day(name), @terms.days_to_pay)
+  }
+}
+
+// Returns the total of the installments that have fallen due, whether they're paid or not.
+fn Contract.fallen_due(self) -> Money {
+  var total: Money = 0
+  for installment in @terms.installments {
+    if @due_day(installment) is some(day) and day <= @today() { total += installment.amount }
+  }
+
+  total
+}
+
+// Returns what the buyer has to pay today.
+pub fn Contract.due_now(self) -> Money { shortfall(@fallen_due(), @ledger.total) }

@@ -1,0 +1,27 @@
+// What can happen in the life of a contract, and why it might be refused.
+import json { Json }
+import ./calendar { Day }
+import ./money { PositiveMoney }
+import ./terms { Name }
+
+pub data Event { on: Day, action: Action }
+
+pub type Action =
+  | certificate(milestone: Name)     // The work on this milestone is certified.
+  | payment_notice(milestone: Name)  // The buyer is told to pay its installments.
+  | payment(Payment)
+
+pub data Payment { receipt: Name, amount: PositiveMoney }
+
+Event is Json
+
+pub table Refusal   | message: Str {
+  not_signed        | "the contract isn't signed yet"
+  unknown_milestone | "the contract has no such milestone"
+  already_certified | "the milestone is already certified"
+  not_certified     | "the milestone isn't certified yet"
+  already_called    | "notice was already given for the milestone"
+  nothing_to_call   | "no installment is tied to the milestone"
+  repeated_receipt  | "a payment with that receipt is already recorded"
+  total_too_large   | "the payments add up to more than can be counted"
+}

@@ -1,0 +1,26 @@
+// The payment history. It belongs to the contract and not to a buyer, and is only ever added to.
+import ./calendar { Day }
+import ./events { Refusal }
+import ./money { Money, PositiveMoney }
+
+pub data Entry { on: Day, payer: Text, receipt: Text, amount: PositiveMoney }
+
+pub type Ledger {
+  pub readonly entries: List<Entry> = [],
+  pub readonly total: Money = 0,
+  receipts: Set<Text> = Set(),
+}
+  claim @total.units == @entries.sum(entry => entry.amount.units)
+
+pub fn Ledger.new() -> Ledger { Ledger {} }
+
+pub fn Ledger.add(edit self, take entry: Entry) {
+  claim if succeeds { @entries == old @entries + [old entry] } else { identical(self, old self) }
+
+  // A payment that was entered twice would also be refunded twice.
+  if @receipts.has(entry.receipt) { fail Refusal.repeated_receipt }
+  total = @total.checked_add(entry.amount) else fail Refusal.total_too_large
+  @total = total
+  @receipts.add(entry.receipt)
+  @entries.push(entry)
+}
