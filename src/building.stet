@@ -1,5 +1,5 @@
 // How far construction has got, one milestone at a time.
-import ./calendar { Day }
+import ./calendar { Day, Days }
 import ./events { Refusal }
 import ./terms { Milestone }
 
@@ -34,6 +34,26 @@ pub fn Building.call(edit self, milestone: Str, today: Day) {
     :certified(day) => :called(day, today)
     :called(_, _) => fail Refusal.already_called
   }
+}
+
+// Moves the promised day of this milestone, and of every one after it.
+pub fn Building.postpone(edit self, milestone: Str, days: Days) {
+  if not @stages.has(milestone) { fail Refusal.unknown_milestone }
+  var is_moved = false
+  for name, edit stage in @stages {
+    if name == milestone { is_moved = true }
+    if is_moved { stage.promised = stage.promised.plus(days) }
+  }
+}
+
+// Returns the earliest promised day of the work that isn't certified, or none if it all is.
+pub fn Building.oldest_promise(self) -> Day? {
+  var oldest: Day? = none
+  for _, stage in @stages {
+    if stage.work is :awaited { oldest = min(stage.promised, oldest else stage.promised) }
+  }
+
+  oldest
 }
 
 pub fn Building.notice_day(self, milestone: Str) -> Day? {

@@ -32,7 +32,14 @@ pub fn Contract.today(self) -> Day { @clock.today }
 pub fn Contract.advance_to(edit self, day: Day) {
   require day >= @today()
 
-  @clock.advance_to(day, none)
+  @clock.advance_to(day, @first_day_too_late())
+}
+
+// Returns the day from which the buyer's duties are suspended, unless more work is certified or a
+// delay is agreed. A day is judged as it begins, so the day of that certificate is still suspended.
+fn Contract.first_day_too_late(self) -> Day? {
+  promised = try @building.oldest_promise()
+  max(promised.plus(@terms.suspend_after_days), @terms.signed).plus(1)
 }
 
 // Records something that was done today, or fails with a Refusal.
@@ -52,6 +59,7 @@ pub fn Contract.record(edit self, action: Action) {
 
       @building.call(milestone, today)
     }
+    :agreed_delay(delay) => @building.postpone(delay.milestone, delay.days)
     :payment(payment) => @ledger.add(Entry {
       on: today,
       payer: @buyer,
@@ -69,7 +77,7 @@ fn Contract.has_installment_at(self, milestone: Str) -> Bool {
 // triggered.
 pub fn Contract.due_day(self, installment: Installment) -> Day? {
   match installment.due {
-    :on(day) => day
+    :on(day) => @clock.deadline(@terms.signed, day.days_since(@terms.signed))
     :milestone(name) => @clock.deadline(try @building.notice_day(name), @terms.days_to_pay)
   }
 }
@@ -85,4 +93,6 @@ fn Contract.fallen_due(self) -> Money {
 }
 
 // Returns what the buyer has to pay today.
-pub fn Contract.due_now(self) -> Money { shortfall(@fallen_due(), @ledger.total) }
+pub fn Contract.due_now(self) -> Money {
+  if @clock.is_suspended() { 0 } else { shortfall(@fallen_due(), @ledger.total) }
+}

@@ -1,4 +1,5 @@
-import ./events { Payment }
+import ./calendar { Span }
+import ./events { Delay, Payment }
 import ./money { Cash }
 import ./samples { act, foundation_called, pay, sample_contract, sample_terms }
 
@@ -72,4 +73,61 @@ test "only certificates and payments may come before the signing" {
   expect contract.record(:payment_notice("foundation")) fails Refusal.not_signed
   expect contract.due_on(-1) == 0
   expect contract.due_on(0) == 70
+}
+
+test "duties are suspended once building is too late, through the day of the certificate" {
+  var contract = sample_contract()
+  expect contract.due_on(130) == 100
+  expect contract.due_on(131) == 0
+  act(edit contract, 140, :certificate("foundation"))
+  expect contract.due_now() == 0
+  expect contract.due_on(141) == 100
+  expect contract.clock.suspensions == [Span { first: 131, last: 140 }]
+}
+
+test "a suspension moves the later dated installments by its length" {
+  var contract = sample_contract()
+  pay(edit contract, 0, 100)
+  act(edit contract, 140, :certificate("foundation"))
+  expect contract.due_on(209) == 0
+  expect contract.due_on(210) == 200
+}
+
+test "the time to pay stands still during a suspension" {
+  var contract = sample_contract()
+  pay(edit contract, 0, 100)
+  act(edit contract, 125, :certificate("roof"))
+  contract.record(:payment_notice("roof"))
+  act(edit contract, 150, :certificate("foundation"))
+  expect contract.due_on(158) == 0
+  expect contract.due_on(159) == 400
+}
+
+test "an agreed delay moves its milestone and the later ones" {
+  var contract = sample_contract()
+  contract.record(:agreed_delay(Delay { milestone: "foundation", days: 50 }))
+  contract.record(:agreed_delay(Delay { milestone: "roof", days: 5 }))
+  expect contract.building.stages.values().map(stage => Int(stage.promised)) == [150, 355]
+  expect contract.due_on(180) == 100
+  expect contract.due_on(181) == 0
+  expect contract.record(:agreed_delay(Delay {
+    milestone: "pool",
+    days: 5,
+  })) fails Refusal.unknown_milestone
+}
+
+test "an agreed delay ends a suspension, and leaves the past as it was" {
+  var contract = sample_contract()
+  act(edit contract, 140, :agreed_delay(Delay { milestone: "foundation", days: 20 }))
+  contract.advance_to(160)
+  expect contract.clock.suspensions
+    == [Span { first: 131, last: 140 }, Span { first: 151, last: 160 }]
+}
+
+test "a suspension doesn't begin before the signing" {
+  var terms = sample_terms()
+  terms.milestones[0].promised = -100
+  var contract = Contract.new(terms, -200)
+  contract.advance_to(3)
+  expect contract.clock.suspensions == [Span { first: 1, last: 3 }]
 }

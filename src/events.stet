@@ -1,6 +1,6 @@
 // What can happen in the life of a contract, and why it might be refused.
 import json { Json }
-import ./calendar { Day }
+import ./calendar { Day, Days }
 import ./money { PositiveMoney }
 import ./terms { Name }
 
@@ -10,8 +10,12 @@ pub type Action =
   | certificate(milestone: Name)     // The work on this milestone is certified.
   | payment_notice(milestone: Name)  // The buyer is told to pay its installments.
   | payment(Payment)
+  | agreed_delay(Delay)
 
 pub data Payment { receipt: Name, amount: PositiveMoney }
+
+// Both sides agree to move this milestone, and every one after it.
+pub data Delay { milestone: Name, days: Days }
 
 Event is Json
 
