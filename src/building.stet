@@ -8,6 +8,10 @@ pub type Work = awaited | certified(on: Day) | called(certified: Day, notice: Da
 
 pub data Stage { promised: Day, work: Work = :awaited }
 
+pub fn Stage.days_late(self, today: Day) -> Int {
+  if @work is :awaited { max(0, today.days_since(@promised)) } else { 0 }
+}
+
 // The stages are by milestone name, in the contract's order.
 pub type Building { pub readonly stages: Map<Text, Stage> }
 
@@ -54,6 +58,11 @@ pub fn Building.oldest_promise(self) -> Day? {
   }
 
   oldest
+}
+
+pub fn Building.days_late(self, today: Day) -> Int {
+  promised = @oldest_promise() else return 0
+  max(0, today.days_since(promised))
 }
 
 pub fn Building.notice_day(self, milestone: Str) -> Day? {

@@ -1,7 +1,9 @@
 // One contract, as it stands today. `record` is the only way to act on it.
+part defaults
+
 import ./building { Building }
-import ./calendar { BuyerClock, Day }
-import ./events { Action, Refusal }
+import ./calendar { BuyerClock, Day, Days }
+import ./events { Action, Payment, Refusal, Side }
 import ./ledger { Entry, Ledger }
 import ./money { Money, shortfall }
 import ./terms { Installment, Terms }
@@ -12,6 +14,8 @@ pub type Contract {
   pub readonly building: Building,
   pub readonly ledger: Ledger,
   pub readonly buyer: Text,
+  pub readonly notice_to_buyer: NoticeToBuyer? = none,
+  pub readonly notice_to_developer: NoticeToDeveloper? = none,
 }
 
 // Opens a contract with no history. `today` may be before the signing. Fails with a terms.Flaw.
@@ -44,29 +48,48 @@ fn Contract.first_day_too_late(self) -> Day? {
 
 // Records something that was done today, or fails with a Refusal.
 pub fn Contract.record(edit self, action: Action) {
-  // Work may be certified, and a reservation fee paid, before the buyer signs.
-  if @today() < @terms.signed and action is not :certificate(_) | :payment(_) {
-    fail Refusal.not_signed
+  if @closed_refusal() is some(refusal) {
+    // Work may be certified, and a reservation fee paid, before the buyer signs.
+    if not (refusal is :not_signed and action is :certificate(_) | :payment(_)) { fail refusal }
   }
 
-  today = @today()
   match action {
-    :certificate(milestone) => @building.certify(milestone, today)
-    :payment_notice(milestone) => {
-      if @building.stages.has(milestone) and not @has_installment_at(milestone) {
-        fail Refusal.nothing_to_call
-      }
-
-      @building.call(milestone, today)
+    :certificate(milestone) => {
+      @building.certify(milestone, @today())
+      @credit_developer_cure()
     }
-    :agreed_delay(delay) => @building.postpone(delay.milestone, delay.days)
-    :payment(payment) => @ledger.add(Entry {
-      on: today,
-      payer: @buyer,
-      receipt: payment.receipt,
-      amount: payment.amount,
-    })
+    :agreed_delay(delay) => {
+      @building.postpone(delay.milestone, delay.days)
+      @credit_developer_cure()
+    }
+    :payment_notice(milestone) => @give_payment_notice(milestone)
+    :payment(payment) => @take_payment(payment)
+    :default_notice_by(side) => @give_default_notice(side)
   }
+}
+
+// Returns why the contract isn't in force today, or none if it is.
+fn Contract.closed_refusal(self) -> Refusal? {
+  if @today() < @terms.signed { :not_signed } else { none }
+}
+
+fn Contract.give_payment_notice(edit self, milestone: Str) {
+  if @building.stages.has(milestone) and not @has_installment_at(milestone) {
+    fail Refusal.nothing_to_call
+  }
+
+  @building.call(milestone, @today())
+}
+
+fn Contract.take_payment(edit self, payment: Payment) {
+  @ledger.add(Entry {
+    on: @today(),
+    payer: @buyer,
+    receipt: payment.receipt,
+    amount: payment.amount,
+  })
+
+  @credit_buyer_cure()
 }
 
 fn Contract.has_installment_at(self, milestone: Str) -> Bool {

@@ -1,5 +1,5 @@
 import ./calendar { Span }
-import ./events { Delay, Payment }
+import ./events { Delay }
 import ./money { Cash }
 import ./samples { act, foundation_called, pay, sample_contract, sample_terms }
 

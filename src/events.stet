@@ -11,6 +11,13 @@ pub type Action =
   | payment_notice(milestone: Name)  // The buyer is told to pay its installments.
   | payment(Payment)
   | agreed_delay(Delay)
+  | default_notice_by(Side)
+
+pub type Side = buyer | developer
+
+pub fn Side.other(self) -> Side {
+  if self is :buyer { :developer } else { :buyer }
+}
 
 pub data Payment { receipt: Name, amount: PositiveMoney }
 
@@ -19,13 +26,17 @@ pub data Delay { milestone: Name, days: Days }
 
 Event is Json
 
-pub table Refusal   | message: Str {
-  not_signed        | "the contract isn't signed yet"
-  unknown_milestone | "the contract has no such milestone"
-  already_certified | "the milestone is already certified"
-  not_certified     | "the milestone isn't certified yet"
-  already_called    | "notice was already given for the milestone"
-  nothing_to_call   | "no installment is tied to the milestone"
-  repeated_receipt  | "a payment with that receipt is already recorded"
-  total_too_large   | "the payments add up to more than can be counted"
+pub table Refusal      | message: Str {
+  not_signed           | "the contract isn't signed yet"
+  unknown_milestone    | "the contract has no such milestone"
+  already_certified    | "the milestone is already certified"
+  not_certified        | "the milestone isn't certified yet"
+  already_called       | "notice was already given for the milestone"
+  nothing_to_call      | "no installment is tied to the milestone"
+  repeated_receipt     | "a payment with that receipt is already recorded"
+  total_too_large      | "the payments add up to more than can be counted"
+  suspended            | "the buyer's duties are suspended"
+  developer_in_default | "the developer is in default itself"
+  no_default           | "the other side isn't in default"
+  already_under_notice | "the other side is already under notice"
 }

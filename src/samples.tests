@@ -50,3 +50,18 @@ pub fn foundation_called() -> Contract {
   act(edit contract, 100, :payment_notice("foundation"))
   contract
 }
+
+// The first stage's 300 is unpaid, and the buyer has until day 145 to cure.
+pub fn buyer_under_notice() -> Contract {
+  var contract = foundation_called()
+  act(edit contract, 125, :default_notice_by(:developer))
+  contract
+}
+
+// The foundation isn't certified, and the developer has until day 201 to cure.
+pub fn developer_under_notice() -> Contract {
+  var contract = sample_contract()
+  pay(edit contract, 0, 100)
+  act(edit contract, 161, :default_notice_by(:buyer))
+  contract
+}

@@ -1,0 +1,113 @@
+// Each side's way from being late, through a notice, to losing the contract.
+part of contract
+
+pub type Standing =
+  | on_time
+  | in_grace
+  | in_default
+  | under_notice(cure_by: Day)
+  | uncured(cure_by: Day)
+
+// A notice is about what was past its grace period on the day that it was given, and lapses once
+// that's put right. So nobody is canceled on for something that they weren't warned about.
+pub data NoticeToBuyer { on: Day, total_demanded: Money }
+pub data NoticeToDeveloper { on: Day, milestones: List<Text> }
+
+// Returns what's unpaid of the installments that fell due more than `days` running days ago.
+pub fn Contract.arrears(self, days: Days = 0) -> Money {
+  shortfall(@fallen_due_over(days), @ledger.total)
+}
+
+fn Contract.fallen_due_over(self, days: Days) -> Money {
+  var total: Money = 0
+  for installment in @terms.installments {
+    if @due_day(installment) is some(day) and @clock.days_since(day) > days {
+      total += installment.amount
+    }
+  }
+
+  total
+}
+
+pub fn Contract.standing(self, side: Side) -> Standing {
+  match side {
+    :buyer => @buyer_standing()
+    :developer => @developer_standing()
+  }
+}
+
+fn Contract.buyer_standing(self) -> Standing {
+  if @notice_to_buyer is some(notice) {
+    return @notice_standing(@clock.deadline(notice.on, @terms.buyer_default.cure_days))
+  }
+
+  if @arrears(@terms.buyer_default.grace_days) > 0 { return :in_default }
+  if @arrears() > 0 { :in_grace } else { :on_time }
+}
+
+fn Contract.developer_standing(self) -> Standing {
+  if @notice_to_developer is some(notice) {
+    return @notice_standing(notice.on.plus(@terms.developer_default.cure_days))
+  }
+
+  days_late = @building.days_late(@today())
+  if days_late > @terms.developer_default.grace_days { return :in_default }
+  if days_late > 0 { :in_grace } else { :on_time }
+}
+
+fn Contract.notice_standing(self, cure_by: Day) -> Standing {
+  if @today() > cure_by { :uncured(cure_by) } else { :under_notice(cure_by) }
+}
+
+// Returns why this side can't act on the other's default at all, or none if it can.
+fn Contract.enforcement_refusal(self, by: Side) -> Refusal? {
+  if @closed_refusal() is some(refusal) { return refusal }
+  if by is :buyer { return none }
+  if @clock.is_suspended() { return :suspended }
+  if @developer_standing() is :on_time | :in_grace { none } else { :developer_in_default }
+}
+
+// Returns why this side can't give the other a notice of default today, or none if it can.
+pub fn Contract.default_notice_refusal(self, by: Side) -> Refusal? {
+  if @enforcement_refusal(by) is some(refusal) { return refusal }
+  match @standing(by.other()) {
+    :on_time | :in_grace => :no_default
+    :in_default => none
+    :under_notice(_) | :uncured(_) => :already_under_notice
+  }
+}
+
+fn Contract.give_default_notice(edit self, by: Side) {
+  if @default_notice_refusal(by) is some(refusal) { fail refusal }
+  match by {
+    :buyer => @notice_to_developer = NoticeToDeveloper {
+      on: @today(),
+      milestones: @building.stages.keys().filter(name => @is_past_grace(name)),
+    }
+    :developer => @notice_to_buyer = NoticeToBuyer {
+      on: @today(),
+      total_demanded: @fallen_due_over(@terms.buyer_default.grace_days),
+    }
+  }
+}
+
+fn Contract.is_past_grace(self, milestone: Str) -> Bool {
+  @building.stages.get(milestone) is some(stage)
+    and stage.days_late(@today()) > @terms.developer_default.grace_days
+}
+
+fn Contract.credit_buyer_cure(edit self) {
+  if @notice_to_buyer is some(notice) and @ledger.total >= notice.total_demanded {
+    @notice_to_buyer = none
+  }
+}
+
+fn Contract.credit_developer_cure(edit self) {
+  notice = @notice_to_developer else return
+  milestones = notice.milestones.filter(name => @is_past_grace(name))
+  @notice_to_developer = if milestones.is_empty() {
+    none
+  } else {
+    NoticeToDeveloper { on: notice.on, milestones }
+  }
+}

@@ -1,0 +1,81 @@
+import ./contract { Contract, Standing }
+import ./calendar { Day }
+import ./events { Delay, Refusal, Side }
+import ./samples {
+  act, buyer_under_notice, developer_under_notice, foundation_called, pay, sample_contract,
+  sample_terms,
+}
+
+fn standing_on(edit contract: Contract, day: Day, side: Side) -> Standing {
+  contract.advance_to(day)
+  contract.standing(side)
+}
+
+test "a buyer is late, then in default, and only then can be given notice" {
+  var contract = foundation_called()
+  expect standing_on(edit contract, 114, :buyer) == :on_time
+  expect standing_on(edit contract, 115, :buyer) == :in_grace
+  expect act(edit contract, 124, :default_notice_by(:developer)) fails Refusal.no_default
+  expect standing_on(edit contract, 125, :buyer) == :in_default
+  contract.record(:default_notice_by(:developer))
+  expect contract.record(:default_notice_by(:developer)) fails Refusal.already_under_notice
+  expect standing_on(edit contract, 145, :buyer) == :under_notice(145)
+  expect standing_on(edit contract, 146, :buyer) == :uncured(145)
+}
+
+test "a developer takes the same steps" {
+  var contract = sample_contract()
+  expect standing_on(edit contract, 100, :developer) == :on_time
+  expect standing_on(edit contract, 101, :developer) == :in_grace
+  expect act(edit contract, 160, :default_notice_by(:buyer)) fails Refusal.no_default
+  expect standing_on(edit contract, 161, :developer) == :in_default
+  contract.record(:default_notice_by(:buyer))
+  expect standing_on(edit contract, 201, :developer) == :under_notice(201)
+  expect standing_on(edit contract, 202, :developer) == :uncured(201)
+}
+
+test "a buyer cures by paying all that the notice demanded, even after its time" {
+  var contract = buyer_under_notice()
+  pay(edit contract, 130, 299.99)
+  expect standing_on(edit contract, 150, :buyer) == :uncured(145)
+  pay(edit contract, 150, 0.01)
+  expect contract.standing(:buyer) == :on_time
+}
+
+test "a later debt needs its own notice" {
+  var contract = buyer_under_notice()
+  pay(edit contract, 250, 300)
+  expect contract.standing(:buyer) == :in_default
+}
+
+test "a developer cures by a certificate, and later work needs its own notice" {
+  var contract = developer_under_notice()
+  act(edit contract, 400, :certificate("foundation"))
+  expect contract.standing(:developer) == :in_default
+}
+
+test "a delay cures the developer only if it brings the work back within its grace" {
+  var contract = developer_under_notice()
+  act(edit contract, 170, :agreed_delay(Delay { milestone: "foundation", days: 9 }))
+  expect contract.standing(:developer) == :under_notice(201)
+  contract.record(:agreed_delay(Delay { milestone: "foundation", days: 1 }))
+  expect contract.standing(:developer) == :in_grace
+  expect standing_on(edit contract, 250, :developer) == :in_default
+}
+
+test "the time to cure stands still during a suspension" {
+  var contract = sample_contract()
+  act(edit contract, 120, :default_notice_by(:developer))
+  act(edit contract, 180, :certificate("foundation"))
+  expect standing_on(edit contract, 190, :buyer) == :under_notice(190)
+}
+
+test "a developer gives no notice during a suspension, or while in default" {
+  var contract = sample_contract()
+  expect act(edit contract, 131, :default_notice_by(:developer)) fails Refusal.suspended
+
+  var terms = sample_terms()
+  terms.suspend_after_days = 90
+  contract = Contract.new(terms, 0)
+  expect act(edit contract, 161, :default_notice_by(:developer)) fails Refusal.developer_in_default
+}
