@@ -5,7 +5,7 @@ import ./building { Building }
 import ./calendar { BuyerClock, Day, Days }
 import ./events { Action, Payment, Refusal, Side }
 import ./ledger { Entry, Ledger }
-import ./money { Money, shortfall }
+import ./money { Money, Settlement, settle, shortfall }
 import ./terms { Installment, Terms }
 
 pub type Contract {
@@ -16,7 +16,10 @@ pub type Contract {
   pub readonly buyer: Text,
   pub readonly notice_to_buyer: NoticeToBuyer? = none,
   pub readonly notice_to_developer: NoticeToDeveloper? = none,
+  pub readonly ending: Ending? = none,
 }
+
+pub type Ending = canceled(on: Day, by: Side, settlement: Settlement)
 
 // Opens a contract with no history. `today` may be before the signing. Fails with a terms.Flaw.
 pub fn Contract.new(take terms: Terms, today: Day) -> Contract {
@@ -65,11 +68,13 @@ pub fn Contract.record(edit self, action: Action) {
     :payment_notice(milestone) => @give_payment_notice(milestone)
     :payment(payment) => @take_payment(payment)
     :default_notice_by(side) => @give_default_notice(side)
+    :cancellation_by(side) => @cancel(side)
   }
 }
 
 // Returns why the contract isn't in force today, or none if it is.
 fn Contract.closed_refusal(self) -> Refusal? {
+  if @ending is not none { return :ended }
   if @today() < @terms.signed { :not_signed } else { none }
 }
 
@@ -117,5 +122,6 @@ fn Contract.fallen_due(self) -> Money {
 
 // Returns what the buyer has to pay today.
 pub fn Contract.due_now(self) -> Money {
-  if @clock.is_suspended() { 0 } else { shortfall(@fallen_due(), @ledger.total) }
+  if @clock.is_suspended() or @ending is not none { return 0 }
+  shortfall(@fallen_due(), @ledger.total)
 }

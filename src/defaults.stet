@@ -91,6 +91,27 @@ fn Contract.give_default_notice(edit self, by: Side) {
   }
 }
 
+// Returns why this side can't cancel today, or none if it can.
+pub fn Contract.cancellation_refusal(self, by: Side) -> Refusal? {
+  if @enforcement_refusal(by) is some(refusal) { return refusal }
+  match @standing(by.other()) {
+    :on_time | :in_grace => :no_default
+    :in_default => :no_notice
+    :under_notice(_) => :time_to_cure
+    :uncured(_) => none
+  }
+}
+
+// Returns what each side would keep if this one canceled for the other's default.
+pub fn Contract.settlement(self, by: Side) -> Settlement {
+  settle(@ledger.total, if by is :developer { @terms.forfeit() } else { 0 })
+}
+
+fn Contract.cancel(edit self, by: Side) {
+  if @cancellation_refusal(by) is some(refusal) { fail refusal }
+  @ending = :canceled(@today(), by, @settlement(by))
+}
+
 fn Contract.is_past_grace(self, milestone: Str) -> Bool {
   @building.stages.get(milestone) is some(stage)
     and stage.days_late(@today()) > @terms.developer_default.grace_days

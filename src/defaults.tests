@@ -1,6 +1,7 @@
 import ./contract { Contract, Standing }
 import ./calendar { Day }
 import ./events { Delay, Refusal, Side }
+import ./money { Settlement }
 import ./samples {
   act, buyer_under_notice, developer_under_notice, foundation_called, pay, sample_contract,
   sample_terms,
@@ -78,4 +79,43 @@ test "a developer gives no notice during a suspension, or while in default" {
   terms.suspend_after_days = 90
   contract = Contract.new(terms, 0)
   expect act(edit contract, 161, :default_notice_by(:developer)) fails Refusal.developer_in_default
+}
+
+test "a developer cancels after the time to cure, and retains the forfeit" {
+  var contract = foundation_called()
+  expect act(edit contract, 124, :cancellation_by(:developer)) fails Refusal.no_default
+  expect act(edit contract, 125, :cancellation_by(:developer)) fails Refusal.no_notice
+  contract.record(:default_notice_by(:developer))
+  expect contract.settlement(:developer) == Settlement { refund: 0, retained: 100 }
+  pay(edit contract, 130, 120)
+  expect act(edit contract, 145, :cancellation_by(:developer)) fails Refusal.time_to_cure
+  act(edit contract, 146, :cancellation_by(:developer))
+  expect contract.ending == :canceled(146, :developer, Settlement { refund: 70, retained: 150 })
+}
+
+test "a buyer cancels after the time to cure, and gets everything back" {
+  var contract = developer_under_notice()
+  expect act(edit contract, 201, :cancellation_by(:buyer)) fails Refusal.time_to_cure
+  act(edit contract, 202, :cancellation_by(:buyer))
+  expect contract.ending == :canceled(202, :buyer, Settlement { refund: 100, retained: 0 })
+}
+
+test "when neither side has cured, only the buyer may cancel" {
+  var terms = sample_terms()
+  terms.suspend_after_days = each(30, 1000)
+  var contract = Contract.new(terms, 0)
+  act(edit contract, 11, :default_notice_by(:developer))
+  act(edit contract, 161, :default_notice_by(:buyer))
+  contract.advance_to(202)
+  expect contract.standing(:buyer) == :uncured(31)
+  expect contract.cancellation_refusal(:developer) is not none
+  expect contract.cancellation_refusal(:buyer) is none
+}
+
+test "a canceled contract asks for nothing and accepts nothing" {
+  var contract = buyer_under_notice()
+  act(edit contract, 146, :cancellation_by(:developer))
+  expect contract.due_now() == 0
+  expect pay(edit contract, 146, 300) fails Refusal.ended
+  expect contract.record(:cancellation_by(each(Side.all))) fails Refusal.ended
 }

@@ -12,6 +12,7 @@ pub type Action =
   | payment(Payment)
   | agreed_delay(Delay)
   | default_notice_by(Side)
+  | cancellation_by(Side)
 
 pub type Side = buyer | developer
 
@@ -28,6 +29,7 @@ Event is Json
 
 pub table Refusal      | message: Str {
   not_signed           | "the contract isn't signed yet"
+  ended                | "the contract has ended"
   unknown_milestone    | "the contract has no such milestone"
   already_certified    | "the milestone is already certified"
   not_certified        | "the milestone isn't certified yet"
@@ -39,4 +41,6 @@ pub table Refusal      | message: Str {
   developer_in_default | "the developer is in default itself"
   no_default           | "the other side isn't in default"
   already_under_notice | "the other side is already under notice"
+  no_notice            | "the other side hasn't been given notice of its default"
+  time_to_cure         | "the other side still has time to cure"
 }
