@@ -1,11 +1,11 @@
 // One contract, as it stands today. `record` is the only way to act on it.
-part defaults
+part defaults, transfers
 
 import ./building { Building }
 import ./calendar { BuyerClock, Day, Days }
 import ./events { Action, Payment, Refusal, Side }
 import ./ledger { Entry, Ledger }
-import ./money { Money, Settlement, settle, shortfall }
+import ./money { Money, Settlement, reaches_share, settle, shortfall }
 import ./terms { Installment, Terms }
 
 pub type Contract {
@@ -14,12 +14,13 @@ pub type Contract {
   pub readonly building: Building,
   pub readonly ledger: Ledger,
   pub readonly buyer: Text,
+  pub readonly resales: List<Resale> = [],
   pub readonly notice_to_buyer: NoticeToBuyer? = none,
   pub readonly notice_to_developer: NoticeToDeveloper? = none,
   pub readonly ending: Ending? = none,
 }
 
-pub type Ending = canceled(on: Day, by: Side, settlement: Settlement)
+pub type Ending = canceled(on: Day, by: Side, settlement: Settlement) | handed_over(on: Day)
 
 // Opens a contract with no history. `today` may be before the signing. Fails with a terms.Flaw.
 pub fn Contract.new(take terms: Terms, today: Day) -> Contract {
@@ -69,6 +70,8 @@ pub fn Contract.record(edit self, action: Action) {
     :payment(payment) => @take_payment(payment)
     :default_notice_by(side) => @give_default_notice(side)
     :cancellation_by(side) => @cancel(side)
+    :resale_to(buyer) => @resell(buyer)
+    :handover => @hand_over()
   }
 }
 

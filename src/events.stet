@@ -13,6 +13,8 @@ pub type Action =
   | agreed_delay(Delay)
   | default_notice_by(Side)
   | cancellation_by(Side)
+  | resale_to(buyer: Name)
+  | handover
 
 pub type Side = buyer | developer
 
@@ -43,4 +45,9 @@ pub table Refusal      | message: Str {
   already_under_notice | "the other side is already under notice"
   no_notice            | "the other side hasn't been given notice of its default"
   time_to_cure         | "the other side still has time to cure"
+  in_arrears           | "the buyer has overdue installments"
+  too_little_paid      | "too little of the price is paid"
+  same_buyer           | "the contract is already that buyer's"
+  unfinished           | "not all of the work is certified"
+  not_paid_in_full     | "the price isn't paid in full"
 }

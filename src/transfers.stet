@@ -1,0 +1,35 @@
+// The two ways in which a unit changes hands: a resale of the contract, and the handover.
+part of contract
+
+pub data Resale { on: Day, from: Text, to: Text }
+
+// Returns why the buyer can't sell the contract on today, or none if they can.
+pub fn Contract.resale_refusal(self) -> Refusal? {
+  if @closed_refusal() is some(refusal) { return refusal }
+  if @arrears() > 0 { return :in_arrears }
+  if not reaches_share(@ledger.total, @terms.price, @terms.resale_percent) {
+    return :too_little_paid
+  }
+
+  none
+}
+
+// The new buyer steps into the old one's place, with the same payments, deadlines and notices.
+fn Contract.resell(edit self, to: Str) {
+  if @resale_refusal() is some(refusal) { fail refusal }
+  if to == @buyer { fail Refusal.same_buyer }
+  @resales.push(Resale { on: @today(), from: @buyer, to })
+  @buyer = to
+}
+
+// Returns why the keys can't be handed over today, or none if they can.
+pub fn Contract.handover_refusal(self) -> Refusal? {
+  if @closed_refusal() is some(refusal) { return refusal }
+  if @building.oldest_promise() is not none { return :unfinished }
+  if @ledger.total < @terms.price { :not_paid_in_full } else { none }
+}
+
+fn Contract.hand_over(edit self) {
+  if @handover_refusal() is some(refusal) { fail refusal }
+  @ending = :handed_over(@today())
+}
