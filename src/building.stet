@@ -65,6 +65,10 @@ pub fn Building.days_late(self, today: Day) -> Int {
   max(0, today.days_since(promised))
 }
 
+pub fn Building.awaits_notice(self, milestone: Str) -> Bool {
+  @stages.get(milestone) is some(stage) and stage.work is :certified(_)
+}
+
 pub fn Building.notice_day(self, milestone: Str) -> Day? {
   stage = try @stages.get(milestone)
   if stage.work is :called(_, notice) { notice } else { none }
