@@ -25,13 +25,17 @@ pub type Ending = canceled(on: Day, by: Side, settlement: Settlement) | handed_o
 // Opens a contract with no history. `today` may be before the signing. Fails with a terms.Flaw.
 pub fn Contract.new(take terms: Terms, today: Day) -> Contract {
   terms.check()
-  Contract {
-    clock: BuyerClock.new(today),
+  var contract = Contract {
+    clock: BuyerClock.new(min(today, terms.signed)),
     building: Building.new(terms.milestones),
     ledger: Ledger.new(),
     buyer: terms.buyer,
     terms,
   }
+
+  // Building may have fallen behind between the signing and today.
+  contract.advance_to(today)
+  contract
 }
 
 pub fn Contract.today(self) -> Day { @clock.today }
