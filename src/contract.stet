@@ -40,11 +40,12 @@ pub fn Contract.new(take terms: Terms, today: Day) -> Contract {
 
 pub fn Contract.today(self) -> Day { @clock.today }
 
-// Lets time pass, with nothing done by either side.
+// Lets time pass, with nothing done by either side. A contract that has ended stays on its last
+// day.
 pub fn Contract.advance_to(edit self, day: Day) {
   require day >= @today()
 
-  @clock.advance_to(day, @first_day_too_late())
+  if @ending is none { @clock.advance_to(day, @first_day_too_late()) }
 }
 
 // Returns the day from which the buyer's duties are suspended, unless more work is certified or a

@@ -118,4 +118,5 @@ test "a canceled contract asks for nothing and accepts nothing" {
   expect contract.due_now() == 0
   expect pay(edit contract, 146, 300) fails Refusal.ended
   expect contract.record(:cancellation_by(each(Side.all))) fails Refusal.ended
+  expect standing_on(edit contract, 1000, :developer) == :on_time
 }
