@@ -30,13 +30,22 @@ pub fn Building.certify(edit self, milestone: Str, today: Day) {
   stage.work = :certified(today)
 }
 
+// Returns why notice can't be given for this milestone, or none if it can.
+pub fn Building.call_refusal(self, milestone: Str) -> Refusal? {
+  stage = @stages.get(milestone) else return :unknown_milestone
+  match stage.work {
+    :awaited => :not_certified
+    :certified(_) => none
+    :called(_, _) => :already_called
+  }
+}
+
 // Records the notice that calls for a milestone's installments.
 pub fn Building.call(edit self, milestone: Str, today: Day) {
-  edit stage = @stages.get(milestone) else fail Refusal.unknown_milestone
-  stage.work = match stage.work {
-    :awaited => fail Refusal.not_certified
-    :certified(day) => :called(day, today)
-    :called(_, _) => fail Refusal.already_called
+  require @call_refusal(milestone) is none
+
+  if edit @stages.get(milestone) is some(stage) and stage.work is :certified(day) {
+    stage.work = :called(day, today)
   }
 }
 
@@ -63,10 +72,6 @@ pub fn Building.oldest_promise(self) -> Day? {
 pub fn Building.days_late(self, today: Day) -> Int {
   promised = @oldest_promise() else return 0
   max(0, today.days_since(promised))
-}
-
-pub fn Building.awaits_notice(self, milestone: Str) -> Bool {
-  @stages.get(milestone) is some(stage) and stage.work is :certified(_)
 }
 
 pub fn Building.notice_day(self, milestone: Str) -> Day? {

@@ -86,11 +86,15 @@ fn Contract.closed_refusal(self) -> Refusal? {
   if @today() < @terms.signed { :not_signed } else { none }
 }
 
-fn Contract.give_payment_notice(edit self, milestone: Str) {
-  if @building.stages.has(milestone) and not @has_installment_at(milestone) {
-    fail Refusal.nothing_to_call
-  }
+// Returns why a milestone's installments can't be called for today, or none if they can.
+pub fn Contract.payment_notice_refusal(self, milestone: Str) -> Refusal? {
+  if @closed_refusal() is some(refusal) { return refusal }
+  if @building.call_refusal(milestone) is some(refusal) { return refusal }
+  if @has_installment_at(milestone) { none } else { :nothing_to_call }
+}
 
+fn Contract.give_payment_notice(edit self, milestone: Str) {
+  if @payment_notice_refusal(milestone) is some(refusal) { fail refusal }
   @building.call(milestone, @today())
 }
 

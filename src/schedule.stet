@@ -39,7 +39,8 @@ pub fn lines(contract: Contract) -> List<Line> {
 
 fn unpaid_status(contract: Contract, installment: Installment, due: Day?) -> Status {
   day = due else {
-    is_certified = installment.due is :milestone(name) and contract.building.awaits_notice(name)
+    is_certified =
+      installment.due is :milestone(name) and contract.building.call_refusal(name) is none
     return if is_certified { :awaiting_notice } else { :awaiting_certificate }
   }
 

@@ -1,0 +1,180 @@
+// Writes out a contract's position for the staff of a sales gallery.
+import unicode
+import ./contract { Contract, Ending }
+import ./events { Refusal, Side }
+import ./money { Money, Settlement, shortfall }
+import ./schedule
+
+type Row = List<Text>
+
+pub fn report(contract: Contract) -> Text {
+  sections: List<Text> = if contract.ending is some(ending) {
+    [summary(contract, ending_rows(ending)), payments(contract), resales(contract)]
+  } else {
+    [
+      summary(contract, position_rows(contract)),
+      milestones(contract),
+      installments(contract),
+      payments(contract),
+      resales(contract),
+      actions(contract),
+      settlements(contract),
+    ]
+  }
+
+  sections.filter(section => not section.is_empty()).join("\n")
+}
+
+fn summary(contract: Contract, more_rows: [Row]) -> Text {
+  var rows: List<Row> = [
+    ["Unit", contract.terms.unit],
+    ["Buyer", contract.buyer],
+    ["Price", amount(contract.terms.price)],
+    ["Paid", amount(contract.ledger.total)],
+  ]
+
+  overpaid = shortfall(contract.ledger.total, contract.terms.price)
+  if overpaid > 0 { rows.push(["Overpaid", amount(overpaid)]) }
+  rows.extend(more_rows)
+  unicode.format_table(rows, [])
+}
+
+fn ending_rows(ending: Ending) -> List<Row> {
+  match ending {
+    :handed_over(day) => [["Handed over", "{day}"]]
+    :canceled(day, by, settlement) => [
+      ["Canceled", "{day}, by the {by.name}"],
+      ["Refund", amount(settlement.refund)],
+      ["Retained", amount(settlement.retained)],
+    ]
+  }
+}
+
+fn position_rows(contract: Contract) -> List<Row> {
+  var rows: List<Row> = [
+    ["Due now", amount(contract.due_now())],
+    ["As of", "{contract.today()}"],
+    ["Behind", who_is_behind(contract)],
+    ["Buyer is", standing(contract, :buyer, schedule.buyer_days_late(contract))],
+    ["Developer is", standing(contract, :developer, contract.building.days_late(contract.today()))],
+  ]
+
+  for span in contract.clock.suspensions {
+    until = if span.last == contract.today() { "today" } else { "{span.last}" }
+    rows.push(["Suspended", "the buyer's duties, from {span.first} through {until}"])
+  }
+
+  rows
+}
+
+fn who_is_behind(contract: Contract) -> Text {
+  match (contract.standing(:buyer), contract.standing(:developer)) {
+    (:on_time, :on_time) => "neither side"
+    (:on_time, _) => "the developer"
+    (_, :on_time) => "the buyer"
+    else => "both sides"
+  }
+}
+
+fn standing(contract: Contract, side: Side, days_late: Int) -> Text {
+  late = "{days_late.with_noun("day")} late"
+  match contract.standing(side) {
+    :on_time => "on time"
+    :in_grace => "{late}, within the grace period"
+    :in_default => "{late}, in default"
+    :under_notice(day) => "{late}, under notice to cure by {day}"
+    :uncured(day) => "{late}, and didn't cure by {day}"
+  }
+}
+
+fn milestones(contract: Contract) -> Text {
+  var rows = List<Row>()
+  for name, stage in contract.building.stages {
+    days_late = stage.days_late(contract.today())
+    status = match stage.work {
+      :awaited => if days_late > 0 { "{days_late.with_noun("day")} late" } else { "awaited" }
+      :certified(day) => "certified {day}"
+      :called(day, notice) => "certified {day}, notice given {notice}"
+    }
+
+    rows.push([name, "{stage.promised}", status])
+  }
+
+  section(["Milestone", "Promised", "Status"], rows)
+}
+
+fn installments(contract: Contract) -> Text {
+  rows = schedule.lines(contract).map(line => installment_row(line))
+  section(["Installment", "Amount", "Paid", "Status"], rows, [:left, :right, :right])
+}
+
+fn installment_row(line: schedule.Line) -> Row {
+  status = match line.status {
+    :paid => "paid"
+    :awaiting_certificate => "awaits the certificate"
+    :awaiting_notice => "awaits the payment notice"
+    :upcoming(day) => "due {day}"
+    :suspended(day) => "suspended, was due {day}"
+    :due_today => "due today"
+    :overdue(day) => "overdue, was due {day}"
+  }
+
+  [line.name, amount(line.amount), amount(line.paid), status]
+}
+
+fn payments(contract: Contract) -> Text {
+  var rows = List<Row>()
+  for entry in contract.ledger.entries {
+    rows.push([entry.receipt, "{entry.on}", amount(entry.amount), entry.payer])
+  }
+
+  section(["Receipt", "Date", "Amount", "Payer"], rows, [:left, :left, :right])
+}
+
+fn resales(contract: Contract) -> Text {
+  var rows = List<Row>()
+  for resale in contract.resales { rows.push(["{resale.on}", resale.from, resale.to]) }
+  section(["Resold", "From", "To"], rows)
+}
+
+fn actions(contract: Contract) -> Text {
+  var rows = List<Row>()
+  for name, _ in contract.building.stages {
+    if contract.payment_notice_refusal(name) is none {
+      rows.push(action_row("payment notice for {name}", none))
+    }
+  }
+
+  rows.push(action_row("resale", contract.resale_refusal()))
+  rows.push(action_row("handover", contract.handover_refusal()))
+  for by in Side.all {
+    rows.push(action_row("default notice by the {by.name}", contract.default_notice_refusal(by)))
+    rows.push(action_row("cancellation by the {by.name}", contract.cancellation_refusal(by)))
+  }
+
+  section(["Action", "Open"], rows)
+}
+
+fn action_row(action: Str, refusal: Refusal?) -> Row {
+  [action, if refusal is some(reason) { "no: {reason.message}" } else { "yes" }]
+}
+
+fn settlements(contract: Contract) -> Text {
+  var rows = List<Row>()
+  for by in Side.all {
+    Settlement { refund, retained } = contract.settlement(by)
+    rows.push(["by the {by.name}", amount(refund), amount(retained)])
+  }
+
+  section(["If canceled", "Refund", "Retained"], rows, [:left, :right, :right])
+}
+
+// Returns a table, or nothing if it has no rows.
+fn section(take heading: Row, rows: [Row], alignments: [unicode.Align] = []) -> Text {
+  if rows.is_empty() { return "" }
+  var lines: List<Row> = [heading]
+  lines.extend(rows)
+  unicode.format_table(lines, alignments)
+}
+
+fn amount(money: Money) -> Text { money.text().with_commas() }
