@@ -1,0 +1,263 @@
+// Compares Contract with a plain model of the rules, which lives through the days one at a time and
+// counts down each period. It shares none of Contract's code, and works in cents.
+import random
+import ./calendar { Day }
+import ./contract { Contract, Standing }
+import ./events { Action, Delay, Payment, Side }
+import ./money { Cash, Hundredths }
+import ./schedule
+import ./terms { DefaultTerms, Installment, Milestone, Terms, Trigger }
+
+data Job {
+  promised: Int,
+  is_certified: Bool = false,
+  is_called: Bool = false,
+  is_named: Bool = false,
+}
+
+// `days_left` is none until it's triggered, 0 on the day that it falls due, and then negative.
+data Debt { cents: Int, job: Int?, days_left: Int? }
+
+data Model {
+  terms: Terms,
+  jobs: List<Job>,
+  debts: List<Debt>,
+  buyer: Text,
+  today: Int = 0,
+  paid: Int = 0,
+  is_suspended: Bool = false,
+  is_ended: Bool = false,
+  demanded: Int = 0,  // What's still unpaid of the notice to the buyer.
+  buyer_cure_left: Int = 0,
+  developer_cure_left: Int = 0,
+}
+
+fn job_named(name: Str) -> Int { name.to_int() else panic("milestones are named by position") }
+
+fn Model.new(terms: Terms) -> Model {
+  jobs = terms.milestones.map(milestone => Job { promised: Int(milestone.promised) })
+  debts = terms.installments.map(installment => match installment.due {
+    :on(day) => Debt { cents: installment.amount.units, job: none, days_left: Int(day) }
+    :milestone(name) => Debt {
+      cents: installment.amount.units,
+      job: job_named(name),
+      days_left: none,
+    }
+  })
+
+  Model { terms, jobs, debts, buyer: terms.buyer }
+}
+
+fn Model.is_late(self, job: Job, more_than: Int) -> Bool {
+  not job.is_certified and @today - job.promised > more_than
+}
+
+fn Model.is_building_late(self, more_than: Int) -> Bool {
+  @jobs.any(job => @is_late(job, more_than))
+}
+
+fn Model.unpaid(self, days_late: Int) -> Int {
+  owed = @debts.filter(debt => debt.days_left is some(left) and -left >= days_late)
+  max(0, owed.sum(debt => debt.cents) - @paid)
+}
+
+fn Model.next_day(edit self) {
+  @today += 1
+  @developer_cure_left -= 1
+  @is_suspended = @is_building_late(@terms.suspend_after_days)
+  if @is_suspended { return }
+  @buyer_cure_left -= 1
+  for edit debt in @debts { debt.days_left = debt.days_left.map(left => left - 1) }
+}
+
+// 0 is on time, 1 in grace, 2 in default, 3 under notice and 4 uncured.
+fn Model.trouble(self, side: Side) -> Int {
+  if side is :developer {
+    if @jobs.any(job => job.is_named) {
+      return if @developer_cure_left < 0 { 4 } else { 3 }
+    }
+
+    return Int(@is_building_late(0)) + Int(@is_building_late(@terms.developer_default.grace_days))
+  }
+
+  // A suspended day doesn't use up any of the time to cure, but it can come after the last of it.
+  if @demanded > 0 {
+    return if @buyer_cure_left < 0 or (@buyer_cure_left == 0 and @is_suspended) { 4 } else { 3 }
+  }
+
+  Int(@unpaid(1) > 0) + Int(@unpaid(@terms.buyer_default.grace_days + 1) > 0)
+}
+
+fn Model.may_enforce(self, by: Side, trouble: Int) -> Bool {
+  if by is :buyer { return @trouble(:developer) == trouble }
+  @trouble(:buyer) == trouble and not @is_suspended and @trouble(:developer) < 2
+}
+
+fn Model.allows(self, action: Action) -> Bool {
+  if @is_ended { return false }
+  price = @terms.price.units
+  match action {
+    :certificate(name) => not @jobs[job_named(name)].is_certified
+    :payment_notice(name) => {
+      job = @jobs[job_named(name)]
+      job.is_certified and not job.is_called and @debts.any(debt => debt.job == job_named(name))
+    }
+    :payment(_) | :agreed_delay(_) => true
+    :default_notice_by(side) => @may_enforce(side, 2)
+    :cancellation_by(side) => @may_enforce(side, 4)
+    :resale_to(buyer) =>
+      buyer != @buyer and @unpaid(1) == 0 and @paid * 10_000 >= price * @terms.resale_percent.units
+    :handover => @paid >= price and @jobs.all(job => job.is_certified)
+  }
+}
+
+fn Model.apply(edit self, action: Action) {
+  grace = @terms.developer_default.grace_days
+  match action {
+    :certificate(name) => @jobs[job_named(name)].is_certified = true
+    :payment_notice(name) => {
+      @jobs[job_named(name)].is_called = true
+
+      // Even with no time to pay, nothing falls due on a suspended day.
+      days = max(@terms.days_to_pay, Int(@is_suspended))
+      for edit debt in @debts {
+        if debt.job == job_named(name) { debt.days_left = days }
+      }
+    }
+    :payment(payment) => {
+      @paid += payment.amount.units
+      @demanded -= payment.amount.units
+    }
+    :agreed_delay(delay) => for at in job_named(delay.milestone)..@jobs.size {
+      @jobs[at].promised += delay.days
+    }
+    :default_notice_by(:developer) => {
+      @demanded = @unpaid(@terms.buyer_default.grace_days + 1)
+      @buyer_cure_left = @terms.buyer_default.cure_days
+    }
+    :default_notice_by(:buyer) => {
+      for at in 0..@jobs.size { @jobs[at].is_named = @is_late(@jobs[at], grace) }
+      @developer_cure_left = @terms.developer_default.cure_days
+    }
+    :resale_to(buyer) => @buyer = buyer
+    :cancellation_by(_) | :handover => @is_ended = true
+  }
+
+  for at in 0..@jobs.size {
+    if not @is_late(@jobs[at], grace) { @jobs[at].is_named = false }
+  }
+}
+
+fn trouble_of(standing: Standing) -> Int {
+  match standing {
+    :on_time => 0
+    :in_grace => 1
+    :in_default => 2
+    :under_notice(_) => 3
+    :uncured(_) => 4
+  }
+}
+
+fn expect_same(contract: Contract, model: Model) {
+  expect contract.buyer == model.buyer and contract.ledger.total.units == model.paid
+  expect (contract.ending is not none) == model.is_ended
+  expect contract.clock.is_suspended() == model.is_suspended
+  expect contract.due_now().units
+    == if model.is_suspended or model.is_ended { 0 } else { model.unpaid(0) }
+  for side in Side.all {
+    expect trouble_of(contract.standing(side)) == model.trouble(side)
+  }
+
+  var days_late = 0
+  while model.unpaid(days_late + 1) > 0 { days_late += 1 }
+  expect schedule.buyer_days_late(contract) == days_late
+
+  forfeit = model.terms.price.units * model.terms.forfeit_percent.units / 10_000
+  expect contract.settlement(:developer).refund.units == max(0, model.paid - forfeit)
+  expect contract.settlement(:buyer).refund.units == model.paid
+}
+
+fn random_terms(edit rng: random.Rng) -> Terms {
+  var milestones = List<Milestone>(), promised = -3
+  for at in 0..=rng.below(3) {
+    promised += rng.below(25)
+    milestones.push(Milestone { name: "{at}", promised: Day(promised) })
+  }
+
+  var installments = List<Installment>()
+  for at in 0..=rng.below(5) {
+    due: Trigger = if rng.below(2) == 0 {
+      :on(Day(rng.below(40)))
+    } else {
+      :milestone("{rng.below(milestones.size)}")
+    }
+
+    installments.push(Installment { name: "{at}", amount: Cash.units(1 + rng.below(9)), due })
+  }
+
+  Terms {
+    unit: "1A",
+    buyer: "0",
+    signed: 0,
+    price: installments.sum(installment => installment.amount),
+    milestones,
+    installments,
+    days_to_pay: rng.below(5),
+    suspend_after_days: rng.below(8),
+    buyer_default: DefaultTerms { grace_days: rng.below(4), cure_days: rng.below(6) },
+    developer_default: DefaultTerms { grace_days: rng.below(8), cure_days: rng.below(6) },
+    forfeit_percent: Hundredths.units(rng.below(10_001)),
+    resale_percent: Hundredths.units(rng.below(10_001)),
+  }
+}
+
+fn random_action(edit rng: random.Rng, terms: Terms, receipt: Int) -> Action {
+  milestone = "{rng.below(terms.milestones.size)}"
+  side = Side.all[rng.below(2)]
+  match rng.below(12) {
+    0 => :certificate(milestone)
+    1 => :agreed_delay(Delay { milestone, days: rng.below(6) })
+    2 => :payment(Payment { receipt: "{receipt}", amount: Cash.units(1 + rng.below(6)) })
+    3 | 4 => :payment_notice(milestone)
+    5..=8 => :default_notice_by(side)
+    9 => :cancellation_by(side)
+    10 => :resale_to("{rng.below(2)}")
+    else => :handover
+  }
+}
+
+test "a contract agrees with the model, whatever is tried" {
+  var accepted = List<Action>()
+  for seed in 0..1500 {
+    var rng = random.new(u64(seed))
+    terms = random_terms(edit rng)
+    var contract = Contract.new(terms, 0), model = Model.new(terms)
+    for step in 0..80 {
+      if rng.below(2) == 0 and not model.is_ended {
+        for _ in 0..=rng.below(4) { model.next_day() }
+        contract.advance_to(Day(model.today))
+        expect_same(contract, model)
+      }
+
+      action = random_action(edit rng, terms, step)
+      if model.allows(action) {
+        contract.record(action)
+        model.apply(action)
+        accepted.push(action)
+      } else {
+        expect contract.record(action) fails _
+      }
+
+      expect_same(contract, model)
+    }
+  }
+
+  // The random histories get as far as each way of changing hands or ending, many times.
+  rare: List<Action> = [
+    :resale_to("1"),
+    :handover,
+    :cancellation_by(:buyer),
+    :cancellation_by(:developer),
+  ]
+  for action in rare { expect accepted.count(each => each == action) >= 50 }
+}
