@@ -16,12 +16,18 @@ pub fn Stage.days_late(self, today: Day) -> Int {
 pub type Building { pub readonly stages: Map<Text, Stage> }
 
 pub fn Building.new(milestones: [Milestone]) -> Building {
+  claim every _, stage in result.stages { stage.work is :awaited }
+
   var stages = Map<Text, Stage>()
   for milestone in milestones {
     stages[milestone.name] = Stage { promised: milestone.promised }
   }
 
   Building { stages }
+}
+
+pub spec fn Building.work(self, milestone: Str) -> Work {
+  if @stages.get(milestone) is some(stage) { stage.work } else { :awaited }
 }
 
 pub fn Building.certify(edit self, milestone: Str, today: Day) {

@@ -19,6 +19,14 @@ pub type Contract {
   pub readonly notice_to_developer: NoticeToDeveloper? = none,
   pub readonly ending: Ending? = none,
 }
+  // A payment notice is never older than its certificate.
+  claim every name: Text {
+    match @building.work(name) {
+      :awaited => true
+      :certified(day) => day <= @clock.today
+      :called(certified, notice) => certified <= notice
+    }
+  }
 
 pub type Ending = canceled(on: Day, by: Side, settlement: Settlement) | handed_over(on: Day)
 
@@ -45,6 +53,9 @@ pub fn Contract.today(self) -> Day { @clock.today }
 pub fn Contract.advance_to(edit self, day: Day) {
   require day >= @today()
 
+  claim identical(self, Contract { ..old self, clock: @clock })
+  claim if @ending is none { @today() == day } else { identical(self, old self) }
+
   if @ending is none { @clock.advance_to(day, @first_day_too_late()) }
 }
 
@@ -57,6 +68,33 @@ fn Contract.first_day_too_late(self) -> Day? {
 
 // Records something that was done today, or fails with a Refusal.
 pub fn Contract.record(edit self, action: Action) {
+  claim if fails { identical(self, old self) }
+  claim if old @ending is not none { fails }
+  claim identical(@terms, old @terms) and @clock == old @clock
+
+  // Only a certificate certifies work, and only a payment notice calls for its installments.
+  claim every name: Text {
+    @building.work(name) == (old self).building.work(name) or match @building.work(name) {
+      :awaited => false
+      :certified(day) => action == :certificate(name) and day == @today()
+      :called(certified, notice) => action == :payment_notice(name)
+        and notice == @today()
+        and (old self).building.work(name) == :certified(certified)
+    }
+  }
+
+  // Only a payment changes the payment history, and a resale changes nothing but the buyer.
+  claim if action is not :payment(_) { identical(@ledger, old @ledger) }
+  claim if succeeds and action is :payment(payment) {
+    @ledger.entries
+      == old @ledger.entries
+        + [Entry { on: @today(), payer: @buyer, receipt: payment.receipt, amount: payment.amount }]
+  }
+
+  claim if succeeds and action is :resale_to(buyer) {
+    identical(self, Contract { ..old self, buyer, resales: @resales })
+  }
+
   if @closed_refusal() is some(refusal) {
     // Work may be certified, and a reservation fee paid, before the buyer signs.
     if not (refusal is :not_signed and action is :certificate(_) | :payment(_)) { fail refusal }
@@ -116,6 +154,14 @@ fn Contract.has_installment_at(self, milestone: Str) -> Bool {
 // Returns the last day on which an installment is paid on time, or none if it hasn't been
 // triggered.
 pub fn Contract.due_day(self, installment: Installment) -> Day? {
+  claim if installment.due is :milestone(name) {
+    match @building.work(name) {
+      :awaited | :certified(_) => result is none
+      :called(certified, notice) =>
+        result is some(day) and certified <= notice and Int(notice) + @terms.days_to_pay <= Int(day)
+    }
+  }
+
   match installment.due {
     :on(day) => @clock.deadline(@terms.signed, day.days_since(@terms.signed))
     :milestone(name) => @clock.deadline(try @building.notice_day(name), @terms.days_to_pay)
@@ -124,8 +170,12 @@ pub fn Contract.due_day(self, installment: Installment) -> Day? {
 
 // Returns the total of the installments that have fallen due, whether they're paid or not.
 fn Contract.fallen_due(self) -> Money {
+  claim result.units <= @demandable_cents(@terms.installments)
+
   var total: Money = 0
-  for installment in @terms.installments {
+  for at, installment in @terms.installments {
+    invariant total.units <= @demandable_cents(@terms.installments[..at])
+
     if @due_day(installment) is some(day) and day <= @today() { total += installment.amount }
   }
 
@@ -134,6 +184,22 @@ fn Contract.fallen_due(self) -> Money {
 
 // Returns what the buyer has to pay today.
 pub fn Contract.due_now(self) -> Money {
+  claim result.units <= max(0, @demandable_cents(@terms.installments) - @ledger.total.units)
+  claim if @clock.is_suspended() { result == 0 }
+
   if @clock.is_suspended() or @ending is not none { return 0 }
   shortfall(@fallen_due(), @ledger.total)
+}
+
+// The most that the buyer could fairly have been asked for by today, out of these installments.
+spec fn Contract.demandable_cents(self, installments: [Installment]) -> Int {
+  installments.sum(each => if @is_demandable(each) { each.amount.units } else { 0 })
+}
+
+spec fn Contract.is_demandable(self, installment: Installment) -> Bool {
+  match installment.due {
+    :on(day) => day <= @clock.today
+    :milestone(name) => @building.work(name) is :called(_, notice)
+      and Int(notice) + @terms.days_to_pay <= Int(@clock.today)
+  }
 }

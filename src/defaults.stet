@@ -15,12 +15,18 @@ pub data NoticeToDeveloper { on: Day, milestones: List<Text> }
 
 // Returns what's unpaid of the installments that fell due more than `days` running days ago.
 pub fn Contract.arrears(self, days: Days = 0) -> Money {
+  claim result.units <= max(0, @demandable_cents(@terms.installments) - @ledger.total.units)
+
   shortfall(@fallen_due_over(days), @ledger.total)
 }
 
 fn Contract.fallen_due_over(self, days: Days) -> Money {
+  claim result.units <= @demandable_cents(@terms.installments)
+
   var total: Money = 0
-  for installment in @terms.installments {
+  for at, installment in @terms.installments {
+    invariant total.units <= @demandable_cents(@terms.installments[..at])
+
     if @due_day(installment) is some(day) and @clock.days_since(day) > days {
       total += installment.amount
     }
