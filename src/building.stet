@@ -67,6 +67,14 @@ pub fn Building.postpone(edit self, milestone: Str, days: Days) {
 
 // Returns the earliest promised day of the work that isn't certified, or none if it all is.
 pub fn Building.oldest_promise(self) -> Day? {
+  claim every _, stage in @stages {
+    if stage.work is :awaited { result is some(day) and day <= stage.promised }
+  }
+
+  claim if result is some(day) {
+    any _, stage in @stages { stage.work is :awaited and stage.promised == day }
+  }
+
   var oldest: Day? = none
   for _, stage in @stages {
     if stage.work is :awaited { oldest = min(stage.promised, oldest else stage.promised) }
@@ -78,6 +86,10 @@ pub fn Building.oldest_promise(self) -> Day? {
 pub fn Building.days_late(self, today: Day) -> Int {
   promised = @oldest_promise() else return 0
   max(0, today.days_since(promised))
+}
+
+pub fn Building.is_late(self, milestone: Str, today: Day, more_than: Days) -> Bool {
+  @stages.get(milestone) is some(stage) and stage.days_late(today) > more_than
 }
 
 pub fn Building.notice_day(self, milestone: Str) -> Day? {

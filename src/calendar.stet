@@ -30,14 +30,20 @@ pub data Span { first: Day, last: Day } where first <= last
 // Counts the buyer's time. A day that isn't suspended is a running day.
 pub type BuyerClock {
   pub readonly today: Day,
-  pub readonly suspensions: List<Span> = [],  // Oldest first. None goes past today.
+  pub readonly suspensions: List<Span> = [],  // Oldest first.
 }
+  claim every span in @suspensions { span.last <= @today }
 
 pub fn BuyerClock.new(today: Day) -> BuyerClock { BuyerClock { today } }
 
 // Moves on to `day`. Of the days that this adds, those from `suspended_from` on are suspended.
 pub fn BuyerClock.advance_to(edit self, day: Day, suspended_from: Day?) {
   require day >= @today
+
+  claim @today == day
+  claim if day > old @today {
+    @is_suspended() == (suspended_from is some(from) and from <= day)
+  }
 
   tomorrow = @today.plus(1)
   if suspended_from is some(from) and max(from, tomorrow) <= day {

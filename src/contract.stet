@@ -28,6 +28,27 @@ pub type Contract {
     }
   }
 
+  // A notice of default never outlives the failing that it's about.
+  claim if @notice_to_buyer is some(notice) { @ledger.total < notice.total_demanded }
+  claim if @notice_to_developer is some(notice) {
+    notice.milestones.size > 0 and every name in notice.milestones {
+      @building.stages.get(name) is some(stage)
+        and stage.work is :awaited
+        and Int(@clock.today) - Int(stage.promised) > @terms.developer_default.grace_days
+    }
+  }
+
+  claim if @ending is some(:canceled(_, by, settlement)) {
+    settlement.refund + settlement.retained == @ledger.total
+      and settlement.retained.units * 10_000 <= @terms.price.units * @terms.forfeit_percent.units
+      and (by is :developer or settlement.retained == 0)
+  }
+
+  claim if @ending is some(:handed_over(_)) {
+    @ledger.total >= @terms.price
+      and every _, stage in @building.stages { stage.work is not :awaited }
+  }
+
 pub type Ending = canceled(on: Day, by: Side, settlement: Settlement) | handed_over(on: Day)
 
 // Opens a contract with no history. `today` may be before the signing. Fails with a terms.Flaw.
@@ -55,6 +76,13 @@ pub fn Contract.advance_to(edit self, day: Day) {
 
   claim identical(self, Contract { ..old self, clock: @clock })
   claim if @ending is none { @today() == day } else { identical(self, old self) }
+
+  // A new day is suspended exactly when some work that isn't certified is too late.
+  claim if @ending is none and day > old @clock.today and day > @terms.signed {
+    @clock.is_suspended() == any _, stage in @building.stages {
+      stage.work is :awaited and Int(day) - Int(stage.promised) > @terms.suspend_after_days
+    }
+  }
 
   if @ending is none { @clock.advance_to(day, @first_day_too_late()) }
 }
@@ -95,19 +123,48 @@ pub fn Contract.record(edit self, action: Action) {
     identical(self, Contract { ..old self, buyer, resales: @resales })
   }
 
+  // The developer can't move against a buyer whose duties are suspended.
+  claim if @clock.is_suspended()
+      and action is :default_notice_by(:developer) | :cancellation_by(:developer) {
+    fails
+  }
+
+  // A side's time to cure starts on the day that the other gives it notice, and at no other time.
+  claim if @notice_to_buyer is some(notice) and @notice_to_buyer != old @notice_to_buyer {
+    action == :default_notice_by(:developer)
+      and notice.on == @today()
+      and notice.total_demanded.units <= @demandable_cents(@terms.installments)
+  }
+
+  claim if @notice_to_developer is some(notice) and notice.on != (old @notice_to_developer)?.on {
+    action == :default_notice_by(:buyer) and notice.on == @today()
+  }
+
+  // Nobody is canceled on until that time is over.
+  claim if succeeds and @ending is some(:canceled(day, by, _)) {
+    action == :cancellation_by(by) and day == @today() and match by {
+      :developer => @notice_to_buyer is some(notice)
+        and Int(day) - Int(notice.on) > @terms.buyer_default.cure_days
+      :buyer => @notice_to_developer is some(notice)
+        and Int(day) - Int(notice.on) > @terms.developer_default.cure_days
+    }
+  }
+
   if @closed_refusal() is some(refusal) {
     // Work may be certified, and a reservation fee paid, before the buyer signs.
     if not (refusal is :not_signed and action is :certificate(_) | :payment(_)) { fail refusal }
   }
 
+  today = @today()
+  grace_days = @terms.developer_default.grace_days
   match action {
     :certificate(milestone) => {
-      @building.certify(milestone, @today())
-      @credit_developer_cure()
+      @building.certify(milestone, today)
+      @notice_to_developer = uncured_part(@notice_to_developer, @building, today, grace_days)
     }
     :agreed_delay(delay) => {
       @building.postpone(delay.milestone, delay.days)
-      @credit_developer_cure()
+      @notice_to_developer = uncured_part(@notice_to_developer, @building, today, grace_days)
     }
     :payment_notice(milestone) => @give_payment_notice(milestone)
     :payment(payment) => @take_payment(payment)
@@ -137,6 +194,8 @@ fn Contract.give_payment_notice(edit self, milestone: Str) {
 }
 
 fn Contract.take_payment(edit self, payment: Payment) {
+  require @ending is none
+
   @ledger.add(Entry {
     on: @today(),
     payer: @buyer,
@@ -144,7 +203,9 @@ fn Contract.take_payment(edit self, payment: Payment) {
     amount: payment.amount,
   })
 
-  @credit_buyer_cure()
+  if @notice_to_buyer is some(notice) and @ledger.total >= notice.total_demanded {
+    @notice_to_buyer = none
+  }
 }
 
 fn Contract.has_installment_at(self, milestone: Str) -> Bool {

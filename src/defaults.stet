@@ -88,7 +88,8 @@ fn Contract.give_default_notice(edit self, by: Side) {
   match by {
     :buyer => @notice_to_developer = NoticeToDeveloper {
       on: @today(),
-      milestones: @building.stages.keys().filter(name => @is_past_grace(name)),
+      milestones: @building.stages.keys()
+        .filter(name => @building.is_late(name, @today(), @terms.developer_default.grace_days)),
     }
     :developer => @notice_to_buyer = NoticeToBuyer {
       on: @today(),
@@ -110,6 +111,8 @@ pub fn Contract.cancellation_refusal(self, by: Side) -> Refusal? {
 
 // Returns what each side would keep if this one canceled for the other's default.
 pub fn Contract.settlement(self, by: Side) -> Settlement {
+  claim result.refund + result.retained == @ledger.total
+
   settle(@ledger.total, if by is :developer { @terms.forfeit() } else { 0 })
 }
 
@@ -118,23 +121,14 @@ fn Contract.cancel(edit self, by: Side) {
   @ending = :canceled(@today(), by, @settlement(by))
 }
 
-fn Contract.is_past_grace(self, milestone: Str) -> Bool {
-  @building.stages.get(milestone) is some(stage)
-    and stage.days_late(@today()) > @terms.developer_default.grace_days
-}
-
-fn Contract.credit_buyer_cure(edit self) {
-  if @notice_to_buyer is some(notice) and @ledger.total >= notice.total_demanded {
-    @notice_to_buyer = none
-  }
-}
-
-fn Contract.credit_developer_cure(edit self) {
-  notice = @notice_to_developer else return
-  milestones = notice.milestones.filter(name => @is_past_grace(name))
-  @notice_to_developer = if milestones.is_empty() {
-    none
-  } else {
-    NoticeToDeveloper { on: notice.on, milestones }
-  }
+// Returns what's left of a notice now that building has moved on, or none if it's all put right.
+fn uncured_part(
+  notice: NoticeToDeveloper?,
+  building: Building,
+  today: Day,
+  grace_days: Days,
+) -> NoticeToDeveloper? {
+  given = try notice
+  milestones = given.milestones.filter(name => building.is_late(name, today, grace_days))
+  if milestones.is_empty() { none } else { NoticeToDeveloper { on: given.on, milestones } }
 }
