@@ -21,3 +21,27 @@ SPEC.md is a brief, so these were decided here. The owner may want them otherwis
 5. Nobody cancels on me unless I was given notice, had my full time to cure, and didn't.
 6. The keys are handed over only when all the work is certified and the whole price is paid.
 7. An entry that's refused changes nothing, and a contract that has ended stays as it ended.
+
+## Other rules
+- All periods are in calendar days, with no allowance for weekends. A notice counts from its date.
+- An installment is due on its due date, and late from the next day.
+- Payments cover installments in the order in which they fall due, and may be partial or early. What's
+  paid ahead moves to whichever installment comes to be next.
+- Paying more than the price is accepted, and reported as overpaid.
+- The forfeit is rounded down to a cent. The share needed for a resale isn't rounded.
+- A day is judged as it begins, so the day of the certificate or delay that ends a suspension is
+  still suspended. The signing day never is.
+- Nothing falls due on a suspended day. A payment notice may be given then, and its time starts after.
+- A buyer who was late before a suspension is still that late after it, and can't resell meanwhile.
+- Milestones may be certified in any order. The developer is as late as the oldest uncertified one.
+- A notice of default covers only what was past its grace period that day. Anything later needs a new
+  notice, which can be given once the first has lapsed.
+- A notice lapses when all that it covered is paid, certified, or brought back within its grace period
+  by an agreed delay. That's so even after the time to cure, until the other side cancels.
+- A resale to the current buyer is refused. After a resale, payments keep their payer's name, a notice
+  to the developer still stands, and any refund goes to the new buyer.
+- A handover needs the whole price, even if an installment is dated later.
+- Only certificates and payments may be dated before the signing.
+- Every event after a cancellation or a handover is refused, even a payment or a certificate.
+- One refused event stops the replay, with no report. A payment notice before its certificate is one.
+- A deadline past the calendar's end is shown as "a day after 9999-12-31".
