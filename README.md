@@ -90,9 +90,9 @@ These hold for all terms and histories.
   history, by adding itself to the end, and the amount paid is that history's sum.
 - On cancellation, actual or projected, the refund and the retained amount add up to what was paid.
   An actual one retains no more than the forfeit, and nothing if the buyer canceled.
-- As a day after the signing begins, it's suspended exactly when some uncertified work is more than
-  `suspend_after_days` late. Then nothing is due, and the developer's notice of default or
-  cancellation is refused.
+- When a contract moves on to a day after the signing, that day is suspended exactly when some
+  uncertified work is more than `suspend_after_days` late. Then nothing is due, and the developer's
+  notice of default or cancellation is refused. Marking the days in between is only tested.
 - Nobody cancels unless they gave notice more than `cure_days` calendar days before, and some of the
   money or work that it was about is still outstanding.
 - A unit that's handed over has all its milestones certified and its price paid.
@@ -104,7 +104,7 @@ These hold for all terms and histories.
   separate day-by-day model on 1,500 random histories, as well as by examples.
 - The checks on the terms, the replay's order, how payments are spread over the installments, reading
   JSON, and the printed report.
-- Size: a sale with 1,000 milestones, as many suspensions and 105,000 events takes about 6 seconds.
+- Size: a sale with 1,000 milestones, as many suspensions and 105,000 events takes a few seconds.
 
 Overflow in the arithmetic, and a call of `advance_to` that goes back in time, are checked at run
 time, and panic.
