@@ -57,11 +57,44 @@ pub fn Building.call(edit self, milestone: Str, today: Day) {
 
 // Moves the promised day of this milestone, and of every one after it.
 pub fn Building.postpone(edit self, milestone: Str, days: Days) {
+  claim fails == not (old @stages).has(milestone)
+  claim if succeeds { @is_postponed_from(old self, milestone, days) }
+
   if not @stages.has(milestone) { fail Refusal.unknown_milestone }
   var is_moved = false
+  spec was = @stages.entry_list()
   for name, edit stage in @stages {
+    invariant is_moved == not _rest.has(milestone)
+    invariant every at in 0..was.size {
+      has_moved = not _rest.has(was[at].key)
+        and any earlier in 0..=at { was[earlier].key == milestone }
+      Int(@stages.entry_list()[at].value.promised) - Int(was[at].value.promised)
+        == if has_moved { days } else { 0 }
+    }
+
     if name == milestone { is_moved = true }
     if is_moved { stage.promised = stage.promised.plus(days) }
+  }
+}
+
+// It has the same milestones as `before`, in the same order and promised for the same days.
+pub spec fn Building.keeps_promises_of(self, before: Building) -> Bool {
+  now = @stages.entry_list()
+  was = before.stages.entry_list()
+  now.size == was.size and every at in 0..was.size {
+    now[at].key == was[at].key and now[at].value.promised == was[at].value.promised
+  }
+}
+
+// The same, except that this milestone and those after it are promised `days` later.
+pub spec fn Building.is_postponed_from(self, before: Building, milestone: Str, days: Int) -> Bool {
+  now = @stages.entry_list()
+  was = before.stages.entry_list()
+  now.size == was.size and every at in 0..was.size {
+    is_moved = any earlier in 0..=at { was[earlier].key == milestone }
+    now[at].key == was[at].key
+      and Int(now[at].value.promised) - Int(was[at].value.promised)
+        == if is_moved { days } else { 0 }
   }
 }
 

@@ -49,6 +49,9 @@ pub type Contract {
       and every _, stage in @building.stages { stage.work is not :awaited }
   }
 
+  // Only `record` changes anything but the clock, so no other method can get around its claims.
+  claim every pub method except [record] { identical(self, Contract { ..old self, clock: @clock }) }
+
 pub type Ending = canceled(on: Day, by: Side, settlement: Settlement) | handed_over(on: Day)
 
 // Opens a contract with no history. `today` may be before the signing. Fails with a terms.Flaw.
@@ -111,6 +114,13 @@ pub fn Contract.record(edit self, action: Action) {
     }
   }
 
+  // Only an agreed delay moves a promised day.
+  claim if succeeds and action is :agreed_delay(delay) {
+    @building.is_postponed_from(old @building, delay.milestone, delay.days)
+  } else {
+    @building.keeps_promises_of(old @building)
+  }
+
   // Only a payment changes the payment history, and a resale changes nothing but the buyer.
   claim if action is not :payment(_) { identical(@ledger, old @ledger) }
   claim if succeeds and action is :payment(payment) {
@@ -121,6 +131,13 @@ pub fn Contract.record(edit self, action: Action) {
 
   claim if succeeds and action is :resale_to(buyer) {
     identical(self, Contract { ..old self, buyer, resales: @resales })
+  }
+
+  // Only a resale changes the buyer, and it's listed with its day, its seller and its buyer.
+  claim if succeeds and action is :resale_to(buyer) {
+    @resales == old @resales + [Resale { on: @today(), from: old @buyer, to: buyer }]
+  } else {
+    @buyer == old @buyer and @resales == old @resales
   }
 
   // The developer can't move against a buyer whose duties are suspended.
