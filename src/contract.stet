@@ -2,7 +2,7 @@
 part defaults, transfers
 
 import ./building { Building }
-import ./calendar { BuyerClock, Day, Days }
+import ./calendar { BuyerClock, Day, Days, covers }
 import ./events { Action, Payment, Refusal, Side }
 import ./ledger { Entry, Ledger }
 import ./money { Money, Settlement, reaches_share, settle, shortfall }
@@ -87,7 +87,24 @@ pub fn Contract.advance_to(edit self, day: Day) {
     }
   }
 
+  // So is each day in between, and the days that had already passed stay as they were.
+  claim every other: Int {
+    covers(@clock.suspensions, other)
+      == if other <= Int(old @clock.today) {
+        covers(old @clock.suspensions, other)
+      } else {
+        other <= Int(@clock.today) and @is_too_late_on(other)
+      }
+  }
+
   if @ending is none { @clock.advance_to(day, @first_day_too_late()) }
+}
+
+// Building is too far behind on this day, if nothing more is certified or agreed before it.
+pub spec fn Contract.is_too_late_on(self, day: Int) -> Bool {
+  day > Int(@terms.signed) and any _, stage in @building.stages {
+    stage.work is :awaited and day - Int(stage.promised) > @terms.suspend_after_days
+  }
 }
 
 // Returns the day from which the buyer's duties are suspended, unless more work is certified or a

@@ -1,0 +1,27 @@
+// Lemmas about counting running days.
+part of calendar
+
+// Every day after the last suspension is a running day.
+proof fn all_run_after(spans: [Span], start: Int, middle: Int, end: Int) {
+  require start <= middle <= end
+  require middle == end or every span in spans { Int(span.last) <= middle }
+  decreases end - middle
+
+  claim running_days(spans, start, end) == running_days(spans, start, middle) + end - middle
+
+  if end > middle { all_run_after(spans, start, middle, end - 1) }
+}
+
+// A suspension that follows the others takes just its own days out of a period.
+proof fn one_more_suspension(spans: [Span], at: Int, start: Int, end: Int) {
+  require 0 <= at < spans.size
+  require every earlier in 0..at { spans[earlier].last < spans[at].first }
+  decreases end - start
+
+  spec overlap = min(Int(spans[at].last), end) - max(Int(spans[at].first) - 1, start)
+
+  claim running_days(spans[..at + 1], start, end)
+    == running_days(spans[..at], start, end) - max(0, overlap)
+
+  if end > start { one_more_suspension(spans, at, start, end - 1) }
+}
