@@ -2,7 +2,7 @@
 part defaults, transfers
 
 import ./building { Building }
-import ./calendar { BuyerClock, Day, Days, covers }
+import ./calendar { BuyerClock, Day, Days, covers, running_days }
 import ./events { Action, Payment, Refusal, Side }
 import ./ledger { Entry, Ledger }
 import ./money { Money, Settlement, reaches_share, settle, shortfall }
@@ -28,6 +28,14 @@ pub type Contract {
     }
   }
 
+  // No day up to the signing is suspended.
+  claim every span in @clock.suspensions { span.first > @terms.signed }
+
+  // The buyer's time to cure starts on a day that has come, and that wasn't suspended.
+  claim if @notice_to_buyer is some(notice) {
+    notice.on <= @clock.today and not covers(@clock.suspensions, Int(notice.on))
+  }
+
   // A notice of default never outlives the failing that it's about.
   claim if @notice_to_buyer is some(notice) { @ledger.total < notice.total_demanded }
   claim if @notice_to_developer is some(notice) {
@@ -44,6 +52,17 @@ pub type Contract {
       and (by is :developer or settlement.retained == 0)
   }
 
+  // A side that was canceled on had its full time to cure. For the buyer, no suspended day counts.
+  claim if @ending is some(:canceled(day, by, _)) {
+    day == @clock.today and match by {
+      :developer => @notice_to_buyer is some(notice)
+        and running_days(@clock.suspensions, Int(notice.on), Int(day))
+          > @terms.buyer_default.cure_days
+      :buyer => @notice_to_developer is some(notice)
+        and Int(day) - Int(notice.on) > @terms.developer_default.cure_days
+    }
+  }
+
   claim if @ending is some(:handed_over(_)) {
     @ledger.total >= @terms.price
       and every _, stage in @building.stages { stage.work is not :awaited }
@@ -56,6 +75,12 @@ pub type Ending = canceled(on: Day, by: Side, settlement: Settlement) | handed_o
 
 // Opens a contract with no history. `today` may be before the signing. Fails with a terms.Flaw.
 pub fn Contract.new(take terms: Terms, today: Day) -> Contract {
+  claim if succeeds {
+    every day: Int {
+      covers(result.clock.suspensions, day) == (day <= Int(today) and result.is_too_late_on(day))
+    }
+  }
+
   terms.check()
   var contract = Contract {
     clock: BuyerClock.new(min(today, terms.signed)),
@@ -255,6 +280,19 @@ pub fn Contract.due_day(self, installment: Installment) -> Day? {
       :called(certified, notice) =>
         result is some(day) and certified <= notice and Int(notice) + @terms.days_to_pay <= Int(day)
     }
+  }
+
+  // It's never a suspended day, and no suspended day counts toward the time to pay.
+  claim if result is some(day) {
+    not covers(@clock.suspensions, Int(day)) and match installment.due {
+      :on(agreed) => running_days(@clock.suspensions, Int(@terms.signed), Int(day))
+        == Int(agreed) - Int(@terms.signed)
+      :milestone(name) => @building.work(name) is :called(_, notice)
+        and running_days(@clock.suspensions, Int(notice), Int(day))
+          == max(@terms.days_to_pay, Int(covers(@clock.suspensions, Int(notice))))
+    }
+  } else {
+    installment.due is :milestone(_)
   }
 
   match installment.due {

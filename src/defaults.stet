@@ -43,6 +43,16 @@ pub fn Contract.standing(self, side: Side) -> Standing {
 }
 
 fn Contract.buyer_standing(self) -> Standing {
+  // The day that the buyer is told to cure by is the last of `cure_days` running days.
+  claim if result is :under_notice(cure_by) | :uncured(cure_by) {
+    @notice_to_buyer is some(notice)
+      and running_days(@clock.suspensions, Int(notice.on), Int(cure_by))
+        == @terms.buyer_default.cure_days
+      and notice.on <= cure_by
+      and not covers(@clock.suspensions, Int(cure_by))
+      and (result is :uncured(_)) == (@clock.today > cure_by)
+  }
+
   if @notice_to_buyer is some(notice) {
     return @notice_standing(@clock.deadline(notice.on, @terms.buyer_default.cure_days))
   }
@@ -118,6 +128,14 @@ pub fn Contract.settlement(self, by: Side) -> Settlement {
 
 fn Contract.cancel(edit self, by: Side) {
   if @cancellation_refusal(by) is some(refusal) { fail refusal }
+  proof {
+    if @notice_to_buyer is some(notice)
+        and by is :developer
+        and @buyer_standing() is :uncured(cure_by) {
+      calendar.later_day_counts(@clock.suspensions, Int(notice.on), Int(cure_by), Int(@clock.today))
+    }
+  }
+
   @ending = :canceled(@today(), by, @settlement(by))
 }
 

@@ -25,3 +25,15 @@ proof fn one_more_suspension(spans: [Span], at: Int, start: Int, end: Int) {
 
   if end > start { one_more_suspension(spans, at, start, end - 1) }
 }
+
+// A period that goes on to a later running day has more running days.
+pub proof fn later_day_counts(spans: [Span], start: Int, end: Int, later: Int) {
+  decreases later - end
+
+  claim if start <= end <= later {
+    running_days(spans, start, later)
+      >= running_days(spans, start, end) + Int(later > end and not covers(spans, later))
+  }
+
+  if later > end { later_day_counts(spans, start, end, later - 1) }
+}
