@@ -12,6 +12,12 @@ pub type Ledger {
 }
   claim @total.units == @entries.sum(entry => entry.amount.units)
 
+  // No receipt is entered twice.
+  claim every entry in @entries { @receipts.has(entry.receipt) }
+  claim every later in 0..@entries.size {
+    every earlier in 0..later { @entries[earlier].receipt != @entries[later].receipt }
+  }
+
 pub fn Ledger.new() -> Ledger { Ledger {} }
 
 pub fn Ledger.add(edit self, take entry: Entry) {

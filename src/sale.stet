@@ -3,6 +3,7 @@ import json { Json }
 import ./calendar { Day }
 import ./contract { Contract }
 import ./events { Event, Refusal }
+import ./ledger { Entry }
 import ./terms { Terms }
 
 // The history may be in any order, except that one day's events happen as they're listed.
@@ -23,16 +24,41 @@ pub fn Sale.replay(self, day: Day) -> Contract {
   claim if succeeds { identical(result.terms, @terms) and result.today() <= day }
   claim if succeeds { @vouches_for(result) }
 
-  var order = List<Size>()
-  for at, event in @history {
-    if event.on <= day { order.push(at) }
+  // What was paid is the sum of the history's payments, whatever resales came between them.
+  claim if succeeds { result.ledger.total.units == @cents_paid_by(day) }
+  claim if succeeds and result.ending is some(:canceled(_, _, settlement)) {
+    settlement.refund.units + settlement.retained.units == @cents_paid_by(day)
   }
 
-  order.sort_by(at => @history[at].on)
+  // Each of those payments is listed with its day, receipt and amount, and nothing else is.
+  claim if succeeds {
+    every event in @history {
+      if event.on <= day and event.action is :payment(_) {
+        any entry in result.ledger.entries { is_entry_for(entry, event) }
+      }
+    }
+  }
 
+  claim if succeeds {
+    every entry in result.ledger.entries {
+      any event in @history { event.on <= day and is_entry_for(entry, event) }
+    }
+  }
+
+  order = @order_up_to(day)
   var contract = Contract.new(@terms, if order.first() is some(at) { @history[at].on } else { day })
-  for at in order {
+  for done, at in order {
     invariant identical(contract.terms, @terms) and @vouches_for(contract)
+    invariant contract.ledger.total.units == order[..done].sum(place => @cents_at(place))
+    invariant every place in order[..done] {
+      if @history[place].action is :payment(_) {
+        any entry in contract.ledger.entries { is_entry_for(entry, @history[place]) }
+      }
+    }
+
+    invariant every entry in contract.ledger.entries {
+      any event in @history { event.on <= day and is_entry_for(entry, event) }
+    }
 
     event = @history[at]
     contract.advance_to(event.on)
@@ -43,6 +69,61 @@ pub fn Sale.replay(self, day: Day) -> Contract {
 
   contract.advance_to(day)
   contract
+}
+
+// Returns the places in the history of the events up to `day`, in the order in which they happened.
+fn Sale.order_up_to(self, day: Day) -> List<Size> {
+  claim every at in result { at < @history.size and @history[at].on <= day }
+  claim every at, event in @history {
+    if event.on <= day {
+      any place in result { place == at }
+    }
+  }
+
+  claim result.sum(at => @cents_at(at)) == @cents_paid_by(day)
+
+  // They're by date, and those of one day are as they're listed.
+  claim every later in 0..result.size {
+    every earlier in 0..later {
+      (first, second) = (result[earlier], result[later])
+      @history[first].on < @history[second].on
+        or (@history[first].on == @history[second].on and first < second)
+    }
+  }
+
+  var order = List<Size>()
+  for at, event in @history {
+    invariant order.sum(place => @cents_at(place))
+      == @history[..at].sum(each => if each.on <= day { cents_paid(each) } else { 0 })
+    invariant every place in order { place < at and @history[place].on <= day }
+    invariant every later in 0..order.size {
+      every earlier in 0..later { order[earlier] < order[later] }
+    }
+
+    if event.on <= day { order.push(at) }
+  }
+
+  order.sort_by(at => @history[at].on)
+  order
+}
+
+spec fn Sale.cents_paid_by(self, day: Day) -> Int {
+  @history.sum(event => if event.on <= day { cents_paid(event) } else { 0 })
+}
+
+spec fn Sale.cents_at(self, at: Int) -> Int {
+  if 0 <= at < @history.size { cents_paid(@history[at]) } else { 0 }
+}
+
+spec fn cents_paid(event: Event) -> Int {
+  if event.action is :payment(payment) { payment.amount.units } else { 0 }
+}
+
+spec fn is_entry_for(entry: Entry, event: Event) -> Bool {
+  event.action is :payment(payment)
+    and entry.on == event.on
+    and entry.receipt == payment.receipt
+    and entry.amount == payment.amount
 }
 
 // Every certificate and payment notice that the contract relies on is in the history.
