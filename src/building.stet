@@ -1,7 +1,7 @@
 // How far construction has got, one milestone at a time.
 import ./calendar { Day, Days }
 import ./events { Refusal }
-import ./terms { Milestone }
+import ./terms { Milestone, have_distinct_names }
 
 // A payment notice can't be written down without the certificate that it follows.
 pub type Work = awaited | certified(on: Day) | called(certified: Day, notice: Day)
@@ -17,9 +17,14 @@ pub type Building { pub readonly stages: Map<Text, Stage> }
 
 pub fn Building.new(milestones: [Milestone]) -> Building {
   claim every _, stage in result.stages { stage.work is :awaited }
+  claim if have_distinct_names(milestones) { result.is_promised_as(milestones) }
 
   var stages = Map<Text, Stage>()
-  for milestone in milestones {
+  for at, milestone in milestones {
+    invariant if have_distinct_names(milestones) {
+      Building { stages }.is_promised_as(milestones[..at])
+    }
+
     stages[milestone.name] = Stage { promised: milestone.promised }
   }
 
@@ -74,6 +79,14 @@ pub fn Building.postpone(edit self, milestone: Str, days: Days) {
 
     if name == milestone { is_moved = true }
     if is_moved { stage.promised = stage.promised.plus(days) }
+  }
+}
+
+// It has just these milestones, in this order and promised for these days.
+pub spec fn Building.is_promised_as(self, milestones: [Milestone]) -> Bool {
+  now = @stages.entry_list()
+  now.size == milestones.size and every at, milestone in milestones {
+    now[at].key == milestone.name and now[at].value.promised == milestone.promised
   }
 }
 

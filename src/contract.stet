@@ -68,6 +68,10 @@ pub type Contract {
       and every _, stage in @building.stages { stage.work is not :awaited }
   }
 
+  // The resales form one chain, from the buyer who signed to the present one.
+  claim @buyer == @owner_after(@resales.size)
+  claim every at, resale in @resales { resale.from == @owner_after(at) }
+
   // Only `record` changes anything but the clock, so no other method can get around its claims.
   claim every pub method except [record] { identical(self, Contract { ..old self, clock: @clock }) }
 
@@ -80,6 +84,9 @@ pub fn Contract.new(take terms: Terms, today: Day) -> Contract {
       covers(result.clock.suspensions, day) == (day <= Int(today) and result.is_too_late_on(day))
     }
   }
+
+  // It starts with the milestones and the promised days that were agreed.
+  claim if succeeds { result.building.is_promised_as(result.terms.milestones) }
 
   terms.check()
   var contract = Contract {

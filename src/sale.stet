@@ -2,7 +2,7 @@
 import json { Json }
 import ./calendar { Day }
 import ./contract { Contract }
-import ./events { Event, Refusal }
+import ./events { Action, Event, Refusal }
 import ./ledger { Entry }
 import ./terms { Terms }
 
@@ -45,10 +45,17 @@ pub fn Sale.replay(self, day: Day) -> Contract {
     }
   }
 
+  claim if succeeds { @vouches_for_resales(result) and @vouches_for_ending(result) }
+  claim if succeeds {
+    every event in @history { event.on > day or lists_if_resale(result, event) }
+  }
+
   order = @order_up_to(day)
   var contract = Contract.new(@terms, if order.first() is some(at) { @history[at].on } else { day })
   for done, at in order {
     invariant identical(contract.terms, @terms) and @vouches_for(contract)
+    invariant @vouches_for_resales(contract) and @vouches_for_ending(contract)
+    invariant every place in order[..done] { lists_if_resale(contract, @history[place]) }
     invariant contract.ledger.total.units == order[..done].sum(place => @cents_at(place))
     invariant every place in order[..done] {
       if @history[place].action is :payment(_) {
@@ -147,4 +154,41 @@ spec fn Sale.has_notice(self, milestone: Str, day: Day) -> Bool {
   any event in @history {
     event.on == day and event.action is :payment_notice(name) and name == milestone
   }
+}
+
+// Every resale that the contract lists is in the history.
+spec fn Sale.vouches_for_resales(self, contract: Contract) -> Bool {
+  every resale in contract.resales {
+    any event in @history {
+      event.on == resale.on and event.action is :resale_to(buyer) and buyer == resale.to
+    }
+  }
+}
+
+spec fn lists_if_resale(contract: Contract, event: Event) -> Bool {
+  :resale_to(buyer) = event.action else return true
+  any resale in contract.resales { resale.on == event.on and resale.to == buyer }
+}
+
+// The contract's ending is in the history, and so is each notice of default that could lead to one.
+spec fn Sale.vouches_for_ending(self, contract: Contract) -> Bool {
+  if contract.notice_to_buyer is some(notice)
+      and not @has_event(notice.on, :default_notice_by(:developer)) {
+    return false
+  }
+
+  if contract.notice_to_developer is some(notice)
+      and not @has_event(notice.on, :default_notice_by(:buyer)) {
+    return false
+  }
+
+  ending = contract.ending else return true
+  match ending {
+    :canceled(day, by, _) => @has_event(day, :cancellation_by(by))
+    :handed_over(day) => @has_event(day, :handover)
+  }
+}
+
+spec fn Sale.has_event(self, day: Day, action: Action) -> Bool {
+  any event in @history { event.on == day and event.action == action }
 }

@@ -56,6 +56,9 @@ Flaw is Shown {
 
 // Fails with a Flaw if these terms contradict themselves.
 pub fn Terms.check(self) {
+  claim if succeeds { have_distinct_names(@milestones) }
+  claim if succeeds { @installments.sum(each => each.amount.units) == @price.units }
+
   if @milestones.is_empty() { fail Flaw.no_milestones }
   var milestone_names = Set<Text>()
   for at, milestone in @milestones {
@@ -82,6 +85,12 @@ pub fn Terms.check(self) {
   }
 
   if unscheduled > 0 { fail Flaw.wrong_total }
+}
+
+pub spec fn have_distinct_names(milestones: [Milestone]) -> Bool {
+  every later in 0..milestones.size {
+    every earlier in 0..later { milestones[earlier].name != milestones[later].name }
+  }
 }
 
 // What the developer may retain on canceling for the buyer's default.

@@ -3,6 +3,11 @@ part of contract
 
 pub data Resale { on: Day, from: Text, to: Text }
 
+// Whose the contract was after this many resales.
+spec fn Contract.owner_after(self, count: Int) -> Text {
+  if @resales.get(count - 1) is some(resale) { resale.to } else { @terms.buyer }
+}
+
 // Returns why the buyer can't sell the contract on today, or none if they can.
 pub fn Contract.resale_refusal(self) -> Refusal? {
   if @closed_refusal() is some(refusal) { return refusal }
