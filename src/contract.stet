@@ -1,5 +1,5 @@
 // One contract, as it stands today. `record` is the only way to act on it.
-part defaults, transfers
+part defaults, transfers, proofs/contract
 
 import ./building { Building }
 import ./calendar { BuyerClock, Day, Days, covers, running_days }
@@ -289,17 +289,10 @@ pub fn Contract.due_day(self, installment: Installment) -> Day? {
     }
   }
 
-  // It's never a suspended day, and no suspended day counts toward the time to pay.
   claim if result is some(day) {
-    not covers(@clock.suspensions, Int(day)) and match installment.due {
-      :on(agreed) => running_days(@clock.suspensions, Int(@terms.signed), Int(day))
-        == Int(agreed) - Int(@terms.signed)
-      :milestone(name) => @building.work(name) is :called(_, notice)
-        and running_days(@clock.suspensions, Int(notice), Int(day))
-          == max(@terms.days_to_pay, Int(covers(@clock.suspensions, Int(notice))))
-    }
+    @falls_due_on(installment, day)
   } else {
-    installment.due is :milestone(_)
+    @time_to_pay(installment) is none
   }
 
   match installment.due {
@@ -308,15 +301,51 @@ pub fn Contract.due_day(self, installment: Installment) -> Day? {
   }
 }
 
+// The day from which an installment's time is counted, and the running days that it has, or none if
+// it isn't triggered.
+pub spec fn Contract.time_to_pay(self, installment: Installment) -> (Int, Int)? {
+  match installment.due {
+    :on(agreed) => (Int(@terms.signed), Int(agreed) - Int(@terms.signed))
+    :milestone(name) => {
+      :called(_, notice) = @building.work(name) else return none
+
+      // Even with no days to pay, a notice on a suspended day waits for a running one.
+      (Int(notice), max(@terms.days_to_pay, Int(covers(@clock.suspensions, Int(notice)))))
+    }
+  }
+}
+
+// A due day is never suspended, and no suspended day counts toward it.
+pub spec fn Contract.falls_due_on(self, installment: Installment, day: Day) -> Bool {
+  @time_to_pay(installment) is some((start, days))
+    and start <= Int(day)
+    and not covers(@clock.suspensions, Int(day))
+    and running_days(@clock.suspensions, start, Int(day)) == days
+}
+
+pub spec fn Contract.has_fallen_due(self, installment: Installment) -> Bool {
+  @time_to_pay(installment) is some((start, days))
+    and start <= Int(@clock.today)
+    and running_days(@clock.suspensions, start, Int(@clock.today)) >= days
+}
+
+pub spec fn Contract.cents_fallen_due(self, installments: [Installment]) -> Int {
+  installments.sum(each => if @has_fallen_due(each) { each.amount.units } else { 0 })
+}
+
 // Returns the total of the installments that have fallen due, whether they're paid or not.
 fn Contract.fallen_due(self) -> Money {
   claim result.units <= @demandable_cents(@terms.installments)
+  claim result.units == @cents_fallen_due(@terms.installments)
 
   var total: Money = 0
   for at, installment in @terms.installments {
     invariant total.units <= @demandable_cents(@terms.installments[..at])
+    invariant total.units == @cents_fallen_due(@terms.installments[..at])
 
-    if @due_day(installment) is some(day) and day <= @today() { total += installment.amount }
+    day = @due_day(installment) else continue
+    proof fallen_due_from_due_day(self, installment, day)
+    if day <= @today() { total += installment.amount }
   }
 
   total
@@ -326,6 +355,11 @@ fn Contract.fallen_due(self) -> Money {
 pub fn Contract.due_now(self) -> Money {
   claim result.units <= max(0, @demandable_cents(@terms.installments) - @ledger.total.units)
   claim if @clock.is_suspended() { result == 0 }
+  claim if @ending is none and not @clock.is_suspended() {
+    result.units == max(0, @cents_fallen_due(@terms.installments) - @ledger.total.units)
+  }
+
+  claim if @ending is not none { result == 0 }
 
   if @clock.is_suspended() or @ending is not none { return 0 }
   shortfall(@fallen_due(), @ledger.total)

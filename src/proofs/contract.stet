@@ -1,0 +1,15 @@
+// Lemmas about due days.
+part of contract
+
+// An installment's time has run out from its due day on, and not before.
+pub proof fn fallen_due_from_due_day(contract: Contract, installment: Installment, day: Day) {
+  require contract.falls_due_on(installment, day)
+
+  claim contract.has_fallen_due(installment) == (day <= contract.clock.today)
+
+  if contract.time_to_pay(installment) is some((start, _)) {
+    today = Int(contract.clock.today)
+    calendar.later_day_counts(contract.clock.suspensions, start, Int(day), today)
+    calendar.later_day_counts(contract.clock.suspensions, start, today, Int(day))
+  }
+}
