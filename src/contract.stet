@@ -19,6 +19,8 @@ pub type Contract {
   pub readonly notice_to_developer: NoticeToDeveloper? = none,
   pub readonly ending: Ending? = none,
 }
+  claim @terms.installments.sum(each => each.amount.units) == @terms.price.units
+
   // A payment notice is never older than its certificate.
   claim every name: Text {
     match @building.work(name) {
