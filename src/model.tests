@@ -2,10 +2,11 @@
 // counts down each period. It shares none of Contract's code, and works in cents.
 import random
 import ./calendar { Day }
-import ./contract { Contract, Standing }
+import ./contract { Contract, Ending, Resale, Standing }
 import ./events { Action, Delay, Payment, Side }
-import ./money { Cash, Hundredths }
-import ./schedule
+import ./ledger { Entry }
+import ./money { Cash, Hundredths, Settlement }
+import ./schedule { Line, Status }
 import ./terms { DefaultTerms, Installment, Milestone, Terms, Trigger }
 
 data Job {
@@ -16,7 +17,7 @@ data Job {
 }
 
 // `days_left` is none until it's triggered, 0 on the day that it falls due, and then negative.
-data Debt { cents: Int, job: Int?, days_left: Int? }
+data Debt { cents: Int, job: Int?, days_left: Int?, fell_due: Int? = none }
 
 data Model {
   terms: Terms,
@@ -26,9 +27,13 @@ data Model {
   today: Int = 0,
   paid: Int = 0,
   is_suspended: Bool = false,
-  is_ended: Bool = false,
+  suspended_days: List<Int> = [],
+  entries: List<Entry> = [],
+  resales: List<Resale> = [],
+  ending: Ending? = none,
   demanded: Int = 0,  // What's still unpaid of the notice to the buyer.
   buyer_cure_left: Int = 0,
+  buyer_cure_by: Int = 0,
   developer_cure_left: Int = 0,
 }
 
@@ -62,10 +67,19 @@ fn Model.unpaid(self, days_late: Int) -> Int {
 }
 
 fn Model.next_day(edit self) {
+  for edit debt in @debts {
+    if debt.days_left == 0 and debt.fell_due is none { debt.fell_due = @today }
+  }
+
   @today += 1
   @developer_cure_left -= 1
   @is_suspended = @is_building_late(@terms.suspend_after_days)
-  if @is_suspended { return }
+  if @is_suspended {
+    @suspended_days.push(@today)
+    if @buyer_cure_left > 0 { @buyer_cure_by += 1 }
+    return
+  }
+
   @buyer_cure_left -= 1
   for edit debt in @debts { debt.days_left = debt.days_left.map(left => left - 1) }
 }
@@ -94,7 +108,7 @@ fn Model.may_enforce(self, by: Side, trouble: Int) -> Bool {
 }
 
 fn Model.allows(self, action: Action) -> Bool {
-  if @is_ended { return false }
+  if @ending is not none { return false }
   price = @terms.price.units
   match action {
     :certificate(name) => not @jobs[job_named(name)].is_certified
@@ -112,6 +126,7 @@ fn Model.allows(self, action: Action) -> Bool {
 }
 
 fn Model.apply(edit self, action: Action) {
+  today = Day(@today)
   grace = @terms.developer_default.grace_days
   match action {
     :certificate(name) => @jobs[job_named(name)].is_certified = true
@@ -127,6 +142,12 @@ fn Model.apply(edit self, action: Action) {
     :payment(payment) => {
       @paid += payment.amount.units
       @demanded -= payment.amount.units
+      @entries.push(Entry {
+        on: today,
+        payer: @buyer,
+        receipt: payment.receipt,
+        amount: payment.amount,
+      })
     }
     :agreed_delay(delay) => for at in job_named(delay.milestone)..@jobs.size {
       @jobs[at].promised += delay.days
@@ -134,13 +155,18 @@ fn Model.apply(edit self, action: Action) {
     :default_notice_by(:developer) => {
       @demanded = @unpaid(@terms.buyer_default.grace_days + 1)
       @buyer_cure_left = @terms.buyer_default.cure_days
+      @buyer_cure_by = @today + @buyer_cure_left
     }
     :default_notice_by(:buyer) => {
       for at in 0..@jobs.size { @jobs[at].is_named = @is_late(@jobs[at], grace) }
       @developer_cure_left = @terms.developer_default.cure_days
     }
-    :resale_to(buyer) => @buyer = buyer
-    :cancellation_by(_) | :handover => @is_ended = true
+    :resale_to(buyer) => {
+      @resales.push(Resale { on: today, from: @buyer, to: buyer })
+      @buyer = buyer
+    }
+    :cancellation_by(side) => @ending = :canceled(today, side, @settlement(side))
+    :handover => @ending = :handed_over(today)
   }
 
   for at in 0..@jobs.size {
@@ -148,33 +174,80 @@ fn Model.apply(edit self, action: Action) {
   }
 }
 
-fn trouble_of(standing: Standing) -> Int {
-  match standing {
-    :on_time => 0
-    :in_grace => 1
-    :in_default => 2
-    :under_notice(_) => 3
-    :uncured(_) => 4
+fn Model.standing(self, side: Side) -> Standing {
+  cure_by = Day(if side is :buyer { @buyer_cure_by } else { @today + @developer_cure_left })
+  match @trouble(side) {
+    0 => :on_time
+    1 => :in_grace
+    2 => :in_default
+    3 => :under_notice(cure_by)
+    else => :uncured(cure_by)
   }
 }
 
+fn Model.settlement(self, by: Side) -> Settlement {
+  forfeit = @terms.price.units * @terms.forfeit_percent.units / 10_000
+  refund = if by is :buyer { @paid } else { max(0, @paid - forfeit) }
+  Settlement { refund: Cash.units(refund), retained: Cash.units(@paid - refund) }
+}
+
+fn Model.unpaid_status(self, debt: Debt) -> Status {
+  left = debt.days_left else {
+    job = debt.job else panic("a dated debt is always triggered")
+    return if @jobs[job].is_certified { :awaiting_notice } else { :awaiting_certificate }
+  }
+
+  if left > 0 { return :upcoming(Day(@today + left)) }
+  day = debt.fell_due else return :due_today
+  if @is_suspended { :suspended(Day(day)) } else { :overdue(Day(day)) }
+}
+
+// Pays the most pressing debt that's left, again and again.
+fn Model.lines(self) -> List<Line> {
+  var lines = List<Line>(), waiting = List.filled_by(@debts.size, at => at), unspent = @paid
+  while waiting.find_min_by(at => @debts[at].days_left else Int.max_value()) is some(place) {
+    at = waiting.remove(place)
+    debt = @debts[at]
+    lines.push(Line {
+      name: @terms.installments[at].name,
+      amount: Cash.units(debt.cents),
+      paid: Cash.units(unspent.clamp(0, debt.cents)),
+      status: if unspent >= debt.cents { :paid } else { @unpaid_status(debt) },
+    })
+
+    unspent -= debt.cents
+  }
+
+  lines
+}
+
 fn expect_same(contract: Contract, model: Model) {
+  expect contract.today() == Day(model.today)
   expect contract.buyer == model.buyer and contract.ledger.total.units == model.paid
-  expect (contract.ending is not none) == model.is_ended
+  expect contract.ledger.entries == model.entries and contract.resales == model.resales
+  expect contract.ending == model.ending
+  expect contract.building.stages.map((_, stage) => Int(stage.promised))
+    == model.jobs.map(job => job.promised)
   expect contract.clock.is_suspended() == model.is_suspended
   expect contract.due_now().units
-    == if model.is_suspended or model.is_ended { 0 } else { model.unpaid(0) }
+    == if model.is_suspended or model.ending is not none { 0 } else { model.unpaid(0) }
+  expect contract.arrears().units == model.unpaid(1)
+  expect schedule.lines(contract) == model.lines()
   for side in Side.all {
-    expect trouble_of(contract.standing(side)) == model.trouble(side)
+    expect contract.standing(side) == model.standing(side)
+    expect contract.settlement(side) == model.settlement(side)
   }
 
   var days_late = 0
   while model.unpaid(days_late + 1) > 0 { days_late += 1 }
   expect schedule.buyer_days_late(contract) == days_late
 
-  forfeit = model.terms.price.units * model.terms.forfeit_percent.units / 10_000
-  expect contract.settlement(:developer).refund.units == max(0, model.paid - forfeit)
-  expect contract.settlement(:buyer).refund.units == model.paid
+  var suspended_days = List<Int>()
+  for span in contract.clock.suspensions {
+    for day in Int(span.first)..=Int(span.last) { suspended_days.push(day) }
+  }
+
+  expect suspended_days == model.suspended_days
 }
 
 fn random_terms(edit rng: random.Rng) -> Terms {
@@ -233,7 +306,7 @@ test "a contract agrees with the model, whatever is tried" {
     terms = random_terms(edit rng)
     var contract = Contract.new(terms, 0), model = Model.new(terms)
     for step in 0..80 {
-      if rng.below(2) == 0 and not model.is_ended {
+      if rng.below(2) == 0 and model.ending is none {
         for _ in 0..=rng.below(4) { model.next_day() }
         contract.advance_to(Day(model.today))
         expect_same(contract, model)
