@@ -24,7 +24,7 @@ data Model {
   jobs: List<Job>,
   debts: List<Debt>,
   buyer: Text,
-  today: Int = 0,
+  today: Int,
   paid: Int = 0,
   is_suspended: Bool = false,
   suspended_days: List<Int> = [],
@@ -39,10 +39,10 @@ data Model {
 
 fn job_named(name: Str) -> Int { name.to_int() else panic("milestones are named by position") }
 
-fn Model.new(terms: Terms) -> Model {
+fn Model.new(terms: Terms, today: Int) -> Model {
   jobs = terms.milestones.map(milestone => Job { promised: Int(milestone.promised) })
   debts = terms.installments.map(installment => match installment.due {
-    :on(day) => Debt { cents: installment.amount.units, job: none, days_left: Int(day) }
+    :on(day) => Debt { cents: installment.amount.units, job: none, days_left: Int(day) - today }
     :milestone(name) => Debt {
       cents: installment.amount.units,
       job: job_named(name),
@@ -50,7 +50,7 @@ fn Model.new(terms: Terms) -> Model {
     }
   })
 
-  Model { terms, jobs, debts, buyer: terms.buyer }
+  Model { terms, jobs, debts, buyer: terms.buyer, today }
 }
 
 fn Model.is_late(self, job: Job, more_than: Int) -> Bool {
@@ -73,7 +73,7 @@ fn Model.next_day(edit self) {
 
   @today += 1
   @developer_cure_left -= 1
-  @is_suspended = @is_building_late(@terms.suspend_after_days)
+  @is_suspended = @today > Int(@terms.signed) and @is_building_late(@terms.suspend_after_days)
   if @is_suspended {
     @suspended_days.push(@today)
     if @buyer_cure_left > 0 { @buyer_cure_by += 1 }
@@ -109,6 +109,7 @@ fn Model.may_enforce(self, by: Side, trouble: Int) -> Bool {
 
 fn Model.allows(self, action: Action) -> Bool {
   if @ending is not none { return false }
+  if @today < Int(@terms.signed) and action is not :certificate(_) | :payment(_) { return false }
   price = @terms.price.units
   match action {
     :certificate(name) => not @jobs[job_named(name)].is_certified
@@ -116,7 +117,8 @@ fn Model.allows(self, action: Action) -> Bool {
       job = @jobs[job_named(name)]
       job.is_certified and not job.is_called and @debts.any(debt => debt.job == job_named(name))
     }
-    :payment(_) | :agreed_delay(_) => true
+    :payment(payment) => @entries.all(entry => entry.receipt != payment.receipt)
+    :agreed_delay(_) => true
     :default_notice_by(side) => @may_enforce(side, 2)
     :cancellation_by(side) => @may_enforce(side, 4)
     :resale_to(buyer) =>
@@ -251,7 +253,10 @@ fn expect_same(contract: Contract, model: Model) {
 }
 
 fn random_terms(edit rng: random.Rng) -> Terms {
-  var milestones = List<Milestone>(), promised = -3
+  signed = rng.below(41) - 20
+
+  // Some buildings are far behind even before the signing.
+  var milestones = List<Milestone>(), promised = signed - if rng.below(8) == 0 { 25 } else { 3 }
   for at in 0..=rng.below(3) {
     promised += rng.below(25)
     milestones.push(Milestone { name: "{at}", promised: Day(promised) })
@@ -260,7 +265,7 @@ fn random_terms(edit rng: random.Rng) -> Terms {
   var installments = List<Installment>()
   for at in 0..=rng.below(5) {
     due: Trigger = if rng.below(2) == 0 {
-      :on(Day(rng.below(40)))
+      :on(Day(signed + rng.below(40)))
     } else {
       :milestone("{rng.below(milestones.size)}")
     }
@@ -271,7 +276,7 @@ fn random_terms(edit rng: random.Rng) -> Terms {
   Terms {
     unit: "1A",
     buyer: "0",
-    signed: 0,
+    signed: Day(signed),
     price: installments.sum(installment => installment.amount),
     milestones,
     installments,
@@ -284,13 +289,20 @@ fn random_terms(edit rng: random.Rng) -> Terms {
   }
 }
 
-fn random_action(edit rng: random.Rng, terms: Terms, receipt: Int) -> Action {
+// Half of the histories begin before the signing.
+fn random_start(edit rng: random.Rng) -> Model {
+  terms = random_terms(edit rng)
+  Model.new(terms, Int(terms.signed) - if rng.below(2) == 0 { 0 } else { 1 + rng.below(20) })
+}
+
+fn random_action(edit rng: random.Rng, terms: Terms, step: Int) -> Action {
+  receipt = if rng.below(8) == 0 { "reused" } else { "{step}" }
   milestone = "{rng.below(terms.milestones.size)}"
   side = Side.all[rng.below(2)]
   match rng.below(12) {
     0 => :certificate(milestone)
     1 => :agreed_delay(Delay { milestone, days: rng.below(6) })
-    2 => :payment(Payment { receipt: "{receipt}", amount: Cash.units(1 + rng.below(6)) })
+    2 => :payment(Payment { receipt, amount: Cash.units(1 + rng.below(6)) })
     3 | 4 => :payment_notice(milestone)
     5..=8 => :default_notice_by(side)
     9 => :cancellation_by(side)
@@ -300,11 +312,11 @@ fn random_action(edit rng: random.Rng, terms: Terms, receipt: Int) -> Action {
 }
 
 test "a contract agrees with the model, whatever is tried" {
-  var accepted = List<Action>()
+  var accepted = List<Action>(), before_signing = List<Action>()
   for seed in 0..1500 {
     var rng = random.new(u64(seed))
-    terms = random_terms(edit rng)
-    var contract = Contract.new(terms, 0), model = Model.new(terms)
+    var model = random_start(edit rng)
+    var contract = Contract.new(model.terms, Day(model.today))
     for step in 0..80 {
       if rng.below(2) == 0 and model.ending is none {
         for _ in 0..=rng.below(4) { model.next_day() }
@@ -312,11 +324,12 @@ test "a contract agrees with the model, whatever is tried" {
         expect_same(contract, model)
       }
 
-      action = random_action(edit rng, terms, step)
+      action = random_action(edit rng, model.terms, step)
       if model.allows(action) {
         contract.record(action)
         model.apply(action)
         accepted.push(action)
+        if contract.today() < model.terms.signed { before_signing.push(action) }
       } else {
         expect contract.record(action) fails _
       }
@@ -333,4 +346,6 @@ test "a contract agrees with the model, whatever is tried" {
     :cancellation_by(:developer),
   ]
   for action in rare { expect accepted.count(each => each == action) >= 50 }
+  expect before_signing.count(action => action is :certificate(_)) >= 50
+  expect before_signing.count(action => action is :payment(_)) >= 50
 }
