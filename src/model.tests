@@ -3,9 +3,10 @@
 import random
 import ./calendar { Day }
 import ./contract { Contract, Ending, Resale, Standing }
-import ./events { Action, Delay, Payment, Side }
+import ./events { Action, Delay, Event, Payment, Side }
 import ./ledger { Entry }
 import ./money { Cash, Hundredths, Settlement }
+import ./sale { RefusedEvent, Sale }
 import ./schedule { Line, Status }
 import ./terms { DefaultTerms, Installment, Milestone, Terms, Trigger }
 
@@ -348,4 +349,81 @@ test "a contract agrees with the model, whatever is tried" {
   for action in rare { expect accepted.count(each => each == action) >= 50 }
   expect before_signing.count(action => action is :certificate(_)) >= 50
   expect before_signing.count(action => action is :payment(_)) >= 50
+}
+
+// A history that the model allows, and the model at the end of each of its days. After an ending,
+// the days go on but the model doesn't.
+data Life { terms: Terms, events: List<Event>, evenings: List<(Day, Model)> }
+
+fn random_life(edit rng: random.Rng) -> Life {
+  var model = random_start(edit rng), events = List<Event>(), evenings = List<(Day, Model)>()
+  first = model.today
+  for day in first..first + 80 {
+    for _ in 0..rng.below(4) {
+      action = random_action(edit rng, model.terms, events.size)
+      if model.allows(action) {
+        model.apply(action)
+        events.push(Event { on: Day(day), action })
+      }
+    }
+
+    evenings.push((Day(day), model))
+    if model.ending is none { model.next_day() }
+  }
+
+  Life { terms: model.terms, events, evenings }
+}
+
+// Puts the events in any order that keeps those of one day as they were.
+fn shuffled(edit rng: random.Rng, events: [Event]) -> List<Event> {
+  var history = List<Event>()
+  for event in events {
+    earliest = (history.find_last_where(other => other.on == event.on) else -1) + 1
+    history.insert(earliest + rng.below(history.size - earliest + 1), event)
+  }
+
+  history
+}
+
+test "a shuffled history is replayed as the model lived it, up to any day" {
+  var endings = List<Ending>()
+  for seed in 0..500 {
+    var rng = random.new(u64(seed))
+    life = random_life(edit rng)
+    sale = Sale { terms: life.terms, history: shuffled(edit rng, life.events) }
+    for (day, model) in life.evenings { expect_same(sale.replay(day), model) }
+    if life.evenings.last() is some((_, model)) and model.ending is some(ending) {
+      endings.push(ending)
+    }
+  }
+
+  expect endings.count(ending => ending is :handed_over(_)) >= 20
+  for side in Side.all {
+    expect endings.count(ending => ending is :canceled(_, by, _) and by == side) >= 20
+  }
+}
+
+test "an event that the model forbids stops the replay from its day on, and is named" {
+  var refused = 0
+  for seed in 0..500 {
+    var rng = random.new(u64(seed))
+    life = random_life(edit rng)
+    evening = 1 + rng.below(life.evenings.size - 1)
+    (day, model) = life.evenings[evening]
+    wrong = Event { on: day, action: random_action(edit rng, life.terms, life.events.size) }
+    if model.allows(wrong.action) { continue }
+
+    sale = Sale { terms: life.terms, history: shuffled(edit rng, life.events + [wrong]) }
+    at = sale.history.find_last_where(event => event.on == day) else panic("it was just added")
+    _ = sale.replay(day.plus(rng.below(20))) catch RefusedEvent(event) {
+      expect event.number == at + 1 and event.on == day
+      expect_same(sale.replay(day.plus(-1)), life.evenings[evening - 1].1)
+      refused += 1
+      continue
+    }
+
+    panic("seed {seed}: the replay accepted event {at + 1}")
+  }
+
+  expect refused >= 300
 }
