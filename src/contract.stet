@@ -74,7 +74,16 @@ pub type Contract {
   claim @buyer == @owner_after(@resales.size)
   claim every at, resale in @resales { resale.from == @owner_after(at) }
 
-  // Only `record` changes anything but the clock, so no other method can get around its claims.
+  // Once a day has come, nothing changes whether it was suspended.
+  claim every pub method {
+    every day: Int {
+      day > Int(old @clock.today)
+        or covers(@clock.suspensions, day) == covers(old @clock.suspensions, day)
+    }
+  }
+
+  // Only `record` changes anything but the clock, so no new public method can get around its
+  // claims.
   claim every pub method except [record] { identical(self, Contract { ..old self, clock: @clock }) }
 
 pub type Ending = canceled(on: Day, by: Side, settlement: Settlement) | handed_over(on: Day)

@@ -329,6 +329,9 @@ test "a contract agrees with the model, whatever is tried" {
       if model.allows(action) {
         contract.record(action)
         model.apply(action)
+
+        // A new buyer can't be canceled on for a notice that the seller was given.
+        if action is :resale_to(_) { expect contract.notice_to_buyer is none }
         accepted.push(action)
         if contract.today() < model.terms.signed { before_signing.push(action) }
       } else {

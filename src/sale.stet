@@ -22,6 +22,7 @@ RefusedEvent is Shown {
 // with a terms.Flaw or a RefusedEvent.
 pub fn Sale.replay(self, day: Day) -> Contract {
   claim if succeeds { identical(result.terms, @terms) and result.today() <= day }
+  claim if succeeds and result.ending is none { result.today() == day }
   claim if succeeds { @vouches_for(result) }
 
   // What was paid is the sum of the history's payments, whatever resales came between them.
