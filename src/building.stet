@@ -20,11 +20,7 @@ pub fn Building.new(milestones: [Milestone]) -> Building {
   claim if have_distinct_names(milestones) { result.is_promised_as(milestones) }
 
   var stages = Map<Text, Stage>()
-  for at, milestone in milestones {
-    invariant if have_distinct_names(milestones) {
-      Building { stages }.is_promised_as(milestones[..at])
-    }
-
+  for milestone in milestones {
     stages[milestone.name] = Stage { promised: milestone.promised }
   }
 

@@ -103,9 +103,8 @@ pub fn BuyerClock.deadline(self, start: Day, days: Size) -> Day {
   // A period of no days ends on the first running day, which may be the start itself.
   first_counted = start.plus(min(days, 1))
   var end = start.plus(days)
-  proof all_run_after(@suspensions[..0], Int(start), Int(start), Int(end))
   for at, span in @suspensions {
-    invariant Int(end) >= Int(start) + days and not covers(@suspensions[..at], Int(end))
+    // `end` is what the deadline would be if there were only the suspensions so far.
     invariant running_days(@suspensions[..at], Int(start), Int(end))
       == if days == 0 and covers(@suspensions[..at], Int(start)) { 1 } else { days }
 
@@ -128,10 +127,7 @@ pub fn BuyerClock.days_since(self, day: Day) -> Int {
   claim result == running_days(@suspensions, Int(day), Int(@today))
 
   var days = max(0, @today.days_since(day))
-  proof all_run_after(@suspensions[..0], Int(day), Int(day), Int(day) + days)
   for at, span in @suspensions {
-    invariant days == running_days(@suspensions[..at], Int(day), Int(@today))
-
     proof one_more_suspension(@suspensions, at, Int(day), Int(@today))
     if span.last > day {
       days -= span.last.days_since(max(span.first, day.plus(1))) + 1

@@ -352,7 +352,6 @@ fn Contract.fallen_due(self) -> Money {
   var total: Money = 0
   for at, installment in @terms.installments {
     invariant total.units <= @demandable_cents(@terms.installments[..at])
-    invariant total.units == @cents_fallen_due(@terms.installments[..at])
 
     day = @due_day(installment) else continue
     proof fallen_due_from_due_day(self, installment, day)

@@ -128,6 +128,9 @@ pub fn Contract.settlement(self, by: Side) -> Settlement {
 
 fn Contract.cancel(edit self, by: Side) {
   if @cancellation_refusal(by) is some(refusal) { fail refusal }
+
+  // Today is a running day after the last day to cure, so more than `cure_days` of them have
+  // passed.
   proof {
     if @notice_to_buyer is some(notice)
         and by is :developer

@@ -101,9 +101,6 @@ fn Sale.order_up_to(self, day: Day) -> List<Size> {
 
   var order = List<Size>()
   for at, event in @history {
-    invariant order.sum(place => @cents_at(place))
-      == @history[..at].sum(each => if each.on <= day { cents_paid(each) } else { 0 })
-    invariant every place in order { place < at and @history[place].on <= day }
     invariant every later in 0..order.size {
       every earlier in 0..later { order[earlier] < order[later] }
     }

@@ -7,6 +7,7 @@ pub proof fn fallen_due_from_due_day(contract: Contract, installment: Installmen
 
   claim contract.has_fallen_due(installment) == (day <= contract.clock.today)
 
+  // The due day is a running day, so the count is short on any day before it.
   if contract.time_to_pay(installment) is some((start, _)) {
     today = Int(contract.clock.today)
     calendar.later_day_counts(contract.clock.suspensions, start, Int(day), today)
