@@ -26,7 +26,8 @@ SPEC.md is a brief, so these were decided here. The owner may want them otherwis
 - All periods are in calendar days, with no allowance for weekends. A notice counts from its date.
 - An installment is due on its due date, and late from the next day.
 - Payments cover installments in the order in which they fall due, and may be partial or early. What's
-  paid ahead moves to whichever installment comes to be next.
+  paid ahead moves to whichever installment comes to be next. Those that aren't triggered come last,
+  and ties keep the contract's order.
 - Paying more than the price is accepted, and reported as overpaid.
 - The forfeit is rounded down to a cent. The share needed for a resale isn't rounded.
 - A day is judged as it begins, so the day of the certificate or delay that ends a suspension is
@@ -43,5 +44,7 @@ SPEC.md is a brief, so these were decided here. The owner may want them otherwis
 - A handover needs the whole price, even if an installment is dated later.
 - Only certificates and payments may be dated before the signing.
 - Every event after a cancellation or a handover is refused, even a payment or a certificate.
+- Once a contract has ended nothing is due, but `schedule.lines` keeps the statuses of its last day,
+  even "overdue". The report leaves them out.
 - One refused event stops the replay, with no report. A payment notice before its certificate is one.
 - A deadline past the calendar's end is shown as "a day after 9999-12-31".

@@ -81,30 +81,70 @@ say why an action isn't open, or return none if it is. `schedule.lines(contract)
 installments.
 
 ## What's proved
-These hold for all terms and histories.
+These hold for all terms and histories that are accepted. A *running day* is one that isn't suspended.
 
+**Installments**
 - A milestone installment has no due date until the history has its certificate and then its notice,
   and that date is at least `days_to_pay` after the notice. The amount due, the arrears and a notice
   of default never ask for an installment sooner.
-- A resale changes nothing but the buyer and the list of resales. Only a payment changes the payment
-  history, by adding itself to the end, and the amount paid is that history's sum.
-- On cancellation, actual or projected, the refund and the retained amount add up to what was paid.
-  An actual one retains no more than the forfeit, and nothing if the buyer canceled.
-- When a contract moves on to a day after the signing, that day is suspended exactly when some
-  uncertified work is more than `suspend_after_days` late. Then nothing is due, and the developer's
-  notice of default or cancellation is refused. Marking the days in between is only tested.
-- Nobody cancels unless they gave notice more than `cure_days` calendar days before, and some of the
-  money or work that it was about is still outstanding.
+- A due date is the running day on which the installment's time runs out, counting only running days
+  from its notice, or from the signing if it's dated. The amount due is exactly what has fallen due
+  and isn't paid, or nothing during a suspension or after the contract has ended.
+- `schedule.lines` lists every installment, with a status and a date that are true of it. It shares
+  out what was paid, up to the price, filling the installments in the order in which they fall due.
+  Until the contract ends, what's unpaid of those that are due today or overdue is the amount due.
+  The order of installments that tie is only tested.
+
+**Payments, resales and refunds**
+- After `Sale.replay`, the payments listed are just those in the history up to that day, with their
+  dates, receipts and amounts, whatever resales came between them. No receipt is listed twice, and the
+  amount paid is their sum.
+- On cancellation, actual or projected, the refund and the retained amount add up to that sum. An
+  actual one retains no more than the forfeit, and nothing if the buyer canceled.
+- Only a payment changes the payment history, by adding itself to the end, in the buyer's name.
+- Only a resale changes the buyer. It adds its day, seller and buyer to the end of the list of resales,
+  and changes nothing else. That list is one chain from the buyer who signed to the present one.
+  A replay lists every resale up to its day, and none that isn't in the history.
+
+**Delays and suspensions**
+- The promised dates start as the terms give them. Only an agreed delay moves any: that of its
+  milestone and those of the later ones, each by just its days.
+- As a contract moves on, each day that passes is suspended exactly when it's after the signing and
+  some uncertified work is more than `suspend_after_days` late. Once a day has come, nothing changes
+  whether it was suspended.
+- On a suspended day nothing is due, and the developer's notice of default or cancellation is refused.
+
+**Endings**
+- A developer never cancels unless it gave notice more than `cure_days` running days before, nor a
+  buyer unless they gave notice more than `cure_days` calendar days before. Some of the money or work
+  that the notice was about is then still outstanding. The day that a buyer is told to cure by is the
+  last of their `cure_days` running days.
 - A unit that's handed over has all its milestones certified and its price paid.
+- After a replay, any notice of default, cancellation or handover is in the history, with that date.
 - A refused action changes nothing, and nothing changes a contract that has ended.
 
+The proofs begin at a `Sale`, and stop at a `Contract` and its schedule. They don't cover the JSON that
+comes before, or the report that comes after.
+
 ## What's only tested
-- That a fair action is accepted, that all that's due is asked for, when a default begins, how far a
-  suspension or a delay moves each deadline, and when a resale is open. These are compared with a
-  separate day-by-day model on 1,500 random histories, as well as by examples.
-- The checks on the terms, the replay's order, how payments are spread over the installments, reading
-  JSON, and the printed report.
+A separate day-by-day model checks the following, as do examples. It's compared with `Contract` on
+1,500 random histories, and with `Sale.replay` on 500 shuffled ones, on each of 80 days. About half of
+the histories begin before the signing.
+
+- That a fair action is accepted, when a default begins, the exact arrears and days late, what a notice
+  of default covers, and when a resale is open.
+- That a replay carries out each event once, in its turn. The sorting is proved, but not that a replay
+  loses no certificate, notice, agreed delay or ending, or puts each payment on the right side of a
+  resale.
+- That a replay stops at an event that couldn't have happened, and says which one.
+- That a new buyer never inherits a notice of default.
+
+Only examples check these.
+
+- Which terms are refused, though it's proved that accepted ones have distinct milestones, and
+  installments that add up to the price.
+- The reason that's given for a refusal, reading JSON, and the printed report.
 - Size: a sale with 1,000 milestones, as many suspensions and 105,000 events takes a few seconds.
 
-Overflow in the arithmetic, and a call of `advance_to` that goes back in time, are checked at run
-time, and panic.
+Overflow in the arithmetic, a call of `advance_to` that goes back in time, and a call of `due_day` with
+an installment that's dated before the signing, are checked at run time, and panic.
