@@ -2,6 +2,7 @@ import ./contract { Contract, Standing }
 import ./calendar { Day }
 import ./events { Delay, Refusal, Side }
 import ./money { Settlement }
+import ./schedule
 import ./samples {
   act, buyer_under_notice, developer_under_notice, foundation_called, pay, sample_contract,
   sample_terms,
@@ -119,4 +120,20 @@ test "a canceled contract asks for nothing and accepts nothing" {
   expect pay(edit contract, 146, 300) fails Refusal.ended
   expect contract.record(:cancellation_by(each(Side.all))) fails Refusal.ended
   expect standing_on(edit contract, 1000, :developer) == :on_time
+}
+
+test "a canceled contract has no arrears, and no installment that's overdue or coming" {
+  var contract = buyer_under_notice()
+  act(edit contract, 146, :cancellation_by(:developer))
+  expect contract.arrears() == 0
+  expect schedule.buyer_days_late(contract) == 0
+  expect schedule.lines(contract).all(line => line.status is not :overdue(_) | :upcoming(_))
+}
+
+test "a buyer who has canceled isn't told to cure" {
+  var contract = sample_contract()
+  act(edit contract, 120, :default_notice_by(:developer))
+  act(edit contract, 161, :default_notice_by(:buyer))
+  act(edit contract, 202, :cancellation_by(:buyer))
+  expect contract.standing(:buyer) is not :under_notice(_)
 }
