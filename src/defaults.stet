@@ -16,6 +16,7 @@ pub data NoticeToDeveloper { on: Day, milestones: List<Text> }
 // Returns what's unpaid of the installments that fell due more than `days` running days ago.
 pub fn Contract.arrears(self, days: Days = 0) -> Money {
   claim result.units <= max(0, @demandable_cents(@terms.installments) - @ledger.total.units)
+  claim if @ending is not none { result == 0 }
 
   shortfall(@fallen_due_over(days), @ledger.total)
 }
@@ -36,6 +37,11 @@ fn Contract.fallen_due_over(self, days: Days) -> Money {
 }
 
 pub fn Contract.standing(self, side: Side) -> Standing {
+  // Once a contract has ended, nobody is behind or has anything to cure.
+  claim if @ending is not none {
+    result is not :in_grace | :in_default | :under_notice(_) | :uncured(_)
+  }
+
   match side {
     :buyer => @buyer_standing()
     :developer => @developer_standing()

@@ -42,7 +42,14 @@ pub fn lines(contract: Contract) -> List<Line> {
 
   // Those that are due today or overdue ask for just what's due now.
   claim if contract.due_now() returns due_now {
-    contract.ending is not none or result.sum(line => cents_asked(line)) == due_now.units
+    result.sum(line => cents_asked(line)) == due_now.units
+  }
+
+  // A contract that has ended asks for nothing, now or later.
+  claim if contract.ending is not none {
+    every line in result {
+      line.status is not :upcoming(_) | :suspended(_) | :due_today | :overdue(_)
+    }
   }
 
   dated = by_due_day(contract)
@@ -110,6 +117,8 @@ fn unpaid_status(contract: Contract, installment: Installment, due: Day?) -> Sta
 
 // Returns how many running days the oldest unpaid installment is overdue, or 0 if none is.
 pub fn buyer_days_late(contract: Contract) -> Int {
+  claim if contract.ending is not none { result == 0 }
+
   for line in lines(contract) {
     if line.status is :overdue(due) | :suspended(due) { return contract.clock.days_since(due) }
   }
