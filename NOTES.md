@@ -44,7 +44,7 @@ SPEC.md is a brief, so these were decided here. The owner may want them otherwis
 - A handover needs the whole price, even if an installment is dated later.
 - Only certificates and payments may be dated before the signing.
 - Every event after a cancellation or a handover is refused, even a payment or a certificate.
-- Once a contract has ended nothing is due, but `schedule.lines` keeps the statuses of its last day,
-  even "overdue". The report leaves them out.
+- Once a contract has ended, nothing is due or in arrears, each side's standing is `ended`, and an
+  installment that wasn't paid in full is `canceled`.
 - One refused event stops the replay, with no report. A payment notice before its certificate is one.
 - A deadline past the calendar's end is shown as "a day after 9999-12-31".

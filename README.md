@@ -92,8 +92,8 @@ These hold for all terms and histories that are accepted. A *running day* is one
   and isn't paid, or nothing during a suspension or after the contract has ended.
 - `schedule.lines` lists every installment, with a status and a date that are true of it. It shares
   out what was paid, up to the price, filling the installments in the order in which they fall due.
-  Until the contract ends, what's unpaid of those that are due today or overdue is the amount due.
-  The order of installments that tie is only tested.
+  What's unpaid of those that are due today or overdue is the amount due. The order of installments
+  that tie is only tested.
 
 **Payments, resales and refunds**
 - After `Sale.replay`, the payments listed are just those in the history up to that day, with their
@@ -121,6 +121,7 @@ These hold for all terms and histories that are accepted. A *running day* is one
   last of their `cure_days` running days.
 - A unit that's handed over has all its milestones certified and its price paid.
 - After a replay, any notice of default, cancellation or handover is in the history, with that date.
+- A contract that has ended has no arrears, no installment that's due or coming, and no side behind.
 - A refused action changes nothing, and nothing changes a contract that has ended.
 
 The proofs begin at a `Sale`, and stop at a `Contract` and its schedule. They don't cover the JSON that

@@ -7,6 +7,7 @@ pub type Standing =
   | in_default
   | under_notice(cure_by: Day)
   | uncured(cure_by: Day)
+  | ended  // The contract was canceled or handed over.
 
 // A notice is about what was past its grace period on the day that it was given, and lapses once
 // that's put right. So nobody is canceled on for something that they weren't warned about.
@@ -18,6 +19,7 @@ pub fn Contract.arrears(self, days: Days = 0) -> Money {
   claim result.units <= max(0, @demandable_cents(@terms.installments) - @ledger.total.units)
   claim if @ending is not none { result == 0 }
 
+  if @ending is not none { return 0 }
   shortfall(@fallen_due_over(days), @ledger.total)
 }
 
@@ -38,10 +40,9 @@ fn Contract.fallen_due_over(self, days: Days) -> Money {
 
 pub fn Contract.standing(self, side: Side) -> Standing {
   // Once a contract has ended, nobody is behind or has anything to cure.
-  claim if @ending is not none {
-    result is not :in_grace | :in_default | :under_notice(_) | :uncured(_)
-  }
+  claim (result is :ended) == (@ending is not none)
 
+  if @ending is not none { return :ended }
   match side {
     :buyer => @buyer_standing()
     :developer => @developer_standing()
@@ -96,6 +97,7 @@ pub fn Contract.default_notice_refusal(self, by: Side) -> Refusal? {
     :on_time | :in_grace => :no_default
     :in_default => none
     :under_notice(_) | :uncured(_) => :already_under_notice
+    :ended => :ended
   }
 }
 
@@ -122,6 +124,7 @@ pub fn Contract.cancellation_refusal(self, by: Side) -> Refusal? {
     :in_default => :no_notice
     :under_notice(_) => :time_to_cure
     :uncured(_) => none
+    :ended => :ended
   }
 }
 

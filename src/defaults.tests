@@ -119,7 +119,8 @@ test "a canceled contract asks for nothing and accepts nothing" {
   expect contract.due_now() == 0
   expect pay(edit contract, 146, 300) fails Refusal.ended
   expect contract.record(:cancellation_by(each(Side.all))) fails Refusal.ended
-  expect standing_on(edit contract, 1000, :developer) == :on_time
+  expect standing_on(edit contract, 1000, :developer) == :ended
+  expect contract.today() == 146
 }
 
 test "a canceled contract has no arrears, and no installment that's overdue or coming" {
@@ -127,7 +128,8 @@ test "a canceled contract has no arrears, and no installment that's overdue or c
   act(edit contract, 146, :cancellation_by(:developer))
   expect contract.arrears() == 0
   expect schedule.buyer_days_late(contract) == 0
-  expect schedule.lines(contract).all(line => line.status is not :overdue(_) | :upcoming(_))
+  expect schedule.lines(contract).map(line => line.status)
+    == [:paid, :canceled, :canceled, :canceled]
 }
 
 test "a buyer who has canceled isn't told to cure" {
@@ -135,5 +137,5 @@ test "a buyer who has canceled isn't told to cure" {
   act(edit contract, 120, :default_notice_by(:developer))
   act(edit contract, 161, :default_notice_by(:buyer))
   act(edit contract, 202, :cancellation_by(:buyer))
-  expect contract.standing(:buyer) is not :under_notice(_)
+  expect contract.standing(:buyer) == :ended
 }

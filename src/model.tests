@@ -63,6 +63,7 @@ fn Model.is_building_late(self, more_than: Int) -> Bool {
 }
 
 fn Model.unpaid(self, days_late: Int) -> Int {
+  if @ending is not none { return 0 }
   owed = @debts.filter(debt => debt.days_left is some(left) and -left >= days_late)
   max(0, owed.sum(debt => debt.cents) - @paid)
 }
@@ -178,6 +179,7 @@ fn Model.apply(edit self, action: Action) {
 }
 
 fn Model.standing(self, side: Side) -> Standing {
+  if @ending is not none { return :ended }
   cure_by = Day(if side is :buyer { @buyer_cure_by } else { @today + @developer_cure_left })
   match @trouble(side) {
     0 => :on_time
@@ -195,6 +197,7 @@ fn Model.settlement(self, by: Side) -> Settlement {
 }
 
 fn Model.unpaid_status(self, debt: Debt) -> Status {
+  if @ending is not none { return :canceled }
   left = debt.days_left else {
     job = debt.job else panic("a dated debt is always triggered")
     return if @jobs[job].is_certified { :awaiting_notice } else { :awaiting_certificate }
@@ -232,8 +235,7 @@ fn expect_same(contract: Contract, model: Model) {
   expect contract.building.stages.map((_, stage) => Int(stage.promised))
     == model.jobs.map(job => job.promised)
   expect contract.clock.is_suspended() == model.is_suspended
-  expect contract.due_now().units
-    == if model.is_suspended or model.ending is not none { 0 } else { model.unpaid(0) }
+  expect contract.due_now().units == if model.is_suspended { 0 } else { model.unpaid(0) }
   expect contract.arrears().units == model.unpaid(1)
   expect schedule.lines(contract) == model.lines()
   for side in Side.all {

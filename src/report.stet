@@ -84,6 +84,7 @@ fn standing(contract: Contract, side: Side, days_late: Int) -> Text {
     :in_default => "{late}, in default"
     :under_notice(day) => "{late}, under notice to cure by {day}"
     :uncured(day) => "{late}, and didn't cure by {day}"
+    :ended => "no longer bound"
   }
 }
 
@@ -117,6 +118,7 @@ fn installment_row(line: schedule.Line) -> Row {
     :suspended(day) => "suspended, was due {day}"
     :due_today => "due today"
     :overdue(day) => "overdue, was due {day}"
+    :canceled => "canceled"
   }
 
   [line.name, amount(line.amount), amount(line.paid), status]

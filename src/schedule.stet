@@ -14,6 +14,7 @@ pub type Status =
   | suspended(due: Day)  // It has fallen due, but the buyer needn't pay it today.
   | due_today
   | overdue(due: Day)
+  | canceled  // The contract was canceled before this was paid in full.
 
 pub data Line { name: Text, amount: Money, paid: Money, status: Status }
 
@@ -47,9 +48,7 @@ pub fn lines(contract: Contract) -> List<Line> {
 
   // A contract that has ended asks for nothing, now or later.
   claim if contract.ending is not none {
-    every line in result {
-      line.status is not :upcoming(_) | :suspended(_) | :due_today | :overdue(_)
-    }
+    every line in result { line.status is :paid | :canceled }
   }
 
   dated = by_due_day(contract)
@@ -104,6 +103,8 @@ fn by_due_day(contract: Contract) -> List<(Day?, Installment)> {
 }
 
 fn unpaid_status(contract: Contract, installment: Installment, due: Day?) -> Status {
+  // A handover needs the whole price, so only a cancellation leaves anything unpaid.
+  if contract.ending is not none { return :canceled }
   day = due else {
     is_certified =
       installment.due is :milestone(name) and contract.building.call_refusal(name) is none
@@ -140,11 +141,13 @@ spec fn describes(line: Line, contract: Contract, installment: Installment) -> B
     :suspended(due) => contract.falls_due_on(installment, due) and due < today and is_suspended
     :due_today => contract.falls_due_on(installment, today) and not is_suspended
     :overdue(due) => contract.falls_due_on(installment, due) and due < today and not is_suspended
+    :canceled => contract.ending is some(:canceled(_, _, _))
   }
 
   line.name == installment.name
     and line.amount == installment.amount
     and (line.status is :paid or line.paid < line.amount)
+    and (contract.ending is none or line.status is :paid | :canceled)
     and is_status_true
 }
 

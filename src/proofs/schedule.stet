@@ -8,7 +8,8 @@ spec fn is_listed_so_far(
   unspent: Int,
 ) -> Bool {
   paid = contract.ledger.total.units
-  asked = if contract.clock.is_suspended() { 0 } else { cents_fallen_due(contract, done) - paid }
+  is_asking = contract.ending is none and not contract.clock.is_suspended()
+  asked = if is_asking { cents_fallen_due(contract, done) - paid } else { 0 }
   schedule.size == done.size
     and every at, line in schedule { describes(line, contract, done[at].1) }
     and unspent == max(0, paid - cents_in_all(done))
