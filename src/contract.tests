@@ -66,6 +66,13 @@ test "a payment is refused if its receipt is known, or the total would overflow"
   expect contract.ledger.total == 100
 }
 
+test "a receipt is known however it's typed" {
+  var contract = foundation_called()
+  again = Payment { receipt: each("R1 ", " R1", "R1\u{a0}", "r1"), amount: 100 }
+  expect contract.record(:payment(again)) fails Refusal.repeated_receipt
+  contract.record(:payment(Payment { receipt: "R11", amount: 100 }))
+}
+
 test "only certificates and payments may come before the signing" {
   var contract = Contract.new(sample_terms(), -20)
   contract.record(:certificate("foundation"))

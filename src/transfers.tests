@@ -15,6 +15,14 @@ test "a resale needs enough of the price paid, and nothing overdue" {
   expect act(edit contract, 201, :resale_to("Ben")) fails Refusal.in_arrears
 }
 
+test "a buyer can't resell to their own name, however it's typed" {
+  var contract = foundation_called()
+  pay(edit contract, 110, 300)
+  contract.record(:resale_to("José"))
+  again = each("José ", "JOSÉ", "Jose\u{301}")
+  expect contract.record(:resale_to(again)) fails Refusal.same_buyer
+}
+
 test "a resale carries over the payments, and each keeps its payer" {
   var contract = foundation_called()
   pay(edit contract, 110, 350)
