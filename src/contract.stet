@@ -1,6 +1,7 @@
 // One contract, as it stands today. `record` is the only way to act on it.
 part defaults, transfers, proofs/contract
 
+import unicode { name_key }
 import ./building { Building }
 import ./calendar { BuyerClock, Day, Days, covers, running_days }
 import ./events { Action, Payment, Refusal, Side }
@@ -73,6 +74,7 @@ pub type Contract {
   // The resales form one chain, from the buyer who signed to the present one.
   claim @buyer == @owner_after(@resales.size)
   claim every at, resale in @resales { resale.from == @owner_after(at) }
+  claim every resale in @resales { name_key(resale.from) != name_key(resale.to) }
 
   // Once a day has come, nothing changes whether it was suspended.
   claim every pub method {

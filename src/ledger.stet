@@ -1,4 +1,5 @@
 // The payment history. It belongs to the contract and not to a buyer, and is only ever added to.
+import unicode { name_key }
 import ./calendar { Day }
 import ./events { Refusal }
 import ./money { Money, PositiveMoney }
@@ -12,10 +13,12 @@ pub type Ledger {
 }
   claim @total.units == @entries.sum(entry => entry.amount.units)
 
-  // No receipt is entered twice.
+  // No receipt is entered twice, however it's typed.
   claim every entry in @entries { @receipts.has(entry.receipt) }
   claim every later in 0..@entries.size {
-    every earlier in 0..later { @entries[earlier].receipt != @entries[later].receipt }
+    every earlier in 0..later {
+      name_key(@entries[earlier].receipt) != name_key(@entries[later].receipt)
+    }
   }
 
 pub fn Ledger.new() -> Ledger { Ledger {} }
