@@ -41,6 +41,8 @@ SPEC.md is a brief, so these were decided here. The owner may want them otherwis
   by an agreed delay. That's so even after the time to cure, until the other side cancels.
 - A resale to the current buyer is refused. After a resale, payments keep their payer's name, a notice
   to the developer still stands, and any refund goes to the new buyer.
+- Receipts, and buyers' names, are the same if they differ only in case, in spaces at either end, or
+  in how an accent is encoded. A milestone has to be named exactly as in the terms.
 - A handover needs the whole price, even if an installment is dated later.
 - Only certificates and payments may be dated before the signing.
 - Every event after a cancellation or a handover is refused, even a payment or a certificate.

@@ -9,12 +9,12 @@ pub data Entry { on: Day, payer: Text, receipt: Text, amount: PositiveMoney }
 pub type Ledger {
   pub readonly entries: List<Entry> = [],
   pub readonly total: Money = 0,
-  receipts: Set<Text> = Set(),
+  receipts: Set<Text> = Set(),  // The `name_key` of each.
 }
   claim @total.units == @entries.sum(entry => entry.amount.units)
 
   // No receipt is entered twice, however it's typed.
-  claim every entry in @entries { @receipts.has(entry.receipt) }
+  claim every entry in @entries { @receipts.has(name_key(entry.receipt)) }
   claim every later in 0..@entries.size {
     every earlier in 0..later {
       name_key(@entries[earlier].receipt) != name_key(@entries[later].receipt)
@@ -27,9 +27,10 @@ pub fn Ledger.add(edit self, take entry: Entry) {
   claim if succeeds { @entries == old @entries + [old entry] } else { identical(self, old self) }
 
   // A payment that was entered twice would also be refunded twice.
-  if @receipts.has(entry.receipt) { fail Refusal.repeated_receipt }
+  receipt = name_key(entry.receipt)
+  if @receipts.has(receipt) { fail Refusal.repeated_receipt }
   total = @total.checked_add(entry.amount) else fail Refusal.total_too_large
   @total = total
-  @receipts.add(entry.receipt)
+  @receipts.add(receipt)
   @entries.push(entry)
 }

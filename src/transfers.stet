@@ -22,7 +22,7 @@ pub fn Contract.resale_refusal(self) -> Refusal? {
 // The new buyer steps into the old one's place, with the same payments, deadlines and notices.
 fn Contract.resell(edit self, to: Str) {
   if @resale_refusal() is some(refusal) { fail refusal }
-  if to == @buyer { fail Refusal.same_buyer }
+  if name_key(to) == name_key(@buyer) { fail Refusal.same_buyer }
   @resales.push(Resale { on: @today(), from: @buyer, to })
   @buyer = to
 }
