@@ -59,12 +59,12 @@ A developer can't give notice of default or cancel during a suspension, or while
 [NOTES.md](NOTES.md) has the finer rules, and the questions that the brief left open.
 
 ## The library
-Only src/main.stet reads or writes anything. From another module in src/:
+The library reads and writes nothing. Add it to a project with `stet add DIR gallery/offplan`, where
+DIR is this folder. [offplan.stet](offplan.stet) lists what it offers.
 
 ```stet
 import json
-import ./calendar { Day }
-import ./sale { Sale }
+import gallery/offplan { Day, Sale }
 
 // Replays a sale, and then tries to resell it.
 pub fn resell(sale_json: Str, today: Day, new_buyer: Str) -> Text {
@@ -77,8 +77,8 @@ pub fn resell(sale_json: Str, today: Day, new_buyer: Str) -> Text {
 A `Contract` moves on by `advance_to(day)` and `record(action)`. Ask it for `due_now()`,
 `standing(side)` and `settlement(side)`. `resale_refusal()`, `handover_refusal()`,
 `cancellation_refusal(side)`, `default_notice_refusal(side)` and `payment_notice_refusal(milestone)`
-say why an action isn't open, or return none if it is. `schedule.lines(contract)` lists the
-installments.
+say why an action isn't open, or return none if it is. `offplan.lines(contract)` lists the
+installments. `settlement(side)` is always a projection, and what was really settled is in `ending`.
 
 ## What's proved
 These hold for all terms and histories that are accepted. A *running day* is one that isn't suspended.
@@ -90,7 +90,7 @@ These hold for all terms and histories that are accepted. A *running day* is one
 - A due date is the running day on which the installment's time runs out, counting only running days
   from its notice, or from the signing if it's dated. The amount due is exactly what has fallen due
   and isn't paid, or nothing during a suspension or after the contract has ended.
-- `schedule.lines` lists every installment, with a status and a date that are true of it. It shares
+- `lines` lists every installment, with a status and a date that are true of it. It shares
   out what was paid, up to the price, filling the installments in the order in which they fall due.
   What's unpaid of those that are due today or overdue is the amount due. The order of installments
   that tie is only tested.
@@ -147,5 +147,5 @@ Only examples check these.
 - The reason that's given for a refusal, reading JSON, and the printed report.
 - Size: a sale with 1,000 milestones, as many suspensions and 105,000 events takes a few seconds.
 
-Overflow in the arithmetic, a call of `advance_to` that goes back in time, and a call of `due_day` with
-an installment that's dated before the signing, are checked at run time, and panic.
+Overflow in the arithmetic, and a call of `advance_to` that goes back in time, are checked at run time,
+and panic.

@@ -15,7 +15,7 @@ pub fn Stage.days_late(self, today: Day) -> Int {
 // The stages are by milestone name, in the contract's order.
 pub type Building { pub readonly stages: Map<Text, Stage> }
 
-pub fn Building.new(milestones: [Milestone]) -> Building {
+internal fn Building.new(milestones: [Milestone]) -> Building {
   claim every _, stage in result.stages { stage.work is :awaited }
   claim if have_distinct_names(milestones) { result.is_promised_as(milestones) }
 
@@ -31,7 +31,7 @@ pub spec fn Building.work(self, milestone: Str) -> Work {
   if @stages.get(milestone) is some(stage) { stage.work } else { :awaited }
 }
 
-pub fn Building.certify(edit self, milestone: Str, today: Day) {
+internal fn Building.certify(edit self, milestone: Str, today: Day) {
   edit stage = @stages.get(milestone) else fail Refusal.unknown_milestone
   if stage.work is not :awaited { fail Refusal.already_certified }
   stage.work = :certified(today)
@@ -48,7 +48,7 @@ pub fn Building.call_refusal(self, milestone: Str) -> Refusal? {
 }
 
 // Records the notice that calls for a milestone's installments.
-pub fn Building.call(edit self, milestone: Str, today: Day) {
+internal fn Building.call(edit self, milestone: Str, today: Day) {
   require @call_refusal(milestone) is none
 
   if edit @stages.get(milestone) is some(stage) and stage.work is :certified(day) {
@@ -57,7 +57,7 @@ pub fn Building.call(edit self, milestone: Str, today: Day) {
 }
 
 // Moves the promised day of this milestone, and of every one after it.
-pub fn Building.postpone(edit self, milestone: Str, days: Days) {
+internal fn Building.postpone(edit self, milestone: Str, days: Days) {
   claim fails == not (old @stages).has(milestone)
   claim if succeeds { @is_postponed_from(old self, milestone, days) }
 

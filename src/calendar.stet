@@ -52,10 +52,10 @@ pub type BuyerClock {
     every earlier in 0..later { @suspensions[earlier].last < @suspensions[later].first }
   }
 
-pub fn BuyerClock.new(today: Day) -> BuyerClock { BuyerClock { today } }
+internal fn BuyerClock.new(today: Day) -> BuyerClock { BuyerClock { today } }
 
 // Moves on to `day`. Of the days that this adds, those from `suspended_from` on are suspended.
-pub fn BuyerClock.advance_to(edit self, day: Day, suspended_from: Day?) {
+internal fn BuyerClock.advance_to(edit self, day: Day, suspended_from: Day?) {
   require day >= @today
 
   claim @today == day

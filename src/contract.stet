@@ -7,7 +7,7 @@ import ./calendar { BuyerClock, Day, Days, covers, running_days }
 import ./events { Action, Payment, Refusal, Side }
 import ./ledger { Entry, Ledger }
 import ./money { Money, Settlement, reaches_share, settle, shortfall }
-import ./terms { Installment, Terms }
+import ./terms { Flaw, Installment, Terms }
 
 pub type Contract {
   pub readonly terms: Terms,
@@ -90,8 +90,8 @@ pub type Contract {
 
 pub type Ending = canceled(on: Day, by: Side, settlement: Settlement) | handed_over(on: Day)
 
-// Opens a contract with no history. `today` may be before the signing. Fails with a terms.Flaw.
-pub fn Contract.new(take terms: Terms, today: Day) -> Contract {
+// Opens a contract with no history. `today` may be before the signing.
+pub fn Contract.new(take terms: Terms, today: Day) -> Contract fails Flaw {
   claim if succeeds {
     every day: Int {
       covers(result.clock.suspensions, day) == (day <= Int(today) and result.is_too_late_on(day))
@@ -159,8 +159,8 @@ fn Contract.first_day_too_late(self) -> Day? {
   max(promised.plus(@terms.suspend_after_days), @terms.signed).plus(1)
 }
 
-// Records something that was done today, or fails with a Refusal.
-pub fn Contract.record(edit self, action: Action) {
+// Records something that was done today.
+pub fn Contract.record(edit self, action: Action) fails Refusal {
   claim if fails { identical(self, old self) }
   claim if old @ending is not none { fails }
   claim identical(@terms, old @terms) and @clock == old @clock
@@ -293,7 +293,7 @@ fn Contract.has_installment_at(self, milestone: Str) -> Bool {
 
 // Returns the last day on which an installment is paid on time, or none if it hasn't been
 // triggered.
-pub fn Contract.due_day(self, installment: Installment) -> Day? {
+internal fn Contract.due_day(self, installment: Installment) -> Day? {
   claim if installment.due is :milestone(name) {
     match @building.work(name) {
       :awaited | :certified(_) => result is none

@@ -21,9 +21,9 @@ pub type Ledger {
     }
   }
 
-pub fn Ledger.new() -> Ledger { Ledger {} }
+internal fn Ledger.new() -> Ledger { Ledger {} }
 
-pub fn Ledger.add(edit self, take entry: Entry) {
+internal fn Ledger.add(edit self, take entry: Entry) {
   claim if succeeds { @entries == old @entries + [old entry] } else { identical(self, old self) }
 
   // A payment that was entered twice would also be refunded twice.

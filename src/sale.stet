@@ -4,7 +4,7 @@ import ./calendar { Day }
 import ./contract { Contract }
 import ./events { Action, Event, Refusal }
 import ./ledger { Entry }
-import ./terms { Terms }
+import ./terms { Flaw, Terms }
 
 // The history may be in any order, except that one day's events happen as they're listed.
 pub data Sale { terms: Terms, history: List<Event> = [] }
@@ -18,9 +18,8 @@ RefusedEvent is Shown {
   fn text(self) -> Text { "event {@number}, on {@on}, is refused: {@refusal.message}" }
 }
 
-// Returns the contract as it stands after the events of `day`. Later events aren't looked at. Fails
-// with a terms.Flaw or a RefusedEvent.
-pub fn Sale.replay(self, day: Day) -> Contract {
+// Returns the contract as it stands after the events of `day`. Later events aren't looked at.
+pub fn Sale.replay(self, day: Day) -> Contract fails Flaw | RefusedEvent {
   claim if succeeds { identical(result.terms, @terms) and result.today() <= day }
   claim if succeeds and result.ending is none { result.today() == day }
   claim if succeeds { @vouches_for(result) }

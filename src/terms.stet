@@ -54,8 +54,8 @@ Flaw is Shown {
   }
 }
 
-// Fails with a Flaw if these terms contradict themselves.
-pub fn Terms.check(self) {
+// Fails if these terms contradict themselves.
+pub fn Terms.check(self) fails Flaw {
   claim if succeeds { have_distinct_names(@milestones) }
   claim if succeeds { @installments.sum(each => each.amount.units) == @price.units }
 

@@ -19,6 +19,17 @@ fn resell_on(date: Str, buyer: Str) -> Text {
 
 expect resell_on("2026-07-01", "Cy") == "Cy takes over 120000.00 in payments"
 expect resell_on("2027-01-08", "Cy") == "the buyer has overdue installments"
+
+test "a caller can ask where the contract stands" {
+  day = Day.read("2027-01-08") else panic("that's a date")
+  contract = json.decode_strict<Sale>(sale).replay(day)
+  expect contract.due_now() == 64_999.50
+  expect contract.standing(:buyer) == :under_notice(day.plus(26))
+  expect contract.cancellation_refusal(:developer) == :time_to_cure
+  expect contract.settlement(:developer).retained == 40_000
+  expect offplan.lines(contract)[2].status == :overdue(day.plus(-28))
+  expect offplan.buyer_days_late(contract) == 28
+}
 END
 
 stet test src/example.stet
