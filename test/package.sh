@@ -19,6 +19,7 @@ fn resell_on(date: Str, buyer: Str) -> Text {
 
 expect resell_on("2026-07-01", "Cy") == "Cy takes over 120000.00 in payments"
 expect resell_on("2027-01-08", "Cy") == "the buyer has overdue installments"
+expect resell_on("2026-07-01", " ") == "the new buyer needs a name"
 
 test "a caller can ask where the contract stands" {
   day = Day.read("2027-01-08") else panic("that's a date")
