@@ -64,12 +64,13 @@ DIR is this folder. [offplan.stet](offplan.stet) lists what it offers.
 
 ```stet
 import json
-import gallery/offplan { Day, Sale }
+import gallery/offplan { Day, Name, Sale }
 
 // Replays a sale, and then tries to resell it.
 pub fn resell(sale_json: Str, today: Day, new_buyer: Str) -> Text {
+  buyer = Name.of(new_buyer) else return "the new buyer needs a name"
   var contract = json.decode_strict<Sale>(sale_json).replay(today)
-  contract.record(:resale_to(new_buyer)) catch refusal { return refusal.message }
+  contract.record(:resale_to(buyer)) catch refusal { return refusal.message }
   "{contract.buyer} takes over {contract.ledger.total} in payments"
 }
 ```
@@ -147,5 +148,6 @@ Only examples check these.
 - The reason that's given for a refusal, reading JSON, and the printed report.
 - Size: a sale with 1,000 milestones, as many suspensions and 105,000 events takes a few seconds.
 
-Overflow in the arithmetic, and a call of `advance_to` that goes back in time, are checked at run time,
-and panic.
+Overflow in the arithmetic, a call of `advance_to` that goes back in time, and a name or an amount that
+doesn't fit its type are checked at run time, and panic. So check what people type with `Name.of` or
+`PositiveMoney.of`, as the example does. Reading JSON checks it for you.
