@@ -115,6 +115,11 @@ These hold for all terms and histories that are accepted. A *running day* is one
   whether it was suspended.
 - On a suspended day nothing is due, and the developer's notice of default or cancellation is refused.
 
+**Defaults**
+- A notice to the developer covers just the work that's past its grace period that day. Nothing is
+  added to it later, and work leaves it only when it's certified or back within its grace period.
+- A notice to the buyer stands unchanged until what it demanded is paid.
+
 **Endings**
 - A developer never cancels unless it gave notice more than `cure_days` running days before, nor a
   buyer unless they gave notice more than `cure_days` calendar days before. Some of the money or work
@@ -134,7 +139,7 @@ A separate day-by-day model checks the following, as do examples. It's compared 
 the histories begin before the signing.
 
 - That a fair action is accepted, when a default begins, the exact arrears and days late, what a notice
-  of default covers, and when a resale is open.
+  to the buyer demands, and when a resale is open.
 - That a replay carries out each event once, in its turn. The sorting is proved, but not that a replay
   loses no certificate, notice, agreed delay or ending, or puts each payment on the right side of a
   resale.

@@ -219,6 +219,21 @@ pub fn Contract.record(edit self, action: Action) fails Refusal {
     action == :default_notice_by(:buyer) and notice.on == @today()
   }
 
+  // A notice to the developer covers the work that's past its grace period on the day that it's
+  // given. Nothing is added later, and nothing leaves it until it's put right.
+  claim if succeeds {
+    every name: Text {
+      @notice_covers(name)
+        == (@is_past_grace(name)
+          and (action == :default_notice_by(:buyer) or (old self).notice_covers(name)))
+    }
+  }
+
+  // A notice to the buyer stands, as it was given, until what it demanded is paid.
+  claim if old @notice_to_buyer is some(notice) and @ledger.total < notice.total_demanded {
+    @notice_to_buyer == notice
+  }
+
   // Nobody is canceled on until that time is over.
   claim if succeeds and @ending is some(:canceled(day, by, _)) {
     action == :cancellation_by(by) and day == @today() and match by {

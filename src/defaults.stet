@@ -14,6 +14,16 @@ pub type Standing =
 pub data NoticeToBuyer { on: Day, total_demanded: Money }
 pub data NoticeToDeveloper { on: Day, milestones: List<Text> }
 
+spec fn Contract.notice_covers(self, milestone: Str) -> Bool {
+  @notice_to_developer is some(notice) and any name in notice.milestones { name == milestone }
+}
+
+spec fn Contract.is_past_grace(self, milestone: Str) -> Bool {
+  @building.stages.get(milestone) is some(stage)
+    and stage.work is :awaited
+    and Int(@clock.today) - Int(stage.promised) > @terms.developer_default.grace_days
+}
+
 // Returns what's unpaid of the installments that fell due more than `days` running days ago.
 pub fn Contract.arrears(self, days: Days = 0) -> Money {
   claim result.units <= max(0, @demandable_cents(@terms.installments) - @ledger.total.units)
