@@ -118,7 +118,9 @@ These hold for all terms and histories that are accepted. A *running day* is one
 **Defaults**
 - A notice to the developer covers just the work that's past its grace period that day. Nothing is
   added to it later, and work leaves it only when it's certified or back within its grace period.
-- A notice to the buyer stands unchanged until what it demanded is paid.
+- The arrears are exactly what's unpaid of the installments whose time ran out, in running days.
+- A notice to the buyer demands just the installments that are past their grace period, and stands
+  unchanged until those are paid.
 
 **Endings**
 - A developer never cancels unless it gave notice more than `cure_days` running days before, nor a
@@ -138,8 +140,8 @@ A separate day-by-day model checks the following, as do examples. It's compared 
 1,500 random histories, and with `Sale.replay` on 500 shuffled ones, on each of 80 days. About half of
 the histories begin before the signing.
 
-- That a fair action is accepted, when a default begins, the exact arrears and days late, what a notice
-  to the buyer demands, and when a resale is open.
+- That a fair action is accepted, when a default begins, the days late, and
+  when a resale is open.
 - That a replay carries out each event once, in its turn. The sorting is proved, but not that a replay
   loses no certificate, notice, agreed delay or ending, or puts each payment on the right side of a
   resale.

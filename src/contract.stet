@@ -229,6 +229,14 @@ pub fn Contract.record(edit self, action: Action) fails Refusal {
     }
   }
 
+  // A buyer gets a notice only for money that's past its grace period, and it demands no other.
+  claim if succeeds and action == :default_notice_by(:developer) {
+    @notice_to_buyer is some(notice)
+      and notice.on == @today()
+      and notice.total_demanded.units
+        == (old self).cents_overdue(@terms.installments, @terms.buyer_default.grace_days)
+  }
+
   // A notice to the buyer stands, as it was given, until what it demanded is paid.
   claim if old @notice_to_buyer is some(notice) and @ledger.total < notice.total_demanded {
     @notice_to_buyer == notice

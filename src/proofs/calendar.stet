@@ -37,3 +37,15 @@ pub proof fn later_day_counts(spans: [Span], start: Int, end: Int, later: Int) {
 
   if later > end { later_day_counts(spans, start, end, later - 1) }
 }
+
+// A period has the running days of its two parts.
+pub proof fn periods_add_up(spans: [Span], start: Int, middle: Int, end: Int) {
+  decreases end - middle
+
+  claim if start <= middle <= end {
+    running_days(spans, start, end)
+      == running_days(spans, start, middle) + running_days(spans, middle, end)
+  }
+
+  if end > middle { periods_add_up(spans, start, middle, end - 1) }
+}

@@ -14,3 +14,19 @@ pub proof fn fallen_due_from_due_day(contract: Contract, installment: Installmen
     calendar.later_day_counts(contract.clock.suspensions, start, today, Int(day))
   }
 }
+
+// The running days after an installment's due day are those beyond its time to pay.
+proof fn overdue_from_due_day(contract: Contract, installment: Installment, day: Day, days: Days) {
+  require contract.falls_due_on(installment, day)
+
+  spec suspensions = contract.clock.suspensions
+  spec today = Int(contract.clock.today)
+
+  claim contract.is_overdue(installment, days)
+    == (running_days(suspensions, Int(day), today) > days)
+
+  if contract.time_to_pay(installment) is some((start, _)) {
+    calendar.periods_add_up(suspensions, start, Int(day), today)
+    calendar.later_day_counts(suspensions, start, today, Int(day))
+  }
+}
