@@ -122,6 +122,17 @@ These hold for all terms and histories that are accepted. A *running day* is one
 - A notice to the buyer demands just the installments that are past their grace period, and stands
   unchanged until those are paid.
 
+**Open actions**
+
+Each of these is accepted, and its `…_refusal` is none, exactly when the contract is signed, hasn't
+ended, and:
+- for a resale, enough is paid and nothing is overdue. It also has to be to someone else.
+- for a handover, every milestone is certified and the price is paid.
+- for a notice of default, the other side is past its grace period and isn't under notice.
+- for a cancellation, the other side is under notice and its time to cure is over.
+
+The developer's notice and cancellation also need a running day, and the developer not to be in default.
+
 **Endings**
 - A developer never cancels unless it gave notice more than `cure_days` running days before, nor a
   buyer unless they gave notice more than `cure_days` calendar days before. Some of the money or work
@@ -140,8 +151,8 @@ A separate day-by-day model checks the following, as do examples. It's compared 
 1,500 random histories, and with `Sale.replay` on 500 shuffled ones, on each of 80 days. About half of
 the histories begin before the signing.
 
-- That a fair action is accepted, when a default begins, the days late, and
-  when a resale is open.
+- That a fair certificate, payment notice, payment or delay is accepted.
+- The days late, and whether a side that isn't under notice is shown as on time, in grace or in default.
 - That a replay carries out each event once, in its turn. The sorting is proved, but not that a replay
   loses no certificate, notice, agreed delay or ending, or puts each payment on the right side of a
   resale.

@@ -165,6 +165,16 @@ pub fn Contract.record(edit self, action: Action) fails Refusal {
   claim if old @ending is not none { fails }
   claim identical(@terms, old @terms) and @clock == old @clock
 
+  // These are accepted exactly when they're open.
+  claim match action {
+    :default_notice_by(side) => succeeds == (old self).may_give_notice(side)
+    :cancellation_by(side) => succeeds == (old self).may_cancel(side)
+    :resale_to(buyer) =>
+      succeeds == ((old self).may_resell() and name_key(buyer) != name_key(old @buyer))
+    :handover => succeeds == (old self).may_hand_over()
+    :certificate(_) | :payment_notice(_) | :payment(_) | :agreed_delay(_) => true
+  }
+
   // Only a certificate certifies work, and only a payment notice calls for its installments.
   claim every name: Text {
     @building.work(name) == (old self).building.work(name) or match @building.work(name) {
@@ -276,6 +286,8 @@ pub fn Contract.record(edit self, action: Action) fails Refusal {
     :handover => @hand_over()
   }
 }
+
+spec fn Contract.is_in_force(self) -> Bool { @ending is none and @clock.today >= @terms.signed }
 
 // Returns why the contract isn't in force today, or none if it is.
 fn Contract.closed_refusal(self) -> Refusal? {

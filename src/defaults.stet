@@ -106,8 +106,38 @@ fn Contract.notice_standing(self, cure_by: Day) -> Standing {
   if @today() > cure_by { :uncured(cure_by) } else { :under_notice(cure_by) }
 }
 
+spec fn Contract.is_developer_in_default(self) -> Bool {
+  any name, _ in @building.stages { @is_past_grace(name) }
+}
+
+// A developer can't move against a buyer whose duties are suspended, or while in default itself.
+spec fn Contract.may_enforce(self, by: Side) -> Bool {
+  is_barred = covers(@clock.suspensions, Int(@clock.today)) or @is_developer_in_default()
+  @is_in_force() and (by is :buyer or not is_barred)
+}
+
+spec fn Contract.may_give_notice(self, by: Side) -> Bool {
+  @may_enforce(by) and match by {
+    :buyer => @notice_to_developer is none and @is_developer_in_default()
+    :developer => @notice_to_buyer is none
+      and @ledger.total.units < @cents_overdue(@terms.installments, @terms.buyer_default.grace_days)
+  }
+}
+
+spec fn Contract.may_cancel(self, by: Side) -> Bool {
+  @may_enforce(by) and match by {
+    :buyer => @notice_to_developer is some(notice)
+      and Int(@clock.today) - Int(notice.on) > @terms.developer_default.cure_days
+    :developer => @notice_to_buyer is some(notice)
+      and running_days(@clock.suspensions, Int(notice.on), Int(@clock.today))
+        > @terms.buyer_default.cure_days
+  }
+}
+
 // Returns why this side can't act on the other's default at all, or none if it can.
 fn Contract.enforcement_refusal(self, by: Side) -> Refusal? {
+  claim (result is none) == @may_enforce(by)
+
   if @closed_refusal() is some(refusal) { return refusal }
   if by is :buyer { return none }
   if @clock.is_suspended() { return :suspended }
@@ -116,6 +146,8 @@ fn Contract.enforcement_refusal(self, by: Side) -> Refusal? {
 
 // Returns why this side can't give the other a notice of default today, or none if it can.
 pub fn Contract.default_notice_refusal(self, by: Side) -> Refusal? {
+  claim (result is none) == @may_give_notice(by)
+
   if @enforcement_refusal(by) is some(refusal) { return refusal }
   match @standing(by.other()) {
     :on_time | :in_grace => :no_default
@@ -142,7 +174,20 @@ fn Contract.give_default_notice(edit self, by: Side) {
 
 // Returns why this side can't cancel today, or none if it can.
 pub fn Contract.cancellation_refusal(self, by: Side) -> Refusal? {
+  claim (result is none) == @may_cancel(by)
+
   if @enforcement_refusal(by) is some(refusal) { return refusal }
+
+  // If today is a running day, more than `cure_days` of them have passed just when it's after the
+  // last day to cure.
+  proof {
+    if @notice_to_buyer is some(notice)
+        and @buyer_standing() is :under_notice(cure_by) | :uncured(cure_by) {
+      calendar.later_day_counts(@clock.suspensions, Int(notice.on), Int(cure_by), Int(@clock.today))
+      calendar.later_day_counts(@clock.suspensions, Int(notice.on), Int(@clock.today), Int(cure_by))
+    }
+  }
+
   match @standing(by.other()) {
     :on_time | :in_grace => :no_default
     :in_default => :no_notice
@@ -161,17 +206,6 @@ pub fn Contract.settlement(self, by: Side) -> Settlement {
 
 fn Contract.cancel(edit self, by: Side) {
   if @cancellation_refusal(by) is some(refusal) { fail refusal }
-
-  // Today is a running day after the last day to cure, so more than `cure_days` of them have
-  // passed.
-  proof {
-    if @notice_to_buyer is some(notice)
-        and by is :developer
-        and @buyer_standing() is :uncured(cure_by) {
-      calendar.later_day_counts(@clock.suspensions, Int(notice.on), Int(cure_by), Int(@clock.today))
-    }
-  }
-
   @ending = :canceled(@today(), by, @settlement(by))
 }
 

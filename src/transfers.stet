@@ -8,8 +8,16 @@ spec fn Contract.owner_after(self, count: Int) -> Text {
   if @resales.get(count - 1) is some(resale) { resale.to } else { @terms.buyer }
 }
 
+spec fn Contract.may_resell(self) -> Bool {
+  @is_in_force()
+    and @ledger.total.units >= @cents_overdue(@terms.installments, 0)
+    and @ledger.total.units * 10_000 >= @terms.price.units * @terms.resale_percent.units
+}
+
 // Returns why the buyer can't sell the contract on today, or none if they can.
 pub fn Contract.resale_refusal(self) -> Refusal? {
+  claim (result is none) == @may_resell()
+
   if @closed_refusal() is some(refusal) { return refusal }
   if @arrears() > 0 { return :in_arrears }
   if not reaches_share(@ledger.total, @terms.price, @terms.resale_percent) {
@@ -27,8 +35,16 @@ fn Contract.resell(edit self, to: Str) {
   @buyer = to
 }
 
+spec fn Contract.may_hand_over(self) -> Bool {
+  @is_in_force()
+    and @ledger.total >= @terms.price
+    and every _, stage in @building.stages { stage.work is not :awaited }
+}
+
 // Returns why the keys can't be handed over today, or none if they can.
 pub fn Contract.handover_refusal(self) -> Refusal? {
+  claim (result is none) == @may_hand_over()
+
   if @closed_refusal() is some(refusal) { return refusal }
   if @building.oldest_promise() is not none { return :unfinished }
   if @ledger.total < @terms.price { :not_paid_in_full } else { none }
