@@ -100,8 +100,8 @@ These hold for all terms and histories that are accepted. A *running day* is one
 - After `Sale.replay`, the payments listed are just those in the history up to that day, with their
   dates, receipts and amounts, whatever resales came between them. No receipt is listed twice, and the
   amount paid is their sum.
-- On cancellation, actual or projected, the refund and the retained amount add up to that sum. An
-  actual one retains no more than the forfeit, and nothing if the buyer canceled.
+- On cancellation, actual or projected, the refund and the retained amount add up to that sum. A
+  developer who cancels retains just the forfeit, as far as it was paid. A buyer gets everything back.
 - Only a payment changes the payment history, by adding itself to the end, in the buyer's name.
 - Only a resale changes the buyer. It adds its day, seller and buyer to the end of the list of resales,
   and changes nothing else. That list is one chain from the buyer who signed to the present one.

@@ -53,6 +53,7 @@ pub type Contract {
     settlement.refund + settlement.retained == @ledger.total
       and settlement.retained.units * 10_000 <= @terms.price.units * @terms.forfeit_percent.units
       and (by is :developer or settlement.retained == 0)
+      and settlement.retained.units == @cents_retained(by)
   }
 
   // A side that was canceled on had its full time to cure. For the buyer, no suspended day counts.

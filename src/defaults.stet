@@ -197,9 +197,15 @@ pub fn Contract.cancellation_refusal(self, by: Side) -> Refusal? {
   }
 }
 
+spec fn Contract.cents_retained(self, by: Side) -> Int {
+  forfeit = @terms.price.units * @terms.forfeit_percent.units / 10_000
+  if by is :developer { min(forfeit, @ledger.total.units) } else { 0 }
+}
+
 // Returns what each side would keep if this one canceled for the other's default.
 pub fn Contract.settlement(self, by: Side) -> Settlement {
   claim result.refund + result.retained == @ledger.total
+  claim result.retained.units == @cents_retained(by)
 
   settle(@ledger.total, if by is :developer { @terms.forfeit() } else { 0 })
 }
