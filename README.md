@@ -140,6 +140,7 @@ The developer's notice and cancellation also need a running day, and the develop
   last of their `cure_days` running days.
 - A unit that's handed over has all its milestones certified and its price paid.
 - After a replay, any notice of default, cancellation or handover is in the history, with that date.
+  No certificate, payment notice, cancellation or handover up to its day is lost.
 - A contract that has ended has no arrears, no installment that's due or coming, and no side behind.
 - A refused action changes nothing, and nothing changes a contract that has ended.
 
@@ -154,8 +155,7 @@ the histories begin before the signing.
 - That a fair certificate, payment notice, payment or delay is accepted.
 - The days late, and whether a side that isn't under notice is shown as on time, in grace or in default.
 - That a replay carries out each event once, in its turn. The sorting is proved, but not that a replay
-  loses no certificate, notice, agreed delay or ending, or puts each payment on the right side of a
-  resale.
+  loses no notice of default or agreed delay, or puts each payment on the right side of a resale.
 - That a replay stops at an event that couldn't have happened, and says which one.
 - That a new buyer never inherits a notice of default.
 

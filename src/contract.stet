@@ -176,6 +176,9 @@ pub fn Contract.record(edit self, action: Action) fails Refusal {
     :certificate(_) | :payment_notice(_) | :payment(_) | :agreed_delay(_) => true
   }
 
+  // What's accepted takes effect.
+  claim if succeeds { @shows(action, @today()) }
+
   // Only a certificate certifies work, and only a payment notice calls for its installments.
   claim every name: Text {
     @building.work(name) == (old self).building.work(name) or match @building.work(name) {
@@ -285,6 +288,17 @@ pub fn Contract.record(edit self, action: Action) fails Refusal {
     :cancellation_by(side) => @cancel(side)
     :resale_to(buyer) => @resell(buyer)
     :handover => @hand_over()
+  }
+}
+
+// If this is a certificate, a payment notice or an ending, the contract has it, dated `day`.
+pub spec fn Contract.shows(self, action: Action, day: Day) -> Bool {
+  match action {
+    :certificate(name) => @building.work(name) is :certified(on) | :called(on, _) and on == day
+    :payment_notice(name) => @building.work(name) is :called(_, on) and on == day
+    :cancellation_by(side) => @ending is some(:canceled(on, by, _)) and on == day and by == side
+    :handover => @ending is some(:handed_over(on)) and on == day
+    :payment(_) | :agreed_delay(_) | :default_notice_by(_) | :resale_to(_) => true
   }
 }
 

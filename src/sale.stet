@@ -50,12 +50,21 @@ pub fn Sale.replay(self, day: Day) -> Contract fails Flaw | RefusedEvent {
     every event in @history { event.on > day or lists_if_resale(result, event) }
   }
 
+  // No certificate, payment notice or ending is lost.
+  claim if succeeds {
+    every event in @history { event.on > day or result.shows(event.action, event.on) }
+  }
+
   order = @order_up_to(day)
   var contract = Contract.new(@terms, if order.first() is some(at) { @history[at].on } else { day })
   for done, at in order {
     invariant identical(contract.terms, @terms) and @vouches_for(contract)
     invariant @vouches_for_resales(contract) and @vouches_for_ending(contract)
     invariant every place in order[..done] { lists_if_resale(contract, @history[place]) }
+    invariant every place in order[..done] {
+      contract.shows(@history[place].action, @history[place].on)
+    }
+
     invariant contract.ledger.total.units == order[..done].sum(place => @cents_at(place))
     invariant every place in order[..done] {
       if @history[place].action is :payment(_) {
