@@ -25,6 +25,7 @@ proof fn overdue_from_due_day(contract: Contract, installment: Installment, day:
   claim contract.is_overdue(installment, days)
     == (running_days(suspensions, Int(day), today) > days)
 
+  // The count splits at the due day. If that's still ahead, the time to pay isn't used up.
   if contract.time_to_pay(installment) is some((start, _)) {
     calendar.periods_add_up(suspensions, start, Int(day), today)
     calendar.later_day_counts(suspensions, start, today, Int(day))
