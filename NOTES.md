@@ -12,12 +12,21 @@ SPEC.md is a brief, so these were decided here. The owner may want them otherwis
 - **Does an agreed delay work backward?** No. Days that were already suspended stay suspended, so
   agreeing to a delay never makes a buyer late for the past.
 - **May a buyer simply withdraw?** No. The only ground for canceling is the other side's default.
+- **Does lateness from before the signing count?** Yes. If a milestone's promised date is long past,
+  the developer is shown in default even before the signing, and can be given notice on that day. A
+  deposit dated that day is still due, since a suspension starts only on the next. Such terms could be
+  refused instead, or lateness counted from the signing.
+- **What about money that arrives after a cancellation?** It's refused, so there's no report until
+  it's taken out of the history, and then it's in no refund. It could be added to the refund instead.
+- **Is the same agreed delay twice on one day a slip?** It's taken as two delays, and can hide a
+  suspension. The second could be refused instead, or delays given a reference, as payments are.
 
 ## Rules that must always hold
 1. I'm never asked for a milestone installment before the work is certified and I've had notice.
 2. A resale carries over the payment history exactly.
 3. On cancellation, the refund and the retained amount add up to what was paid.
-4. While building is too far behind, I owe nothing, and the developer can't move against me.
+4. While building is too far behind after the signing day, I owe nothing, and the developer can't
+   move against me.
 5. Nobody cancels on me unless I was given notice, had my full time to cure, and didn't.
 6. The keys are handed over only when all the work is certified and the whole price is paid.
 7. An entry that's refused changes nothing, and a contract that has ended stays as it ended.
@@ -33,6 +42,8 @@ SPEC.md is a brief, so these were decided here. The owner may want them otherwis
 - A day is judged as it begins, so the day of the certificate or delay that ends a suspension is
   still suspended. The signing day never is.
 - Nothing falls due on a suspended day. A payment notice may be given then, and its time starts after.
+- A deadline that's still ahead assumes that no later day is suspended, so it moves daily during a
+  suspension.
 - A buyer who was late before a suspension is still that late after it, and can't resell meanwhile.
 - Milestones may be certified in any order. The developer is as late as the oldest uncertified one.
 - A notice of default covers only what was past its grace period that day. Anything later needs a new

@@ -24,8 +24,8 @@ actions and settlements.
     Suspended     the buyer's duties, from 2026-11-16 through 2026-11-25
 
 With no file, it reads standard input. It exits with 1 if the terms contradict themselves or an event
-couldn't have happened, with 2 if the options or the input can't be read, and with 3 if output was
-lost.
+couldn't have happened, with 2 if the options or the input can't be read, and with 3 if the report
+can't be written. If a pipe's reader has gone, it exits with 141, as other commands do.
 
 ## The input
 [examples/12b.json](examples/12b.json) has every term, and all of them are required. Amounts and
@@ -91,10 +91,10 @@ These hold for all terms and histories that are accepted. A *running day* is one
 - A due date is the running day on which the installment's time runs out, counting only running days
   from its notice, or from the signing if it's dated. The amount due is exactly what has fallen due
   and isn't paid, or nothing during a suspension or after the contract has ended.
-- `lines` lists every installment, with a status and a date that are true of it. It shares
-  out what was paid, up to the price, filling the installments in the order in which they fall due.
-  What's unpaid of those that are due today or overdue is the amount due. The order of installments
-  that tie is only tested.
+- `lines` lists every installment, with a status and a date that are true of it. It shares out what
+  was paid, up to the price, filling the installments in the order in which they fall due. What's
+  unpaid of those that are due today or overdue is the amount due. The order of installments that tie
+  is only tested.
 
 **Payments, resales and refunds**
 - After `Sale.replay`, the payments listed are just those in the history up to that day, with their
@@ -118,7 +118,8 @@ These hold for all terms and histories that are accepted. A *running day* is one
 **Defaults**
 - A notice to the developer covers just the work that's past its grace period that day. Nothing is
   added to it later, and work leaves it only when it's certified or back within its grace period.
-- The arrears are exactly what's unpaid of the installments whose time ran out, in running days.
+- Until the contract ends, the arrears are exactly what's unpaid of the installments that are at least
+  one running day late.
 - A notice to the buyer demands just the installments that are past their grace period, and stands
   unchanged until those are paid.
 
@@ -164,7 +165,9 @@ Only examples check these.
 - Which terms are refused, though it's proved that accepted ones have distinct milestones, and
   installments that add up to the price.
 - The reason that's given for a refusal, reading JSON, and the printed report.
+- That another project can add the library, and run the example above.
 - Size: a sale with 1,000 milestones, as many suspensions and 105,000 events takes a few seconds.
+  If every milestone brings a suspension and a resale, twice as many take eight times as long.
 
 Overflow in the arithmetic, a call of `advance_to` that goes back in time, and a name or an amount that
 doesn't fit its type are checked at run time, and panic. So check what people type with `Name.of` or
