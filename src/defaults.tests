@@ -139,3 +139,18 @@ test "a buyer who has canceled isn't told to cure" {
   act(edit contract, 202, :cancellation_by(:buyer))
   expect contract.standing(:buyer) == :ended
 }
+
+test "a payment that's recorded after a cancellation has its own day, and is all refunded" {
+  var contract = buyer_under_notice()
+  act(edit contract, 146, :cancellation_by(:developer))
+  pay(edit contract, 400, 300)
+  expect contract.ledger.entries.map(entry => Int(entry.on)) == [0, 400]
+
+  // The forfeit is 150, but only 100 had been paid.
+  settled = Settlement { refund: 300, retained: 100 }
+  expect contract.ending == :canceled(146, :developer, settled)
+  expect contract.settlement(:developer) == settled
+  expect schedule.lines(contract).map(line => line.status)
+    == [:paid, :canceled, :canceled, :canceled]
+  expect contract.today() == 146 and contract.clock.suspensions.is_empty()
+}

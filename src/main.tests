@@ -17,6 +17,31 @@ fn run_with_more(events: Str, day: Str) -> CommandResult {
   run_changed(`"developer"}}`, `"developer"}}, ` + events, day)
 }
 
+const small_terms = `
+  {
+    "unit": "3A", "buyer": "Ana", "signed": "2026-01-01", "price": 1000,
+    "milestones": [
+      {"name": "roof", "promised": "2026-03-01"},
+      {"name": "completion", "promised": "2026-06-01"}
+    ],
+    "installments": [
+      {"name": "deposit", "amount": 200, "due": {"on": "2026-01-01"}},
+      {"name": "balance", "amount": 800, "due": {"milestone": "roof"}}
+    ],
+    "days_to_pay": 10, "suspend_after_days": 20,
+    "buyer_default": {"grace_days": 5, "cure_days": 10},
+    "developer_default": {"grace_days": 30, "cure_days": 10},
+    "forfeit_percent": 10, "resale_percent": 30
+  }
+  `
+
+// Runs a sale with the small terms and these events.
+fn run_small(events: Str, day: Str) -> CommandResult {
+  run_command("--on {day}", input: "\{\"terms\": {small_terms}, \"history\": [{events}]}")
+}
+
+fn printed(stdout: Str) -> CommandResult { CommandResult { exit_code: 0, stdout } }
+
 fn refusal(exit_code: u8, message: Str) -> CommandResult {
   CommandResult { exit_code, stderr: "offplan: {message}\n" }
 }
@@ -40,6 +65,135 @@ test "a cancellation and a handover are read" with scenarios {
       .contains("Refund    115,000.50\nRetained  40,000.00\n")
     expect run_with_more(`{"on": "2027-02-04", "action": "handover"}`, "2027-03-01")
       == refusal(1, "event 11, on 2027-02-04, is refused: not all of the work is certified")
+  })
+}
+
+test "a transfer that arrives after a cancellation is refunded" with scenarios {
+  events = `
+    {"on": "2027-02-04", "action": {"cancellation_by": "developer"}},
+    {"on": "2027-02-05", "action": {"payment": {"receipt": "R-400", "amount": 64999.50}}}
+    `
+  with_tool(() => {
+    expect run_with_more(events, "2027-02-10") == printed("""
+      Unit        Harbor Tower 12B
+      Buyer       Ben Okafor
+      Price       400,000.00
+      Paid        220,000.00
+      Canceled    2027-02-04, by the developer
+      Paid since  64,999.50
+      Refund      180,000.00
+      Retained    40,000.00
+
+      Receipt  Date           Amount  Payer
+      R-101    2026-01-15  40,000.00  Ana Reyes
+      R-188    2026-04-10  80,000.00  Ana Reyes
+      R-342    2026-12-11  35,000.50  Ben Okafor
+      R-400    2027-02-05  64,999.50  Ben Okafor
+
+      Resold      From       To
+      2026-06-02  Ana Reyes  Ben Okafor
+
+      """)
+    expect run_with_more(events, "2027-02-04").stdout
+      .contains("by the developer\nRefund    115,000.50\n")
+  })
+}
+
+// The developer retains 60 of a forfeit of 100, and the first late payment would have been a cure.
+const paid_too_late = `
+  {"on": "2026-01-01", "action": {"payment": {"receipt": "R-1", "amount": 60}}},
+  {"on": "2026-01-07", "action": {"default_notice_by": "developer"}},
+  {"on": "2026-01-18", "action": {"cancellation_by": "developer"}},
+  {"on": "2026-01-18", "action": {"payment": {"receipt": "R-2", "amount": 140}}},
+  {"on": "2026-02-01", "action": {"payment": {"receipt": "R-3", "amount": 25.25}}}
+  `
+
+test "late money doesn't make up the forfeit, even on the day of canceling" with scenarios {
+  with_tool(() => {
+    expect run_small(paid_too_late, "2026-02-01") == printed("""
+      Unit        3A
+      Buyer       Ana
+      Price       1,000.00
+      Paid        225.25
+      Canceled    2026-01-18, by the developer
+      Paid since  165.25
+      Refund      165.25
+      Retained    60.00
+
+      Receipt  Date        Amount  Payer
+      R-1      2026-01-01   60.00  Ana
+      R-2      2026-01-18  140.00  Ana
+      R-3      2026-02-01   25.25  Ana
+
+      """)
+  })
+}
+
+test "a repeated receipt or another event is still refused after an ending" with scenarios {
+  again = `, {"on": "2026-02-02", "action": {"payment": {"receipt": "r-2", "amount": 140}}}`
+  certificate = `, {"on": "2026-03-01", "action": {"certificate": "roof"}}`
+  with_tool(() => {
+    expect run_small(paid_too_late + again, "2026-02-02") == refusal(
+      1,
+      "event 6, on 2026-02-02, is refused: a payment with that receipt is already recorded",
+    )
+    expect run_small(paid_too_late + certificate, "2026-03-01")
+      == refusal(1, "event 6, on 2026-03-01, is refused: the contract has ended")
+  })
+}
+
+test "a buyer who canceled gets back what's paid since, up to the report's date" with scenarios {
+  events = `
+    {"on": "2026-01-01", "action": {"payment": {"receipt": "R-1", "amount": 200}}},
+    {"on": "2026-04-01", "action": {"default_notice_by": "buyer"}},
+    {"on": "2026-04-12", "action": {"cancellation_by": "buyer"}},
+    {"on": "2026-05-01", "action": {"payment": {"receipt": "R-2", "amount": 50}}},
+    {"on": "2026-06-01", "action": {"payment": {"receipt": "R-3", "amount": 50}}}
+    `
+  with_tool(() => {
+    expect run_small(events, "2026-05-31") == printed("""
+      Unit        3A
+      Buyer       Ana
+      Price       1,000.00
+      Paid        250.00
+      Canceled    2026-04-12, by the buyer
+      Paid since  50.00
+      Refund      250.00
+      Retained    0.00
+
+      Receipt  Date        Amount  Payer
+      R-1      2026-01-01  200.00  Ana
+      R-2      2026-05-01   50.00  Ana
+
+      """)
+  })
+}
+
+test "a payment after a handover is overpaid" with scenarios {
+  events = `
+    {"on": "2026-01-01", "action": {"payment": {"receipt": "R-1", "amount": 200}}},
+    {"on": "2026-03-01", "action": {"certificate": "roof"}},
+    {"on": "2026-03-05", "action": {"payment": {"receipt": "R-2", "amount": 810}}},
+    {"on": "2026-06-01", "action": {"certificate": "completion"}},
+    {"on": "2026-06-02", "action": "handover"},
+    {"on": "2026-07-01", "action": {"payment": {"receipt": "R-3", "amount": 50}}}
+    `
+  with_tool(() => {
+    expect run_small(events, "2026-07-01") == printed("""
+      Unit         3A
+      Buyer        Ana
+      Price        1,000.00
+      Paid         1,060.00
+      Overpaid     60.00
+      Handed over  2026-06-02
+      Paid since   50.00
+
+      Receipt  Date        Amount  Payer
+      R-1      2026-01-01  200.00  Ana
+      R-2      2026-03-05  810.00  Ana
+      R-3      2026-07-01   50.00  Ana
+
+      """)
   })
 }
 
