@@ -163,7 +163,7 @@ fn Contract.first_day_too_late(self) -> Day? {
 // Records something that was done today.
 pub fn Contract.record(edit self, action: Action) fails Refusal {
   claim if fails { identical(self, old self) }
-  claim if old @ending is not none { fails }
+  claim if old @ending is not none and action is not :payment(_) { fails }
   claim identical(@terms, old @terms) and @clock == old @clock
 
   // These are accepted exactly when they're open.
@@ -174,6 +174,22 @@ pub fn Contract.record(edit self, action: Action) fails Refusal {
       succeeds == ((old self).may_resell() and name_key(buyer) != name_key(old @buyer))
     :handover => succeeds == (old self).may_hand_over()
     :certificate(_) | :payment_notice(_) | :payment(_) | :agreed_delay(_) => true
+  }
+
+  // Money that has arrived is never turned away for the state that the contract is in.
+  claim if action is :payment(payment) {
+    succeeds == (old @ledger).has_room_for(payment.receipt, payment.amount)
+  }
+
+  // Nothing changes how or when a contract ended, or what the developer retains.
+  claim if old @ending is some(ending) {
+    match ending {
+      :canceled(day, by, settlement) => @ending is some(:canceled(day_now, by_now, settlement_now))
+        and day_now == day
+        and by_now == by
+        and settlement_now.retained == settlement.retained
+      :handed_over(_) => @ending == ending
+    }
   }
 
   // What's accepted takes effect.

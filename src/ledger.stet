@@ -13,13 +13,24 @@ pub type Ledger {
 }
   claim @total.units == @entries.sum(entry => entry.amount.units)
 
-  // No receipt is entered twice, however it's typed.
+  // `receipts` has just those of the entries.
   claim every entry in @entries { @receipts.has(name_key(entry.receipt)) }
+  claim every key in @receipts {
+    any entry in @entries { name_key(entry.receipt) == key }
+  }
+
+  // No receipt is entered twice, however it's typed.
   claim every later in 0..@entries.size {
     every earlier in 0..later {
       name_key(@entries[earlier].receipt) != name_key(@entries[later].receipt)
     }
   }
+
+// The receipt is new, and the total can still be counted.
+pub spec fn Ledger.has_room_for(self, receipt: Str, amount: PositiveMoney) -> Bool {
+  @total.units + amount.units <= Int.max_value()
+    and every entry in @entries { name_key(entry.receipt) != name_key(receipt) }
+}
 
 internal fn Ledger.new() -> Ledger { Ledger {} }
 

@@ -25,8 +25,10 @@ data Model {
   jobs: List<Job>,
   debts: List<Debt>,
   buyer: Text,
-  today: Int,
-  paid: Int = 0,
+  today: Int,  // It stops at the ending.
+  days_since_end: Int = 0,
+  paid: Int = 0,  // Before any ending.
+  paid_since_end: Int = 0,
   is_suspended: Bool = false,
   suspended_days: List<Int> = [],
   entries: List<Entry> = [],
@@ -68,7 +70,14 @@ fn Model.unpaid(self, days_late: Int) -> Int {
   max(0, owed.sum(debt => debt.cents) - @paid)
 }
 
+fn Model.date(self) -> Day { Day(@today + @days_since_end) }
+
 fn Model.next_day(edit self) {
+  if @ending is not none {
+    @days_since_end += 1
+    return
+  }
+
   for edit debt in @debts {
     if debt.days_left == 0 and debt.fell_due is none { debt.fell_due = @today }
   }
@@ -110,7 +119,7 @@ fn Model.may_enforce(self, by: Side, trouble: Int) -> Bool {
 }
 
 fn Model.allows(self, action: Action) -> Bool {
-  if @ending is not none { return false }
+  if @ending is not none and action is not :payment(_) { return false }
   if @today < Int(@terms.signed) and action is not :certificate(_) | :payment(_) { return false }
   price = @terms.price.units
   match action {
@@ -130,7 +139,7 @@ fn Model.allows(self, action: Action) -> Bool {
 }
 
 fn Model.apply(edit self, action: Action) {
-  today = Day(@today)
+  today = @date()
   grace = @terms.developer_default.grace_days
   match action {
     :certificate(name) => @jobs[job_named(name)].is_certified = true
@@ -144,8 +153,14 @@ fn Model.apply(edit self, action: Action) {
       }
     }
     :payment(payment) => {
-      @paid += payment.amount.units
-      @demanded -= payment.amount.units
+      if @ending is none {
+        @paid += payment.amount.units
+        @demanded -= payment.amount.units
+      } else {
+        @paid_since_end += payment.amount.units
+      }
+
+      if @ending is some(:canceled(day, by, _)) { @ending = :canceled(day, by, @settlement(by)) }
       @entries.push(Entry {
         on: today,
         payer: @buyer,
@@ -193,7 +208,7 @@ fn Model.standing(self, side: Side) -> Standing {
 fn Model.settlement(self, by: Side) -> Settlement {
   forfeit = @terms.price.units * @terms.forfeit_percent.units / 10_000
   refund = if by is :buyer { @paid } else { max(0, @paid - forfeit) }
-  Settlement { refund: Cash.units(refund), retained: Cash.units(@paid - refund) }
+  Settlement { refund: Cash.units(refund + @paid_since_end), retained: Cash.units(@paid - refund) }
 }
 
 fn Model.unpaid_status(self, debt: Debt) -> Status {
@@ -229,7 +244,8 @@ fn Model.lines(self) -> List<Line> {
 
 fn expect_same(contract: Contract, model: Model) {
   expect contract.today() == Day(model.today)
-  expect contract.buyer == model.buyer and contract.ledger.total.units == model.paid
+  expect contract.buyer == model.buyer
+  expect contract.ledger.total.units == model.paid + model.paid_since_end
   expect contract.ledger.entries == model.entries and contract.resales == model.resales
   expect contract.ending == model.ending
   expect contract.building.stages.map((_, stage) => Int(stage.promised))
@@ -315,20 +331,21 @@ fn random_action(edit rng: random.Rng, terms: Terms, step: Int) -> Action {
 }
 
 test "a contract agrees with the model, whatever is tried" {
-  var accepted = List<Action>(), before_signing = List<Action>()
+  var accepted = List<Action>(), before_signing = List<Action>(), paid_after = List<Ending>()
   for seed in 0..1500 {
     var rng = random.new(u64(seed))
     var model = random_start(edit rng)
     var contract = Contract.new(model.terms, Day(model.today))
     for step in 0..80 {
-      if rng.below(2) == 0 and model.ending is none {
+      if rng.below(2) == 0 {
         for _ in 0..=rng.below(4) { model.next_day() }
-        contract.advance_to(Day(model.today))
+        contract.advance_to(model.date())
         expect_same(contract, model)
       }
 
       action = random_action(edit rng, model.terms, step)
       if model.allows(action) {
+        if model.ending is some(ending) { paid_after.push(ending) }
         contract.record(action)
         model.apply(action)
 
@@ -354,10 +371,15 @@ test "a contract agrees with the model, whatever is tried" {
   for action in rare { expect accepted.count(each => each == action) >= 50 }
   expect before_signing.count(action => action is :certificate(_)) >= 50
   expect before_signing.count(action => action is :payment(_)) >= 50
+
+  // Money comes after each kind of ending too.
+  expect paid_after.count(ending => ending is :handed_over(_)) >= 50
+  for side in Side.all {
+    expect paid_after.count(ending => ending is :canceled(_, by, _) and by == side) >= 50
+  }
 }
 
-// A history that the model allows, and the model at the end of each of its days. After an ending,
-// the days go on but the model doesn't.
+// A history that the model allows, and the model at the end of each of its days.
 data Life { terms: Terms, events: List<Event>, evenings: List<(Day, Model)> }
 
 fn random_life(edit rng: random.Rng) -> Life {
@@ -373,7 +395,7 @@ fn random_life(edit rng: random.Rng) -> Life {
     }
 
     evenings.push((Day(day), model))
-    if model.ending is none { model.next_day() }
+    model.next_day()
   }
 
   Life { terms: model.terms, events, evenings }
