@@ -16,20 +16,20 @@ SPEC.md is a brief, so these were decided here. The owner may want them otherwis
   the developer is shown in default even before the signing, and can be given notice on that day. A
   deposit dated that day is still due, since a suspension starts only on the next. Such terms could be
   refused instead, or lateness counted from the signing.
-- **What about money that arrives after a cancellation?** It's refused, so there's no report until
-  it's taken out of the history, and then it's in no refund. It could be added to the refund instead.
 - **Is the same agreed delay twice on one day a slip?** It's taken as two delays, and can hide a
   suspension. The second could be refused instead, or delays given a reference, as payments are.
 
 ## Rules that must always hold
 1. I'm never asked for a milestone installment before the work is certified and I've had notice.
 2. A resale carries over the payment history exactly.
-3. On cancellation, the refund and the retained amount add up to what was paid.
+3. After a cancellation, the refund and the retained amount add up to all that was paid, whenever it
+   was paid.
 4. While building is too far behind after the signing day, I owe nothing, and the developer can't
    move against me.
 5. Nobody cancels on me unless I was given notice, had my full time to cure, and didn't.
 6. The keys are handed over only when all the work is certified and the whole price is paid.
-7. An entry that's refused changes nothing, and a contract that has ended stays as it ended.
+7. An entry that's refused changes nothing, and a contract that has ended stays as it ended. It
+   still takes payments, but none changes how or when it ended, or what the developer retains.
 
 ## Other rules
 - All periods are in calendar days, with no allowance for weekends. A notice counts from its date.
@@ -56,8 +56,10 @@ SPEC.md is a brief, so these were decided here. The owner may want them otherwis
   in how an accent is encoded. A milestone has to be named exactly as in the terms.
 - A handover needs the whole price, even if an installment is dated later.
 - Only certificates and payments may be dated before the signing.
-- Every event after a cancellation or a handover is refused, even a payment or a certificate.
+- Every event after a cancellation or a handover is refused, except a payment.
 - Once a contract has ended, nothing is due or in arrears, each side's standing is `ended`, and an
-  installment that wasn't paid in full is `canceled`.
+  installment that wasn't paid in full by then is `canceled`, whatever is paid later.
+- A contract that has ended can be advanced to any day from its last one on, even an earlier one than
+  before. Its payments are listed in the order in which they were recorded.
 - One refused event stops the replay, with no report. A payment notice before its certificate is one.
 - A deadline past the calendar's end is shown as "a day after 9999-12-31".

@@ -48,7 +48,7 @@ order, but those of one day happen as they're listed. Events after the report's 
 |-|-|
 | `{"certificate": "roof"}` | once for each milestone |
 | `{"payment_notice": "roof"}` | once, after the certificate, if the milestone has installments |
-| `{"payment": {"receipt": "R-1", "amount": 500}}` | once for each receipt |
+| `{"payment": {"receipt": "R-1", "amount": 500}}` | once for each receipt, even after a cancellation or a handover |
 | `{"agreed_delay": {"milestone": "roof", "days": 30}}` | at any time, and moves that milestone and the later ones |
 | `{"default_notice_by": "buyer"}`, or `"developer"` | when the other side is in default, and not yet under notice |
 | `{"cancellation_by": "buyer"}`, or `"developer"` | when the other side's time to cure is over, and it hasn't cured |
@@ -56,6 +56,11 @@ order, but those of one day happen as they're listed. Events after the report's 
 | `"handover"` | when every milestone is certified, and the price is paid |
 
 A developer can't give notice of default or cancel during a suspension, or while in default itself.
+
+A payment after a cancellation or a handover, even later on the same day, counts in "Paid" and
+"Overpaid", and the report sums such payments in a row, "Paid since". It cures nothing. After a
+cancellation all of it is refunded, even if the developer retained less than the forfeit.
+
 [NOTES.md](NOTES.md) has the finer rules, and the questions that the brief left open.
 
 ## The library
@@ -81,6 +86,10 @@ A `Contract` moves on by `advance_to(day)` and `record(action)`. Ask it for `due
 say why an action isn't open, or return none if it is. `offplan.lines(contract)` lists the
 installments. `settlement(side)` is always a projection, and what was really settled is in `ending`.
 
+Once a contract has ended, `today()` stays on its last day. To record a later payment, call
+`advance_to` with its date as usual, which moves only `calendar_day`. The payment is added to
+`paid_since_end`, and to the refund in `ending` and in `settlement(side)`.
+
 ## What's proved
 These hold for all terms and histories that are accepted. A *running day* is one that isn't suspended.
 
@@ -92,16 +101,19 @@ These hold for all terms and histories that are accepted. A *running day* is one
   from its notice, or from the signing if it's dated. The amount due is exactly what has fallen due
   and isn't paid, or nothing during a suspension or after the contract has ended.
 - `lines` lists every installment, with a status and a date that are true of it. It shares out what
-  was paid, up to the price, filling the installments in the order in which they fall due. What's
-  unpaid of those that are due today or overdue is the amount due. The order of installments that tie
-  is only tested.
+  was paid before any ending, up to the price, filling the installments in the order in which they
+  fall due. What's unpaid of those that are due today or overdue is the amount due. The order of
+  installments that tie is only tested.
 
 **Payments, resales and refunds**
+- A payment is accepted exactly when its receipt is new and the total doesn't overflow, even before
+  the signing or after an ending.
 - After `Sale.replay`, the payments listed are just those in the history up to that day, with their
   dates, receipts and amounts, whatever resales came between them. No receipt is listed twice, and the
   amount paid is their sum.
 - On cancellation, actual or projected, the refund and the retained amount add up to that sum. A
-  developer who cancels retains just the forfeit, as far as it was paid. A buyer gets everything back.
+  developer who cancels retains just the forfeit, as far as it was paid before the ending. A buyer
+  gets everything back.
 - Only a payment changes the payment history, by adding itself to the end, in the buyer's name.
 - Only a resale changes the buyer. It adds its day, seller and buyer to the end of the list of resales,
   and changes nothing else. That list is one chain from the buyer who signed to the present one.
@@ -143,7 +155,10 @@ The developer's notice and cancellation also need a running day, and the develop
 - After a replay, any notice of default, cancellation or handover is in the history, with that date.
   No certificate, payment notice, cancellation or handover up to its day is lost.
 - A contract that has ended has no arrears, no installment that's due or coming, and no side behind.
-- A refused action changes nothing, and nothing changes a contract that has ended.
+- A refused action changes nothing.
+- A contract that has ended refuses every action but a payment. That adds to the payment history, to
+  `paid_since_end` and to any refund, and changes nothing else: not how or when the contract ended,
+  nor what the developer retains.
 
 The proofs begin at a `Sale`, and stop at a `Contract` and its schedule. They don't cover the JSON that
 comes before, or the report that comes after.
@@ -153,10 +168,11 @@ A separate day-by-day model checks the following, as do examples. It's compared 
 1,500 random histories, and with `Sale.replay` on 500 shuffled ones, on each of 80 days. About half of
 the histories begin before the signing.
 
-- That a fair certificate, payment notice, payment or delay is accepted.
+- That a fair certificate, payment notice or delay is accepted.
 - The days late, and whether a side that isn't under notice is shown as on time, in grace or in default.
 - That a replay carries out each event once, in its turn. The sorting is proved, but not that a replay
-  loses no notice of default or agreed delay, or puts each payment on the right side of a resale.
+  loses no notice of default or agreed delay, or puts each payment on the right side of a resale or
+  an ending.
 - That a replay stops at an event that couldn't have happened, and says which one.
 - That a new buyer never inherits a notice of default.
 
@@ -169,6 +185,6 @@ Only examples check these.
 - Size: a sale with 1,000 milestones, as many suspensions and 105,000 events takes a few seconds.
   If every milestone brings a suspension and a resale, twice as many take eight times as long.
 
-Overflow in the arithmetic, a call of `advance_to` that goes back in time, and a name or an amount that
-doesn't fit its type are checked at run time, and panic. So check what people type with `Name.of` or
+Overflow in the arithmetic, a call of `advance_to` with a day before `today()`, and a name or an amount
+that doesn't fit its type are checked at run time, and panic. So check what people type with `Name.of` or
 `PositiveMoney.of`, as the example does. Reading JSON checks it for you.

@@ -19,8 +19,12 @@ pub type Contract {
   pub readonly notice_to_buyer: NoticeToBuyer? = none,
   pub readonly notice_to_developer: NoticeToDeveloper? = none,
   pub readonly ending: Ending? = none,
+  pub readonly paid_since_end: Money = 0,
+  pub readonly calendar_day: Day,  // It goes on after an ending, where `today()` stops.
 }
   claim @terms.installments.sum(each => each.amount.units) == @terms.price.units
+  claim @paid_since_end <= @ledger.total
+  claim if @ending is none { @paid_since_end == 0 and @calendar_day == @clock.today }
 
   // A payment notice is never older than its certificate.
   claim every name: Text {
@@ -40,7 +44,7 @@ pub type Contract {
   }
 
   // A notice of default never outlives the failing that it's about.
-  claim if @notice_to_buyer is some(notice) { @ledger.total < notice.total_demanded }
+  claim if @notice_to_buyer is some(notice) { @cents_before_end() < notice.total_demanded.units }
   claim if @notice_to_developer is some(notice) {
     notice.milestones.size > 0 and every name in notice.milestones {
       @building.stages.get(name) is some(stage)
@@ -68,7 +72,7 @@ pub type Contract {
   }
 
   claim if @ending is some(:handed_over(_)) {
-    @ledger.total >= @terms.price
+    @cents_before_end() >= @terms.price.units
       and every _, stage in @building.stages { stage.work is not :awaited }
   }
 
@@ -85,9 +89,10 @@ pub type Contract {
     }
   }
 
-  // Only `record` changes anything but the clock, so no new public method can get around its
-  // claims.
-  claim every pub method except [record] { identical(self, Contract { ..old self, clock: @clock }) }
+  // Only `record` changes anything but the time, so no new public method can get around its claims.
+  claim every pub method except [record] {
+    identical(self, Contract { ..old self, clock: @clock, calendar_day: @calendar_day })
+  }
 
 pub type Ending = canceled(on: Day, by: Side, settlement: Settlement) | handed_over(on: Day)
 
@@ -103,8 +108,10 @@ pub fn Contract.new(take terms: Terms, today: Day) -> Contract fails Flaw {
   claim if succeeds { result.building.is_promised_as(result.terms.milestones) }
 
   terms.check()
+  start = min(today, terms.signed)
   var contract = Contract {
-    clock: BuyerClock.new(min(today, terms.signed)),
+    clock: BuyerClock.new(start),
+    calendar_day: start,
     building: Building.new(terms.milestones),
     ledger: Ledger.new(),
     buyer: terms.buyer,
@@ -118,13 +125,18 @@ pub fn Contract.new(take terms: Terms, today: Day) -> Contract fails Flaw {
 
 pub fn Contract.today(self) -> Day { @clock.today }
 
+// Returns what was paid toward the price. Money that comes after an ending doesn't count.
+internal fn Contract.paid_before_end(self) -> Money { @ledger.total - @paid_since_end }
+
+pub spec fn Contract.cents_before_end(self) -> Int { @ledger.total.units - @paid_since_end.units }
+
 // Lets time pass, with nothing done by either side. A contract that has ended stays on its last
-// day.
+// day, and `day` only dates the payments that are recorded next.
 pub fn Contract.advance_to(edit self, day: Day) {
   require day >= @today()
 
-  claim identical(self, Contract { ..old self, clock: @clock })
-  claim if @ending is none { @today() == day } else { identical(self, old self) }
+  claim identical(self, Contract { ..old self, clock: @clock, calendar_day: day })
+  claim if @ending is none { @today() == day } else { identical(@clock, old @clock) }
 
   // A new day is suspended exactly when some work that isn't certified is too late.
   claim if @ending is none and day > old @clock.today and day > @terms.signed {
@@ -144,6 +156,7 @@ pub fn Contract.advance_to(edit self, day: Day) {
   }
 
   if @ending is none { @clock.advance_to(day, @first_day_too_late()) }
+  @calendar_day = day
 }
 
 // Building is too far behind on this day, if nothing more is certified or agreed before it.
@@ -160,11 +173,13 @@ fn Contract.first_day_too_late(self) -> Day? {
   max(promised.plus(@terms.suspend_after_days), @terms.signed).plus(1)
 }
 
-// Records something that was done today.
+// Records something that was done today. After an ending, that can only be a payment.
 pub fn Contract.record(edit self, action: Action) fails Refusal {
   claim if fails { identical(self, old self) }
   claim if old @ending is not none and action is not :payment(_) { fails }
-  claim identical(@terms, old @terms) and @clock == old @clock
+  claim identical(@terms, old @terms)
+    and @clock == old @clock
+    and @calendar_day == old @calendar_day
 
   // These are accepted exactly when they're open.
   claim match action {
@@ -192,6 +207,19 @@ pub fn Contract.record(edit self, action: Action) fails Refusal {
     }
   }
 
+  // Money that comes after an ending is counted apart, and cures nothing.
+  claim if succeeds and old @ending is not none and action is :payment(payment) {
+    @paid_since_end.units == old @paid_since_end.units + payment.amount.units
+      and identical(self, Contract {
+        ..old self,
+        ledger: @ledger,
+        paid_since_end: @paid_since_end,
+        ending: @ending,
+      })
+  } else {
+    @paid_since_end == old @paid_since_end
+  }
+
   // What's accepted takes effect.
   claim if succeeds { @shows(action, @today()) }
 
@@ -217,8 +245,14 @@ pub fn Contract.record(edit self, action: Action) fails Refusal {
   claim if action is not :payment(_) { identical(@ledger, old @ledger) }
   claim if succeeds and action is :payment(payment) {
     @ledger.entries
-      == old @ledger.entries
-        + [Entry { on: @today(), payer: @buyer, receipt: payment.receipt, amount: payment.amount }]
+      == old @ledger.entries + [
+        Entry {
+          on: @calendar_day,
+          payer: @buyer,
+          receipt: payment.receipt,
+          amount: payment.amount,
+        },
+      ]
   }
 
   claim if succeeds and action is :resale_to(buyer) {
@@ -273,7 +307,7 @@ pub fn Contract.record(edit self, action: Action) fails Refusal {
   }
 
   // Nobody is canceled on until that time is over.
-  claim if succeeds and @ending is some(:canceled(day, by, _)) {
+  claim if old @ending is none and @ending is some(:canceled(day, by, _)) {
     action == :cancellation_by(by) and day == @today() and match by {
       :developer => @notice_to_buyer is some(notice)
         and Int(day) - Int(notice.on) > @terms.buyer_default.cure_days
@@ -282,9 +316,9 @@ pub fn Contract.record(edit self, action: Action) fails Refusal {
     }
   }
 
-  if @closed_refusal() is some(refusal) {
-    // Work may be certified, and a reservation fee paid, before the buyer signs.
-    if not (refusal is :not_signed and action is :certificate(_) | :payment(_)) { fail refusal }
+  // Money may arrive at any time, and work may be certified before the buyer signs.
+  if @closed_refusal() is some(refusal) and action is not :payment(_) {
+    if not (refusal is :not_signed and action is :certificate(_)) { fail refusal }
   }
 
   today = @today()
@@ -339,16 +373,17 @@ fn Contract.give_payment_notice(edit self, milestone: Str) {
 }
 
 fn Contract.take_payment(edit self, payment: Payment) {
-  require @ending is none
-
   @ledger.add(Entry {
-    on: @today(),
+    on: @calendar_day,
     payer: @buyer,
     receipt: payment.receipt,
     amount: payment.amount,
   })
 
-  if @notice_to_buyer is some(notice) and @ledger.total >= notice.total_demanded {
+  if @ending is not none {
+    @paid_since_end += payment.amount
+    if edit @ending is some(:canceled(_, _, settlement)) { settlement.refund += payment.amount }
+  } else if @notice_to_buyer is some(notice) and @ledger.total >= notice.total_demanded {
     @notice_to_buyer = none
   }
 }

@@ -199,15 +199,17 @@ pub fn Contract.cancellation_refusal(self, by: Side) -> Refusal? {
 
 spec fn Contract.cents_retained(self, by: Side) -> Int {
   forfeit = @terms.price.units * @terms.forfeit_percent.units / 10_000
-  if by is :developer { min(forfeit, @ledger.total.units) } else { 0 }
+  if by is :developer { min(forfeit, @cents_before_end()) } else { 0 }
 }
 
-// Returns what each side would keep if this one canceled for the other's default.
+// Returns what each side would keep if this one canceled for the other's default. Money that
+// came after an ending is always refunded.
 pub fn Contract.settlement(self, by: Side) -> Settlement {
   claim result.refund + result.retained == @ledger.total
   claim result.retained.units == @cents_retained(by)
 
-  settle(@ledger.total, if by is :developer { @terms.forfeit() } else { 0 })
+  forfeit: Money = if by is :developer { @terms.forfeit() } else { 0 }
+  settle(@ledger.total, min(forfeit, @paid_before_end()))
 }
 
 fn Contract.cancel(edit self, by: Side) {

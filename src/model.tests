@@ -243,9 +243,10 @@ fn Model.lines(self) -> List<Line> {
 }
 
 fn expect_same(contract: Contract, model: Model) {
-  expect contract.today() == Day(model.today)
+  expect contract.today() == Day(model.today) and contract.calendar_day == model.date()
   expect contract.buyer == model.buyer
   expect contract.ledger.total.units == model.paid + model.paid_since_end
+  expect contract.paid_since_end.units == model.paid_since_end
   expect contract.ledger.entries == model.entries and contract.resales == model.resales
   expect contract.ending == model.ending
   expect contract.building.stages.map((_, stage) => Int(stage.promised))

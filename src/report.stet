@@ -9,7 +9,8 @@ type Row = List<Text>
 
 pub fn report(contract: Contract) -> Text {
   sections: List<Text> = if contract.ending is some(ending) {
-    [summary(contract, ending_rows(ending)), payments(contract), resales(contract)]
+    rows = ending_rows(ending, contract.paid_since_end)
+    [summary(contract, rows), payments(contract), resales(contract)]
   } else {
     [
       summary(contract, position_rows(contract)),
@@ -39,8 +40,8 @@ fn summary(contract: Contract, more_rows: [Row]) -> Text {
   unicode.format_table(rows, [])
 }
 
-fn ending_rows(ending: Ending) -> List<Row> {
-  match ending {
+fn ending_rows(ending: Ending, paid_since: Money) -> List<Row> {
+  var rows: List<Row> = match ending {
     :handed_over(day) => [["Handed over", "{day}"]]
     :canceled(day, by, settlement) => [
       ["Canceled", "{day}, by the {by.name}"],
@@ -48,6 +49,9 @@ fn ending_rows(ending: Ending) -> List<Row> {
       ["Retained", amount(settlement.retained)],
     ]
   }
+
+  if paid_since > 0 { rows.insert(1, ["Paid since", amount(paid_since)]) }
+  rows
 }
 
 fn position_rows(contract: Contract) -> List<Row> {

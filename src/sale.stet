@@ -22,6 +22,7 @@ RefusedEvent is Shown {
 pub fn Sale.replay(self, day: Day) -> Contract fails Flaw | RefusedEvent {
   claim if succeeds { identical(result.terms, @terms) and result.today() <= day }
   claim if succeeds and result.ending is none { result.today() == day }
+  claim if succeeds { result.calendar_day == day }
   claim if succeeds { @vouches_for(result) }
 
   // What was paid is the sum of the history's payments, whatever resales came between them.
@@ -78,9 +79,19 @@ pub fn Sale.replay(self, day: Day) -> Contract fails Flaw | RefusedEvent {
 
     event = @history[at]
     contract.advance_to(event.on)
+    spec before = contract
     contract.record(event.action) catch refusal {
       fail RefusedEvent { number: at + 1, on: event.on, refusal }
     }
+
+    // After an ending, the event can only be a payment, which leaves the rest as it was.
+    prove before.ending is none
+      or (event.action is :payment(_)
+        and identical(contract.building, before.building)
+        and contract.resales == before.resales)
+    prove @vouches_for(contract) by { cases before.ending is none }
+    prove @vouches_for_resales(contract) by { cases before.ending is none }
+    prove @vouches_for_ending(contract) by { cases before.ending is none }
   }
 
   contract.advance_to(day)

@@ -31,6 +31,18 @@ test "a caller can ask where the contract stands" {
   expect offplan.lines(contract)[2].status == :overdue(day.plus(-28))
   expect offplan.buyer_days_late(contract) == 28
 }
+
+test "a caller can record money that comes after a cancellation" {
+  day = Day.read("2027-02-04") else panic("that's a date")
+  var contract = json.decode_strict<Sale>(sale).replay(day)
+  contract.record(:cancellation_by(:developer))
+  contract.advance_to(day.plus(1))
+  contract.record(:payment(offplan.Payment { receipt: "R-400", amount: 64_999.50 }))
+  expect contract.ledger.entries[3].on == day.plus(1)
+  expect contract.paid_since_end == 64_999.50
+  expect contract.ending
+    == :canceled(day, :developer, offplan.Settlement { refund: 180_000, retained: 40_000 })
+}
 END
 
 stet test src/example.stet
