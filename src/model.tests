@@ -33,6 +33,7 @@ data Model {
   suspended_days: List<Int> = [],
   entries: List<Entry> = [],
   resales: List<Resale> = [],
+  delays_today: List<Delay> = [],
   ending: Ending? = none,
   demanded: Int = 0,  // What's still unpaid of the notice to the buyer.
   buyer_cure_left: Int = 0,
@@ -83,6 +84,7 @@ fn Model.next_day(edit self) {
   }
 
   @today += 1
+  @delays_today.clear()
   @developer_cure_left -= 1
   @is_suspended = @today > Int(@terms.signed) and @is_building_late(@terms.suspend_after_days)
   if @is_suspended {
@@ -129,7 +131,7 @@ fn Model.allows(self, action: Action) -> Bool {
       job.is_certified and not job.is_called and @debts.any(debt => debt.job == job_named(name))
     }
     :payment(payment) => @entries.all(entry => entry.receipt != payment.receipt)
-    :agreed_delay(_) => true
+    :agreed_delay(delay) => not @delays_today.has(delay)
     :default_notice_by(side) => @may_enforce(side, 2)
     :cancellation_by(side) => @may_enforce(side, 4)
     :resale_to(buyer) =>
@@ -168,8 +170,9 @@ fn Model.apply(edit self, action: Action) {
         amount: payment.amount,
       })
     }
-    :agreed_delay(delay) => for at in job_named(delay.milestone)..@jobs.size {
-      @jobs[at].promised += delay.days
+    :agreed_delay(delay) => {
+      for at in job_named(delay.milestone)..@jobs.size { @jobs[at].promised += delay.days }
+      @delays_today.push(delay)
     }
     :default_notice_by(:developer) => {
       @demanded = @unpaid(@terms.buyer_default.grace_days + 1)
@@ -333,6 +336,7 @@ fn random_action(edit rng: random.Rng, terms: Terms, step: Int) -> Action {
 
 test "a contract agrees with the model, whatever is tried" {
   var accepted = List<Action>(), before_signing = List<Action>(), paid_after = List<Ending>()
+  var repeated_delays = 0
   for seed in 0..1500 {
     var rng = random.new(u64(seed))
     var model = random_start(edit rng)
@@ -356,6 +360,11 @@ test "a contract agrees with the model, whatever is tried" {
         if contract.today() < model.terms.signed { before_signing.push(action) }
       } else {
         expect contract.record(action) fails _
+        if model.ending is none
+            and action is :agreed_delay(delay)
+            and model.delays_today.has(delay) {
+          repeated_delays += 1
+        }
       }
 
       expect_same(contract, model)
@@ -372,6 +381,7 @@ test "a contract agrees with the model, whatever is tried" {
   for action in rare { expect accepted.count(each => each == action) >= 50 }
   expect before_signing.count(action => action is :certificate(_)) >= 50
   expect before_signing.count(action => action is :payment(_)) >= 50
+  expect repeated_delays >= 30
 
   // Money comes after each kind of ending too.
   expect paid_after.count(ending => ending is :handed_over(_)) >= 50

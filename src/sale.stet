@@ -56,6 +56,15 @@ pub fn Sale.replay(self, day: Day) -> Contract fails Flaw | RefusedEvent {
     every event in @history { event.on > day or result.shows(event.action, event.on) }
   }
 
+  // The same agreed delay never counts twice, wherever the two stand in the history.
+  claim if succeeds {
+    every at, event in @history {
+      if event.on <= day and event.action is :agreed_delay(_) {
+        every other in 0..@history.size { other == at or @history[other] != event }
+      }
+    }
+  }
+
   order = @order_up_to(day)
   var contract = Contract.new(@terms, if order.first() is some(at) { @history[at].on } else { day })
   for done, at in order {
