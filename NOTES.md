@@ -16,8 +16,6 @@ SPEC.md is a brief, so these were decided here. The owner may want them otherwis
   the developer is shown in default even before the signing, and can be given notice on that day. A
   deposit dated that day is still due, since a suspension starts only on the next. Such terms could be
   refused instead, or lateness counted from the signing.
-- **Is the same agreed delay twice on one day a slip?** It's taken as two delays, and can hide a
-  suspension. The second could be refused instead, or delays given a reference, as payments are.
 
 ## Rules that must always hold
 1. I'm never asked for a milestone installment before the work is certified and I've had notice.
@@ -30,6 +28,7 @@ SPEC.md is a brief, so these were decided here. The owner may want them otherwis
 6. The keys are handed over only when all the work is certified and the whole price is paid.
 7. An entry that's refused changes nothing, and a contract that has ended stays as it ended. It
    still takes payments, but none changes how or when it ended, or what the developer retains.
+8. The same agreed delay never moves a promised date twice.
 
 ## Other rules
 - All periods are in calendar days, with no allowance for weekends. A notice counts from its date.

@@ -49,13 +49,16 @@ order, but those of one day happen as they're listed. Events after the report's 
 | `{"certificate": "roof"}` | once for each milestone |
 | `{"payment_notice": "roof"}` | once, after the certificate, if the milestone has installments |
 | `{"payment": {"receipt": "R-1", "amount": 500}}` | once for each receipt, even after a cancellation or a handover |
-| `{"agreed_delay": {"milestone": "roof", "days": 30}}` | at any time, and moves that milestone and the later ones |
+| `{"agreed_delay": {"milestone": "roof", "days": 30}}` | once for each date, milestone and number of days, and moves that milestone and the later ones |
 | `{"default_notice_by": "buyer"}`, or `"developer"` | when the other side is in default, and not yet under notice |
 | `{"cancellation_by": "buyer"}`, or `"developer"` | when the other side's time to cure is over, and it hasn't cured |
 | `{"resale_to": "Ben"}` | when enough is paid, and nothing is overdue |
 | `"handover"` | when every milestone is certified, and the price is paid |
 
 A developer can't give notice of default or cancel during a suspension, or while in default itself.
+
+A delay that repeats another's date, milestone and days is taken for a slip, and refused. So enter two
+real, equal delays on one day as one, for their sum.
 
 A payment after a cancellation or a handover, even later on the same day, counts in "Paid" and
 "Overpaid", and the report sums such payments in a row, "Paid since". It cures nothing. After a
@@ -122,6 +125,8 @@ These hold for all terms and histories that are accepted. A *running day* is one
 **Delays and suspensions**
 - The promised dates start as the terms give them. Only an agreed delay moves any: that of its
   milestone and those of the later ones, each by just its days.
+- A delay is accepted exactly when the contract is signed, hasn't ended and has that milestone, and no
+  delay with the same date, milestone and days was accepted before. A replay never counts one twice.
 - As a contract moves on, each day that passes is suspended exactly when it's after the signing and
   some uncertified work is more than `suspend_after_days` late. Once a day has come, nothing changes
   whether it was suspended.
@@ -153,7 +158,7 @@ The developer's notice and cancellation also need a running day, and the develop
   last of their `cure_days` running days.
 - A unit that's handed over has all its milestones certified and its price paid.
 - After a replay, any notice of default, cancellation or handover is in the history, with that date.
-  No certificate, payment notice, cancellation or handover up to its day is lost.
+  No certificate, payment notice, delay, cancellation or handover up to its day is lost.
 - A contract that has ended has no arrears, no installment that's due or coming, and no side behind.
 - A refused action changes nothing.
 - A contract that has ended refuses every action but a payment. That adds to the payment history, to
@@ -168,11 +173,10 @@ A separate day-by-day model checks the following, as do examples. It's compared 
 1,500 random histories, and with `Sale.replay` on 500 shuffled ones, on each of 80 days. About half of
 the histories begin before the signing.
 
-- That a fair certificate, payment notice or delay is accepted.
+- That a fair certificate or payment notice is accepted.
 - The days late, and whether a side that isn't under notice is shown as on time, in grace or in default.
 - That a replay carries out each event once, in its turn. The sorting is proved, but not that a replay
-  loses no notice of default or agreed delay, or puts each payment on the right side of a resale or
-  an ending.
+  loses no notice of default, or puts each payment on the right side of a resale or an ending.
 - That a replay stops at an event that couldn't have happened, and says which one.
 - That a new buyer never inherits a notice of default.
 

@@ -4,7 +4,7 @@ part defaults, transfers, proofs/contract
 import unicode { name_key }
 import ./building { Building }
 import ./calendar { BuyerClock, Day, Days, covers, running_days }
-import ./events { Action, Payment, Refusal, Side }
+import ./events { Action, Delay, Payment, Refusal, Side }
 import ./ledger { Entry, Ledger }
 import ./money { Money, Settlement, reaches_share, settle, shortfall }
 import ./terms { Flaw, Installment, Terms }
@@ -20,7 +20,8 @@ pub type Contract {
   pub readonly notice_to_developer: NoticeToDeveloper? = none,
   pub readonly ending: Ending? = none,
   pub readonly paid_since_end: Money = 0,
-  pub readonly calendar_day: Day,  // It goes on after an ending, where `today()` stops.
+  pub readonly calendar_day: Day,     // It goes on after an ending, where `today()` stops.
+  delays: Set<(Day, Delay)> = Set(),  // Each agreed delay, with its day.
 }
   claim @terms.installments.sum(each => each.amount.units) == @terms.price.units
   claim @paid_since_end <= @ledger.total
@@ -188,7 +189,8 @@ pub fn Contract.record(edit self, action: Action) fails Refusal {
     :resale_to(buyer) =>
       succeeds == ((old self).may_resell() and name_key(buyer) != name_key(old @buyer))
     :handover => succeeds == (old self).may_hand_over()
-    :certificate(_) | :payment_notice(_) | :payment(_) | :agreed_delay(_) => true
+    :agreed_delay(delay) => succeeds == (old self).may_agree_to(delay)
+    :certificate(_) | :payment_notice(_) | :payment(_) => true
   }
 
   // Money that has arrived is never turned away for the state that the contract is in.
@@ -239,6 +241,13 @@ pub fn Contract.record(edit self, action: Action) fails Refusal {
     @building.is_postponed_from(old @building, delay.milestone, delay.days)
   } else {
     @building.keeps_promises_of(old @building)
+  }
+
+  // A delay is remembered once it's accepted, whatever comes after it, and no other is.
+  claim every day: Day, delay: Delay {
+    @delays.has((day, delay))
+      == ((old @delays).has((day, delay))
+        or (succeeds and action == :agreed_delay(delay) and day == @today()))
   }
 
   // Only a payment changes the payment history, and a resale changes nothing but the buyer.
@@ -329,7 +338,9 @@ pub fn Contract.record(edit self, action: Action) fails Refusal {
       @notice_to_developer = uncured_part(@notice_to_developer, @building, today, grace_days)
     }
     :agreed_delay(delay) => {
+      if @delays.has((today, delay)) { fail Refusal.repeated_delay }
       @building.postpone(delay.milestone, delay.days)
+      @delays.add((today, delay))
       @notice_to_developer = uncured_part(@notice_to_developer, @building, today, grace_days)
     }
     :payment_notice(milestone) => @give_payment_notice(milestone)
@@ -341,18 +352,26 @@ pub fn Contract.record(edit self, action: Action) fails Refusal {
   }
 }
 
-// If this is a certificate, a payment notice or an ending, the contract has it, dated `day`.
+// If this is a certificate, a payment notice, a delay or an ending, the contract has it, dated
+// `day`.
 pub spec fn Contract.shows(self, action: Action, day: Day) -> Bool {
   match action {
     :certificate(name) => @building.work(name) is :certified(on) | :called(on, _) and on == day
     :payment_notice(name) => @building.work(name) is :called(_, on) and on == day
+    :agreed_delay(delay) => @delays.has((day, delay))
     :cancellation_by(side) => @ending is some(:canceled(on, by, _)) and on == day and by == side
     :handover => @ending is some(:handed_over(on)) and on == day
-    :payment(_) | :agreed_delay(_) | :default_notice_by(_) | :resale_to(_) => true
+    :payment(_) | :default_notice_by(_) | :resale_to(_) => true
   }
 }
 
 spec fn Contract.is_in_force(self) -> Bool { @ending is none and @clock.today >= @terms.signed }
+
+spec fn Contract.may_agree_to(self, delay: Delay) -> Bool {
+  @is_in_force()
+    and @building.stages.has(delay.milestone)
+    and not @delays.has((@clock.today, delay))
+}
 
 // Returns why the contract isn't in force today, or none if it is.
 fn Contract.closed_refusal(self) -> Refusal? {

@@ -123,6 +123,25 @@ test "an agreed delay moves its milestone and the later ones" {
   })) fails Refusal.unknown_milestone
 }
 
+test "an agreed delay is accepted once on a day, whatever comes between" {
+  var contract = sample_contract()
+  delay = Delay { milestone: "foundation", days: 50 }
+  act(edit contract, 10, :agreed_delay(delay))
+  pay(edit contract, 10, 400)
+  contract.record(:resale_to("Ben"))
+  expect act(edit contract, 10, :agreed_delay(delay)) fails Refusal.repeated_delay
+  act(edit contract, 11, :agreed_delay(delay))
+  expect contract.building.stages.values().map(stage => Int(stage.promised)) == [200, 400]
+}
+
+test "a delay that was refused isn't remembered" {
+  var contract = sample_contract()
+  delay = Delay { milestone: "pool", days: 5 }
+  for _ in 0..2 {
+    expect contract.record(:agreed_delay(delay)) fails Refusal.unknown_milestone
+  }
+}
+
 test "an agreed delay ends a suspension, and leaves the past as it was" {
   var contract = sample_contract()
   act(edit contract, 140, :agreed_delay(Delay { milestone: "foundation", days: 20 }))

@@ -38,6 +38,7 @@ pub table Refusal      | message: Str {
   already_called       | "notice was already given for the milestone"
   nothing_to_call      | "no installment is tied to the milestone"
   repeated_receipt     | "a payment with that receipt is already recorded"
+  repeated_delay       | "that delay is already recorded"
   total_too_large      | "the payments add up to more than can be counted"
   suspended            | "the buyer's duties are suspended"
   developer_in_default | "the developer is in default itself"

@@ -51,7 +51,7 @@ pub fn Sale.replay(self, day: Day) -> Contract fails Flaw | RefusedEvent {
     every event in @history { event.on > day or lists_if_resale(result, event) }
   }
 
-  // No certificate, payment notice or ending is lost.
+  // No certificate, payment notice, delay or ending is lost.
   claim if succeeds {
     every event in @history { event.on > day or result.shows(event.action, event.on) }
   }
@@ -73,6 +73,12 @@ pub fn Sale.replay(self, day: Day) -> Contract fails Flaw | RefusedEvent {
     invariant every place in order[..done] { lists_if_resale(contract, @history[place]) }
     invariant every place in order[..done] {
       contract.shows(@history[place].action, @history[place].on)
+    }
+
+    invariant every later in 0..done {
+      if @history[order[later]].action is :agreed_delay(_) {
+        every earlier in 0..later { @history[order[earlier]] != @history[order[later]] }
+      }
     }
 
     invariant contract.ledger.total.units == order[..done].sum(place => @cents_at(place))
