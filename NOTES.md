@@ -1,21 +1,7 @@
 # Notes
 
 ## Open questions
-SPEC.md is a brief, so these were decided here. The owner may want them otherwise.
-
-- **Is there interest or compensation?** None, for late payment or for late building. A refund is
-  never more than was paid, since the refund and the retained amount have to add up to that.
-- **Who wins when both sides are in default?** The buyer. A developer in default can't cancel, while
-  a buyer in default can still cancel for the developer's default, and gets everything back.
-- **Does a suspension move the dated installments too?** Yes, every later one, by the suspension's
-  length. Otherwise several would fall due together on the day that it ended.
-- **Does an agreed delay work backward?** No. Days that were already suspended stay suspended, so
-  agreeing to a delay never makes a buyer late for the past.
-- **May a buyer simply withdraw?** No. The only ground for canceling is the other side's default.
-- **Does lateness from before the signing count?** Yes. If a milestone's promised date is long past,
-  the developer is shown in default even before the signing, and can be given notice on that day. A
-  deposit dated that day is still due, since a suspension starts only on the next. Such terms could be
-  refused instead, or lateness counted from the signing.
+None.
 
 ## Rules that must always hold
 1. I'm never asked for a milestone installment before the work is certified and I've had notice.
@@ -31,6 +17,15 @@ SPEC.md is a brief, so these were decided here. The owner may want them otherwis
 8. The same agreed delay never moves a promised date twice.
 
 ## Other rules
+- There's no interest or compensation, for late payment or for late building.
+- When both sides are in default, the buyer prevails. A developer in default can't cancel, while a
+  buyer in default can still cancel for the developer's default, and gets everything back.
+- A suspension moves every later dated installment too, by the suspension's length.
+- An agreed delay doesn't work backward. Days that were already suspended stay suspended.
+- A buyer can't simply withdraw. The only ground for canceling is the other side's default.
+- Lateness from before the signing counts. If a milestone's promised date is long past, the developer
+  is shown in default even before the signing, and can be given notice on that day. A deposit dated
+  that day is still due, since a suspension starts only on the next.
 - All periods are in calendar days, with no allowance for weekends. A notice counts from its date.
 - An installment is due on its due date, and late from the next day.
 - Payments cover installments in the order in which they fall due, and may be partial or early. What's

@@ -41,6 +41,9 @@ percentages have up to two decimal places.
 | `forfeit_percent` | The share of the price that the developer retains on canceling, as far as it was paid. A buyer who cancels gets everything back. |
 | `resale_percent` | The share of the price that has to be paid before a resale. |
 
+A unit that's sold in a tower that's already late needs the revised dates in its terms. Lateness from
+before the signing counts, so with the original dates the developer may be in default from the start.
+
 Each event in the `history` has a date, `on`, and one of these as its `action`. Events may be in any
 order, but those of one day happen as they're listed. Events after the report's date are left out.
 
@@ -64,7 +67,7 @@ A payment after a cancellation or a handover, even later on the same day, counts
 "Overpaid", and the report sums such payments in a row, "Paid since". It cures nothing. After a
 cancellation all of it is refunded, even if the developer retained less than the forfeit.
 
-[NOTES.md](NOTES.md) has the finer rules, and the questions that the brief left open.
+[NOTES.md](NOTES.md) has the finer rules.
 
 ## The library
 The library reads and writes nothing. Add it to a project with `stet add DIR gallery/offplan`, where
