@@ -104,9 +104,8 @@ pub fn Sale.replay(self, day: Day) -> Contract fails Flaw | RefusedEvent {
       or (event.action is :payment(_)
         and identical(contract.building, before.building)
         and contract.resales == before.resales)
-    prove @vouches_for(contract) by { cases before.ending is none }
-    prove @vouches_for_resales(contract) by { cases before.ending is none }
-    prove @vouches_for_ending(contract) by { cases before.ending is none }
+    prove @vouches_for(contract)
+    prove @vouches_for_ending(contract)
   }
 
   contract.advance_to(day)
