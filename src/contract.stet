@@ -107,6 +107,7 @@ pub fn Contract.new(take terms: Terms, today: Day) -> Contract fails Flaw {
 
   // It starts with the milestones and the promised days that were agreed.
   claim if succeeds { result.building.is_promised_as(result.terms.milestones) }
+  claim if succeeds { result.delays.is_empty() }
 
   terms.check()
   start = min(today, terms.signed)
