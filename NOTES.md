@@ -1,13 +1,15 @@
 # Notes
 
 ## Open questions
-None.
+- Rule 4 says that a buyer owes nothing in a suspension, yet interest from before it bars a resale
+  even then. That's read as "nothing is due or charged", just as earlier arrears outlast a suspension.
+  Is that what's meant?
 
 ## Rules that must always hold
 1. I'm never asked for a milestone installment before the work is certified and I've had notice.
 2. A resale carries over the payment history exactly.
 3. After a cancellation, the refund and the retained amount add up to all that was paid, whenever it
-   was paid.
+   was paid, interest included.
 4. While building is too far behind after the signing day, I owe nothing, and the developer can't
    move against me.
 5. Nobody cancels on me unless I was given notice, had my full time to cure, and didn't.
@@ -15,9 +17,21 @@ None.
 7. An entry that's refused changes nothing, and a contract that has ended stays as it ended. It
    still takes payments, but none changes how or when it ended, or what the developer retains.
 8. The same agreed delay never moves a promised date twice.
+9. I'm never charged interest for a suspended day, or on money that isn't overdue.
+10. Unpaid interest alone never puts me in default.
 
 ## Other rules
-- There's no interest or compensation, for late payment or for late building.
+- Interest and compensation arise only where the terms have `interest`. A late buyer is charged, a
+  late developer credits the buyer, and the two are set against each other.
+- Without `interest` in the terms none is ever owed, so all of a payment goes toward the price,
+  whatever part it names, and a waiver is refused.
+- Terms with interest are refused if it could outgrow what can be counted by the end of 9999.
+- A payment's interest part is judged against what's owed at that moment, that day's interest
+  included. Money that went to interest stays there, even if credit later outgrows the charges, and
+  money that went toward the price never pays interest, even if it's overpaid.
+- An interest part above the amount is refused even after an ending, and ahead of a repeated receipt.
+- A resale to the current buyer is refused for that reason, even if interest is owed.
+- No payment after an ending changes the interest or the compensation.
 - When both sides are in default, the buyer prevails. A developer in default can't cancel, while a
   buyer in default can still cancel for the developer's default, and gets everything back.
 - A suspension moves every later dated installment too, by the suspension's length.
