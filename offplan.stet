@@ -27,6 +27,7 @@ pub type Milestone = terms.Milestone
 pub type Installment = terms.Installment
 pub type Trigger = terms.Trigger
 pub type DefaultTerms = terms.DefaultTerms
+pub type InterestRates = terms.InterestRates
 
 // Where a contract stands.
 pub type Contract = contract.Contract

@@ -9,6 +9,8 @@ pub type Day = distinct Int
 // A period in a contract. The limit is the length of the calendar, from the year 0 to 9999.
 pub type Days = Int where 0 <= it <= 3_652_424
 
+pub const last_day = Day(2_932_896)  // 9999-12-31
+
 pub fn Day.of_date(date: time.Date) -> Day { Day(date.day_number()) }
 
 pub fn Day.plus(self, days: Int) -> Day { self + Day(days) }

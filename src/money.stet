@@ -27,6 +27,15 @@ pub fn reaches_share(part: Money, amount: Money, percent: Percent) -> Bool {
   part >= (amount.mul_div(percent.units, whole, :ceiling) else never)
 }
 
+// Cents, multiplied by the days for which they bore interest.
+pub type CentDays = i128 where it >= 0
+
+// Returns simple interest at a yearly rate, without any fraction of a cent, or none if it's more
+// than can be counted.
+pub fn interest_on(cent_days: CentDays, rate: Percent) -> Money? {
+  Cash.units(try Int.of(cent_days * rate.units / (365 * whole)))
+}
+
 // Returns what's left to pay of `owed`.
 pub fn shortfall(owed: Money, paid: Money) -> Money {
   if owed > paid { owed - paid } else { 0 }

@@ -18,6 +18,7 @@ pub data Terms {
   developer_default: DefaultTerms,
   forfeit_percent: Percent,  // The share of the price that a buyer in default loses.
   resale_percent: Percent,   // The share of the price that has to be paid before a resale.
+  interest: InterestRates? = none,
 }
 
 pub data Milestone { name: Name, promised: Day }
@@ -27,6 +28,9 @@ pub type Trigger = on(Day) | milestone(Name)
 // A side that's more than `grace_days` late is in default. If it's then given notice, it has
 // `cure_days` to catch up before the other side may cancel.
 pub data DefaultTerms { grace_days: Days, cure_days: Days }
+
+// The yearly rates that each side pays for being late.
+pub data InterestRates { buyer_percent: Percent, developer_percent: Percent }
 
 Terms is Json
 
@@ -38,6 +42,7 @@ pub type Flaw =
   | unknown_milestone(installment: Text, milestone: Text)
   | due_before_signing(Text)
   | wrong_total
+  | interest_too_large
 
 Flaw is Shown {
   fn text(self) -> Text {
@@ -50,6 +55,7 @@ Flaw is Shown {
         "\"{installment}\" is due at \"{milestone}\", which isn't a milestone"
       :due_before_signing(name) => "\"{name}\" is due before the contract was signed"
       :wrong_total => "the installments don't add up to the price"
+      :interest_too_large => "the price and its interest could come to more than can be counted"
     }
   }
 }
@@ -85,6 +91,16 @@ pub fn Terms.check(self) fails Flaw {
   }
 
   if unscheduled > 0 { fail Flaw.wrong_total }
+  if not @is_interest_countable() { fail Flaw.interest_too_large }
+}
+
+// Time can't be refused as it passes, so there has to be room for the worst case from the start:
+// the higher rate, on the whole price, to the end of the calendar.
+fn Terms.is_interest_countable(self) -> Bool {
+  rates = @interest else return true
+  cent_days = i128(@price.units) * max(0, calendar.last_day.days_since(@signed))
+  most = money.interest_on(cent_days, max(rates.buyer_percent, rates.developer_percent))
+  most is some(interest) and @price.checked_add(interest) is not none
 }
 
 pub spec fn have_distinct_names(milestones: [Milestone]) -> Bool {

@@ -41,3 +41,31 @@ test "the installments add up to the price, to the cent" {
     terms => terms.installments[3].amount = Cash.units(Int.max_value())
   ) fails Flaw.wrong_total
 }
+
+fn check_price(price: PositiveMoney, signed: Str, rates: InterestRates?) {
+  check_changed(terms => {
+    terms.signed = Day.read(signed) else panic("that's a date")
+    terms.price = price
+    terms.installments = [Installment { name: "all", amount: price, due: :milestone("roof") }]
+    terms.interest = rates
+  })
+}
+
+test "there has to be room for the price and all the interest that it could bear" {
+  rates = each(
+    InterestRates { buyer_percent: 100, developer_percent: 0 },
+    InterestRates { buyer_percent: 0, developer_percent: 100 },
+  )
+  check_price(9_000_000_000_000, "0000-01-01", rates)
+  expect check_price(10_000_000_000_000, "0000-01-01", rates) fails Flaw.interest_too_large
+
+  // In the calendar's last 365 days, the price can only double.
+  half = Cash.units(Int.max_value() / 2)
+  check_price(half, "9998-12-31", rates)
+  expect check_price(half + 0.01, "9998-12-31", rates) fails Flaw.interest_too_large
+}
+
+test "any price is accepted if it bears no interest" {
+  rates = each(none, InterestRates { buyer_percent: 0, developer_percent: 0 })
+  check_price(Cash.units(Int.max_value()), "0000-01-01", rates)
+}
