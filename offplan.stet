@@ -35,6 +35,7 @@ pub type Standing = contract.Standing
 pub type NoticeToBuyer = contract.NoticeToBuyer
 pub type NoticeToDeveloper = contract.NoticeToDeveloper
 pub type Resale = contract.Resale
+pub type Interest = contract.Interest
 pub type Ending = contract.Ending
 pub type Settlement = money.Settlement
 pub type Building = building.Building

@@ -1,12 +1,15 @@
 // One contract, as it stands today. `record` is the only way to act on it.
-part defaults, transfers, proofs/contract
+part defaults, interest, transfers, proofs/contract
 
 import unicode { name_key }
 import ./building { Building }
 import ./calendar { BuyerClock, Day, Days, covers, running_days }
+import ./dues { Dues }
 import ./events { Action, Delay, Payment, Refusal, Side }
 import ./ledger { Entry, Ledger }
-import ./money { Money, Settlement, reaches_share, settle, shortfall }
+import ./money {
+  CentDays, Money, Percent, Settlement, interest_on, reaches_share, settle, shortfall,
+}
 import ./terms { Flaw, Installment, Terms }
 
 pub type Contract {
@@ -22,6 +25,7 @@ pub type Contract {
   pub readonly paid_since_end: Money = 0,
   pub readonly calendar_day: Day,     // It goes on after an ending, where `today()` stops.
   delays: Set<(Day, Delay)> = Set(),  // Each agreed delay, with its day.
+  accrual: Accrual,
 }
   claim @terms.installments.sum(each => each.amount.units) == @terms.price.units
   claim @paid_since_end <= @ledger.total
@@ -90,9 +94,15 @@ pub type Contract {
     }
   }
 
-  // Only `record` changes anything but the time, so no new public method can get around its claims.
+  // Only `record` changes anything but the time and what accrues with it, so no new public method
+  // can get around its claims.
   claim every pub method except [record] {
-    identical(self, Contract { ..old self, clock: @clock, calendar_day: @calendar_day })
+    identical(self, Contract {
+      ..old self,
+      clock: @clock,
+      calendar_day: @calendar_day,
+      accrual: @accrual,
+    })
   }
 
 pub type Ending = canceled(on: Day, by: Side, settlement: Settlement) | handed_over(on: Day)
@@ -117,6 +127,7 @@ pub fn Contract.new(take terms: Terms, today: Day) -> Contract fails Flaw {
     building: Building.new(terms.milestones),
     ledger: Ledger.new(),
     buyer: terms.buyer,
+    accrual: Accrual.new(terms),
     terms,
   }
 
@@ -137,7 +148,13 @@ pub spec fn Contract.cents_before_end(self) -> Int { @ledger.total.units - @paid
 pub fn Contract.advance_to(edit self, day: Day) {
   require day >= @today()
 
-  claim identical(self, Contract { ..old self, clock: @clock, calendar_day: day })
+  claim identical(self, Contract {
+    ..old self,
+    clock: @clock,
+    calendar_day: day,
+    accrual: @accrual,
+  })
+
   claim if @ending is none { @today() == day } else { identical(@clock, old @clock) }
 
   // A new day is suspended exactly when some work that isn't certified is too late.
@@ -157,7 +174,15 @@ pub fn Contract.advance_to(edit self, day: Day) {
       }
   }
 
-  if @ending is none { @clock.advance_to(day, @first_day_too_late()) }
+  if @ending is none {
+    suspended_from = @first_day_too_late()
+    if @terms.interest is not none {
+      @accrual.pass(@running_days_until(day), @late_days_until(day), @ledger.total, @terms.price)
+    }
+
+    @clock.advance_to(day, suspended_from)
+  }
+
   @calendar_day = day
 }
 
@@ -390,6 +415,9 @@ pub fn Contract.payment_notice_refusal(self, milestone: Str) -> Refusal? {
 fn Contract.give_payment_notice(edit self, milestone: Str) {
   if @payment_notice_refusal(milestone) is some(refusal) { fail refusal }
   @building.call(milestone, @today())
+
+  // Even with no days to pay, a notice on a suspended day waits for a running one.
+  @accrual.call(@terms, milestone, max(@terms.days_to_pay, Int(@clock.is_suspended())))
 }
 
 fn Contract.take_payment(edit self, payment: Payment) {

@@ -2,13 +2,13 @@
 // counts down each period. It shares none of Contract's code, and works in cents.
 import random
 import ./calendar { Day }
-import ./contract { Contract, Ending, Resale, Standing }
+import ./contract { Contract, Ending, Interest, Resale, Standing }
 import ./events { Action, Delay, Event, Payment, Side }
 import ./ledger { Entry }
 import ./money { Cash, Hundredths, Settlement }
 import ./sale { RefusedEvent, Sale }
 import ./schedule { Line, Status }
-import ./terms { DefaultTerms, Installment, Milestone, Terms, Trigger }
+import ./terms { DefaultTerms, Installment, InterestRates, Milestone, Terms, Trigger }
 
 data Job {
   promised: Int,
@@ -39,7 +39,12 @@ data Model {
   buyer_cure_left: Int = 0,
   buyer_cure_by: Int = 0,
   developer_cure_left: Int = 0,
+  charged_parts: Int = 0,
+  credited_parts: Int = 0,
 }
+
+// A day's interest on a cent, at a hundredth of a percent, is one part.
+const parts_in_cent = 365 * 100 * 100
 
 fn job_named(name: Str) -> Int { name.to_int() else panic("milestones are named by position") }
 
@@ -87,6 +92,11 @@ fn Model.next_day(edit self) {
   @delays_today.clear()
   @developer_cure_left -= 1
   @is_suspended = @today > Int(@terms.signed) and @is_building_late(@terms.suspend_after_days)
+  rates = @terms.interest else InterestRates { buyer_percent: 0, developer_percent: 0 }
+  if @today > Int(@terms.signed) and @is_building_late(0) {
+    @credited_parts += min(@paid, @terms.price.units) * rates.developer_percent.units
+  }
+
   if @is_suspended {
     @suspended_days.push(@today)
     if @buyer_cure_left > 0 { @buyer_cure_by += 1 }
@@ -95,7 +105,12 @@ fn Model.next_day(edit self) {
 
   @buyer_cure_left -= 1
   for edit debt in @debts { debt.days_left = debt.days_left.map(left => left - 1) }
+  @charged_parts += @unpaid(1) * rates.buyer_percent.units
 }
+
+fn Model.charged(self) -> Int { @charged_parts / parts_in_cent }
+
+fn Model.credited(self) -> Int { @credited_parts / parts_in_cent }
 
 // 0 is on time, 1 in grace, 2 in default, 3 under notice and 4 uncured.
 fn Model.trouble(self, side: Side) -> Int {
@@ -258,6 +273,9 @@ fn expect_same(contract: Contract, model: Model) {
   expect contract.due_now().units == if model.is_suspended { 0 } else { model.unpaid(0) }
   expect contract.arrears().units == model.unpaid(1)
   expect schedule.lines(contract) == model.lines()
+  expect contract.interest()
+    == Interest { charged: Cash.units(model.charged()), credited: Cash.units(model.credited()) }
+
   for side in Side.all {
     expect contract.standing(side) == model.standing(side)
     expect contract.settlement(side) == model.settlement(side)
@@ -275,7 +293,16 @@ fn expect_same(contract: Contract, model: Model) {
   expect suspended_days == model.suspended_days
 }
 
-fn random_terms(edit rng: random.Rng) -> Terms {
+// Amounts that bear interest are larger, so that it isn't all rounded away.
+fn random_amount(edit rng: random.Rng, most: Size, has_interest: Bool) -> Cash {
+  Cash.units((1 + rng.below(most)) * if has_interest { 250 } else { 1 })
+}
+
+fn random_rate(edit rng: random.Rng) -> Hundredths {
+  Hundredths.units(if rng.below(8) == 0 { 10_000 * rng.below(2) } else { rng.below(10_001) })
+}
+
+fn random_terms(edit rng: random.Rng, has_interest: Bool) -> Terms {
   signed = rng.below(41) - 20
 
   // Some buildings are far behind even before the signing.
@@ -293,7 +320,8 @@ fn random_terms(edit rng: random.Rng) -> Terms {
       :milestone("{rng.below(milestones.size)}")
     }
 
-    installments.push(Installment { name: "{at}", amount: Cash.units(1 + rng.below(9)), due })
+    amount = random_amount(edit rng, 9, has_interest)
+    installments.push(Installment { name: "{at}", amount, due })
   }
 
   Terms {
@@ -309,12 +337,20 @@ fn random_terms(edit rng: random.Rng) -> Terms {
     developer_default: DefaultTerms { grace_days: rng.below(8), cure_days: rng.below(6) },
     forfeit_percent: Hundredths.units(rng.below(10_001)),
     resale_percent: Hundredths.units(rng.below(10_001)),
+    interest: if has_interest {
+      InterestRates {
+        buyer_percent: random_rate(edit rng),
+        developer_percent: random_rate(edit rng),
+      }
+    } else {
+      none
+    },
   }
 }
 
 // Half of the histories begin before the signing.
-fn random_start(edit rng: random.Rng) -> Model {
-  terms = random_terms(edit rng)
+fn random_start(edit rng: random.Rng, has_interest: Bool) -> Model {
+  terms = random_terms(edit rng, has_interest)
   Model.new(terms, Int(terms.signed) - if rng.below(2) == 0 { 0 } else { 1 + rng.below(20) })
 }
 
@@ -325,7 +361,10 @@ fn random_action(edit rng: random.Rng, terms: Terms, step: Int) -> Action {
   match rng.below(12) {
     0 => :certificate(milestone)
     1 => :agreed_delay(Delay { milestone, days: rng.below(6) })
-    2 => :payment(Payment { receipt, amount: Cash.units(1 + rng.below(6)) })
+    2 => :payment(Payment {
+      receipt,
+      amount: random_amount(edit rng, 6, terms.interest is not none),
+    })
     3 | 4 => :payment_notice(milestone)
     5..=8 => :default_notice_by(side)
     9 => :cancellation_by(side)
@@ -335,11 +374,12 @@ fn random_action(edit rng: random.Rng, terms: Terms, step: Int) -> Action {
 }
 
 test "a contract agrees with the model, whatever is tried" {
+  has_interest = each(false, true)
   var accepted = List<Action>(), before_signing = List<Action>(), paid_after = List<Ending>()
   var repeated_delays = 0
   for seed in 0..1500 {
     var rng = random.new(u64(seed))
-    var model = random_start(edit rng)
+    var model = random_start(edit rng, has_interest)
     var contract = Contract.new(model.terms, Day(model.today))
     for step in 0..80 {
       if rng.below(2) == 0 {
@@ -393,8 +433,10 @@ test "a contract agrees with the model, whatever is tried" {
 // A history that the model allows, and the model at the end of each of its days.
 data Life { terms: Terms, events: List<Event>, evenings: List<(Day, Model)> }
 
-fn random_life(edit rng: random.Rng) -> Life {
-  var model = random_start(edit rng), events = List<Event>(), evenings = List<(Day, Model)>()
+fn random_life(edit rng: random.Rng, has_interest: Bool) -> Life {
+  var model = random_start(edit rng, has_interest)
+  var events = List<Event>()
+  var evenings = List<(Day, Model)>()
   first = model.today
   for day in first..first + 80 {
     for _ in 0..rng.below(4) {
@@ -424,10 +466,11 @@ fn shuffled(edit rng: random.Rng, events: [Event]) -> List<Event> {
 }
 
 test "a shuffled history is replayed as the model lived it, up to any day" {
+  has_interest = each(false, true)
   var endings = List<Ending>()
   for seed in 0..500 {
     var rng = random.new(u64(seed))
-    life = random_life(edit rng)
+    life = random_life(edit rng, has_interest)
     sale = Sale { terms: life.terms, history: shuffled(edit rng, life.events) }
     for (day, model) in life.evenings { expect_same(sale.replay(day), model) }
     if life.evenings.last() is some((_, model)) and model.ending is some(ending) {
@@ -442,10 +485,11 @@ test "a shuffled history is replayed as the model lived it, up to any day" {
 }
 
 test "an event that the model forbids stops the replay from its day on, and is named" {
+  has_interest = each(false, true)
   var refused = 0
   for seed in 0..500 {
     var rng = random.new(u64(seed))
-    life = random_life(edit rng)
+    life = random_life(edit rng, has_interest)
     evening = 1 + rng.below(life.evenings.size - 1)
     (day, model) = life.evenings[evening]
     wrong = Event { on: day, action: random_action(edit rng, life.terms, life.events.size) }

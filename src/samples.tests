@@ -3,7 +3,7 @@ import ./calendar { Day }
 import ./contract { Contract }
 import ./events { Action, Payment }
 import ./money { PositiveMoney }
-import ./terms { DefaultTerms, Installment, Milestone, Terms }
+import ./terms { DefaultTerms, Installment, InterestRates, Milestone, Terms }
 
 pub fn sample_terms() -> Terms {
   Terms {
@@ -31,6 +31,13 @@ pub fn sample_terms() -> Terms {
 }
 
 pub fn sample_contract() -> Contract { Contract.new(sample_terms(), 0) }
+
+// Each day, 100 is charged 0.10 or credited 0.20.
+pub fn interest_terms() -> Terms {
+  Terms { ..sample_terms(), interest: InterestRates { buyer_percent: 36.5, developer_percent: 73 } }
+}
+
+pub fn interest_contract() -> Contract { Contract.new(interest_terms(), -10) }
 
 pub fn act(edit contract: Contract, day: Day, action: Action) {
   contract.advance_to(day)

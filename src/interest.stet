@@ -1,0 +1,60 @@
+// What lateness costs each side: interest on overdue installments, and credit for late building.
+part of contract
+
+pub data Interest { charged: Money = 0, credited: Money = 0 }
+
+// What has borne interest so far. Nothing is rounded here, so it doesn't matter in what steps the
+// days pass. It stays empty if the terms have no interest.
+type Accrual { dues: Dues, overdue: CentDays = 0, paid_for_late_work: CentDays = 0 }
+
+fn Accrual.new(terms: Terms) -> Accrual {
+  var dues = Dues.new()
+  if terms.interest is none { return Accrual { dues } }
+  for installment in terms.installments {
+    if installment.due is :on(day) { dues.add(installment.amount, day.days_since(terms.signed)) }
+  }
+
+  Accrual { dues }
+}
+
+// Starts the time to pay a milestone's installments, which is this many running days.
+fn Accrual.call(edit self, terms: Terms, milestone: Str, days: Days) {
+  if terms.interest is none { return }
+  for installment in terms.installments {
+    if installment.due is :milestone(name) and name == milestone {
+      @dues.add(installment.amount, days)
+    }
+  }
+}
+
+// Lets days pass, with `paid` paid toward the price throughout. Of those days, `running` aren't
+// suspended, and on `late` some work is past its promised day.
+fn Accrual.pass(edit self, running: Size, late: Size, paid: Money, price: Money) {
+  @overdue += @dues.run(running, paid)
+  @paid_for_late_work += i128(min(paid, price).units) * late
+}
+
+// Returns how many of the coming days, from after the signing through `day`, won't be suspended.
+fn Contract.running_days_until(self, day: Day) -> Size {
+  last = if @first_day_too_late() is some(first) { min(day, first.plus(-1)) } else { day }
+  max(0, last.days_since(max(@today(), @terms.signed)))
+}
+
+// Returns on how many of those days, suspended or not, some work will be past its promised day.
+fn Contract.late_days_until(self, day: Day) -> Size {
+  promised = @building.oldest_promise() else return 0
+  max(0, day.days_since(max(promised, max(@today(), @terms.signed))))
+}
+
+// Returns the interest through today. It's all zero if the terms have none.
+pub fn Contract.interest(self) -> Interest {
+  rates = @terms.interest else return Interest {}
+  Interest {
+    charged: accrued(@accrual.overdue, rates.buyer_percent),
+    credited: accrued(@accrual.paid_for_late_work, rates.developer_percent),
+  }
+}
+
+fn accrued(cent_days: CentDays, rate: Percent) -> Money {
+  interest_on(cent_days, rate) else panic("the terms only leave room for interest through 9999")
+}
