@@ -8,7 +8,7 @@ import ./dues { Dues }
 import ./events { Action, Delay, Payment, Refusal, Side }
 import ./ledger { Entry, Ledger }
 import ./money {
-  CentDays, Money, Percent, Settlement, interest_on, reaches_share, settle, shortfall,
+  Cash, CentDays, Money, Percent, Settlement, interest_on, reaches_share, settle, shortfall,
 }
 import ./terms { Flaw, Installment, Terms }
 
@@ -28,7 +28,7 @@ pub type Contract {
   accrual: Accrual,
 }
   claim @terms.installments.sum(each => each.amount.units) == @terms.price.units
-  claim @paid_since_end <= @ledger.total
+  claim @paid_since_end <= @ledger.toward_price
   claim if @ending is none { @paid_since_end == 0 and @calendar_day == @clock.today }
 
   // A payment notice is never older than its certificate.
@@ -49,7 +49,7 @@ pub type Contract {
   }
 
   // A notice of default never outlives the failing that it's about.
-  claim if @notice_to_buyer is some(notice) { @cents_before_end() < notice.total_demanded.units }
+  claim if @notice_to_buyer is some(notice) { @cents_toward_price() < notice.total_demanded.units }
   claim if @notice_to_developer is some(notice) {
     notice.milestones.size > 0 and every name in notice.milestones {
       @building.stages.get(name) is some(stage)
@@ -77,7 +77,7 @@ pub type Contract {
   }
 
   claim if @ending is some(:handed_over(_)) {
-    @cents_before_end() >= @terms.price.units
+    @cents_toward_price() >= @terms.price.units
       and every _, stage in @building.stages { stage.work is not :awaited }
   }
 
@@ -139,9 +139,11 @@ pub fn Contract.new(take terms: Terms, today: Day) -> Contract fails Flaw {
 pub fn Contract.today(self) -> Day { @clock.today }
 
 // Returns what was paid toward the price. Money that comes after an ending doesn't count.
-internal fn Contract.paid_before_end(self) -> Money { @ledger.total - @paid_since_end }
+internal fn Contract.price_paid(self) -> Money { @ledger.toward_price - @paid_since_end }
 
-pub spec fn Contract.cents_before_end(self) -> Int { @ledger.total.units - @paid_since_end.units }
+pub spec fn Contract.cents_toward_price(self) -> Int {
+  @ledger.toward_price.units - @paid_since_end.units
+}
 
 // Lets time pass, with nothing done by either side. A contract that has ended stays on its last
 // day, and `day` only dates the payments that are recorded next.
@@ -177,7 +179,12 @@ pub fn Contract.advance_to(edit self, day: Day) {
   if @ending is none {
     suspended_from = @first_day_too_late()
     if @terms.interest is not none {
-      @accrual.pass(@running_days_until(day), @late_days_until(day), @ledger.total, @terms.price)
+      @accrual.pass(
+        @running_days_until(day),
+        @late_days_until(day),
+        @ledger.toward_price,
+        @terms.price,
+      )
     }
 
     @clock.advance_to(day, suspended_from)
@@ -221,7 +228,9 @@ pub fn Contract.record(edit self, action: Action) fails Refusal {
 
   // Money that has arrived is never turned away for the state that the contract is in.
   claim if action is :payment(payment) {
-    succeeds == (old @ledger).has_room_for(payment.receipt, payment.amount)
+    succeeds
+      == (payment.interest <= payment.amount
+        and (old @ledger).has_room_for(payment.receipt, payment.amount))
   }
 
   // Nothing changes how or when a contract ended, or what the developer retains.
@@ -286,6 +295,7 @@ pub fn Contract.record(edit self, action: Action) fails Refusal {
           payer: @buyer,
           receipt: payment.receipt,
           amount: payment.amount,
+          interest: min(payment.interest, (old self).interest_owed()),
         },
       ]
   }
@@ -337,7 +347,7 @@ pub fn Contract.record(edit self, action: Action) fails Refusal {
   }
 
   // A notice to the buyer stands, as it was given, until what it demanded is paid.
-  claim if old @notice_to_buyer is some(notice) and @ledger.total < notice.total_demanded {
+  claim if old @notice_to_buyer is some(notice) and @ledger.toward_price < notice.total_demanded {
     @notice_to_buyer == notice
   }
 
@@ -421,17 +431,20 @@ fn Contract.give_payment_notice(edit self, milestone: Str) {
 }
 
 fn Contract.take_payment(edit self, payment: Payment) {
+  if payment.interest > payment.amount { fail Refusal.interest_over_amount }
+  interest = min(payment.interest, @interest_owed())
   @ledger.add(Entry {
     on: @calendar_day,
     payer: @buyer,
     receipt: payment.receipt,
     amount: payment.amount,
+    interest,
   })
 
   if @ending is not none {
     @paid_since_end += payment.amount
     if edit @ending is some(:canceled(_, _, settlement)) { settlement.refund += payment.amount }
-  } else if @notice_to_buyer is some(notice) and @ledger.total >= notice.total_demanded {
+  } else if @notice_to_buyer is some(notice) and @ledger.toward_price >= notice.total_demanded {
     @notice_to_buyer = none
   }
 }
@@ -514,16 +527,16 @@ fn Contract.fallen_due(self) -> Money {
 
 // Returns what the buyer has to pay today.
 pub fn Contract.due_now(self) -> Money {
-  claim result.units <= max(0, @demandable_cents(@terms.installments) - @ledger.total.units)
+  claim result.units <= max(0, @demandable_cents(@terms.installments) - @ledger.toward_price.units)
   claim if @clock.is_suspended() { result == 0 }
   claim if @ending is none and not @clock.is_suspended() {
-    result.units == max(0, @cents_fallen_due(@terms.installments) - @ledger.total.units)
+    result.units == max(0, @cents_fallen_due(@terms.installments) - @ledger.toward_price.units)
   }
 
   claim if @ending is not none { result == 0 }
 
   if @clock.is_suspended() or @ending is not none { return 0 }
-  shortfall(@fallen_due(), @ledger.total)
+  shortfall(@fallen_due(), @ledger.toward_price)
 }
 
 // The most that the buyer could fairly have been asked for by today, out of these installments.

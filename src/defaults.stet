@@ -26,14 +26,14 @@ spec fn Contract.is_past_grace(self, milestone: Str) -> Bool {
 
 // Returns what's unpaid of the installments that fell due more than `days` running days ago.
 pub fn Contract.arrears(self, days: Days = 0) -> Money {
-  claim result.units <= max(0, @demandable_cents(@terms.installments) - @ledger.total.units)
+  claim result.units <= max(0, @demandable_cents(@terms.installments) - @ledger.toward_price.units)
   claim if @ending is not none { result == 0 }
   claim if @ending is none {
-    result.units == max(0, @cents_overdue(@terms.installments, days) - @ledger.total.units)
+    result.units == max(0, @cents_overdue(@terms.installments, days) - @ledger.toward_price.units)
   }
 
   if @ending is not none { return 0 }
-  shortfall(@fallen_due_over(days), @ledger.total)
+  shortfall(@fallen_due_over(days), @ledger.toward_price)
 }
 
 fn Contract.fallen_due_over(self, days: Days) -> Money {
@@ -120,7 +120,8 @@ spec fn Contract.may_give_notice(self, by: Side) -> Bool {
   @may_enforce(by) and match by {
     :buyer => @notice_to_developer is none and @is_developer_in_default()
     :developer => @notice_to_buyer is none
-      and @ledger.total.units < @cents_overdue(@terms.installments, @terms.buyer_default.grace_days)
+      and @ledger.toward_price.units
+        < @cents_overdue(@terms.installments, @terms.buyer_default.grace_days)
   }
 }
 
@@ -199,7 +200,7 @@ pub fn Contract.cancellation_refusal(self, by: Side) -> Refusal? {
 
 spec fn Contract.cents_retained(self, by: Side) -> Int {
   forfeit = @terms.price.units * @terms.forfeit_percent.units / 10_000
-  if by is :developer { min(forfeit, @cents_before_end()) } else { 0 }
+  if by is :developer { min(forfeit, @ledger.total.units - @paid_since_end.units) } else { 0 }
 }
 
 // Returns what each side would keep if this one canceled for the other's default. Money that
@@ -209,7 +210,7 @@ pub fn Contract.settlement(self, by: Side) -> Settlement {
   claim result.retained.units == @cents_retained(by)
 
   forfeit: Money = if by is :developer { @terms.forfeit() } else { 0 }
-  settle(@ledger.total, min(forfeit, @paid_before_end()))
+  settle(@ledger.total, min(forfeit, @ledger.total - @paid_since_end))
 }
 
 fn Contract.cancel(edit self, by: Side) {

@@ -1,7 +1,7 @@
 // What can happen in the life of a contract, and why it might be refused.
 import json { Json }
 import ./calendar { Day, Days }
-import ./money { PositiveMoney }
+import ./money { Money, PositiveMoney }
 import ./terms { Name }
 
 pub data Event { on: Day, action: Action }
@@ -22,7 +22,8 @@ pub fn Side.other(self) -> Side {
   if self is :buyer { :developer } else { :buyer }
 }
 
-pub data Payment { receipt: Name, amount: PositiveMoney }
+// `interest` is how much of the amount is meant for interest.
+pub data Payment { receipt: Name, amount: PositiveMoney, interest: Money = 0 }
 
 // Both sides agree to move this milestone, and every one after it.
 pub data Delay { milestone: Name, days: Days }
@@ -40,6 +41,7 @@ pub table Refusal      | message: Str {
   repeated_receipt     | "a payment with that receipt is already recorded"
   repeated_delay       | "that delay is already recorded"
   total_too_large      | "the payments add up to more than can be counted"
+  interest_over_amount | "the interest is more than the payment"
   suspended            | "the buyer's duties are suspended"
   developer_in_default | "the developer is in default itself"
   no_default           | "the other side isn't in default"

@@ -1,7 +1,10 @@
 // What lateness costs each side: interest on overdue installments, and credit for late building.
 part of contract
 
-pub data Interest { charged: Money = 0, credited: Money = 0 }
+pub data Interest { charged: Money = 0, credited: Money = 0, paid: Money = 0 }
+
+// The buyer owes interest if this is above zero.
+pub fn Interest.balance(self) -> Cash { @charged - @paid - @credited }
 
 // What has borne interest so far. Nothing is rounded here, so it doesn't matter in what steps the
 // days pass. It stays empty if the terms have no interest.
@@ -52,9 +55,15 @@ pub fn Contract.interest(self) -> Interest {
   Interest {
     charged: accrued(@accrual.overdue, rates.buyer_percent),
     credited: accrued(@accrual.paid_for_late_work, rates.developer_percent),
+    paid: @ledger.total - @ledger.toward_price,
   }
 }
 
 fn accrued(cent_days: CentDays, rate: Percent) -> Money {
   interest_on(cent_days, rate) else panic("the terms only leave room for interest through 9999")
+}
+
+// Returns the interest that the buyer has to pay or have waived. An ending has settled it.
+pub fn Contract.interest_owed(self) -> Money {
+  if @ending is none { max(0, @interest().balance()) } else { 0 }
 }

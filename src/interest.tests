@@ -1,6 +1,6 @@
 import ./calendar { Day }
 import ./contract { Contract, Interest }
-import ./events { Delay }
+import ./events { Delay, Refusal }
 import ./samples { act, interest_contract, interest_terms, pay, sample_contract }
 
 fn interest_through(edit contract: Contract, day: Day) -> Interest {
@@ -64,4 +64,46 @@ test "terms without interest have none" {
   var contract = sample_contract()
   pay(edit contract, 0, 50)
   expect interest_through(edit contract, 1000) == Interest {}
+}
+
+test "a payment goes to interest as far as it's meant to, and as any is owed" {
+  var contract = interest_contract()
+  pay(edit contract, 10, 50, interest: 0.40)
+  pay(edit contract, 10, 10)
+  pay(edit contract, 10, 5, interest: 5)
+  pay(edit contract, 10, 5, interest: 5)
+  expect contract.ledger.entries.map(entry => entry.interest.units) == [40, 0, 60, 0]
+  expect contract.interest() == Interest { charged: 1, paid: 1 }
+  expect contract.ledger.total == 70 and contract.due_now() == 31
+}
+
+test "the part for interest can't be more than the payment" {
+  var contract = each(sample_contract(), interest_contract())
+  expect pay(edit contract, 10, 50, interest: 50.01) fails Refusal.interest_over_amount
+  expect contract.ledger.entries.is_empty()
+}
+
+test "without interest in the terms, all of a payment goes toward the price" {
+  var contract = sample_contract()
+  pay(edit contract, 10, 100, interest: 40)
+  expect contract.due_now() == 0
+}
+
+test "only what goes toward the price cures a notice, and unpaid interest is no default" {
+  var contract = interest_contract()
+  act(edit contract, 20, :default_notice_by(:developer))
+  pay(edit contract, 20, 100, interest: 0.01)
+  expect contract.standing(:buyer) == :under_notice(40)
+  pay(edit contract, 20, 0.01)
+  contract.advance_to(100)
+  expect contract.interest_owed() == 1.99 and contract.due_now() == 0
+  expect contract.standing(:buyer) == :on_time
+}
+
+test "credit pays no installment, and leaves no interest to pay" {
+  var contract = interest_contract()
+  pay(edit contract, 0, 99)
+  pay(edit contract, 120, 0.50, interest: 0.50)
+  expect contract.interest().balance() == -3.84 and contract.interest_owed() == 0
+  expect contract.due_now() == 0.50
 }

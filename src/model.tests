@@ -27,7 +27,8 @@ data Model {
   buyer: Text,
   today: Int,  // It stops at the ending.
   days_since_end: Int = 0,
-  paid: Int = 0,  // Before any ending.
+  paid: Int = 0,  // Toward the price, before any ending.
+  interest_paid: Int = 0,
   paid_since_end: Int = 0,
   is_suspended: Bool = false,
   suspended_days: List<Int> = [],
@@ -112,6 +113,8 @@ fn Model.charged(self) -> Int { @charged_parts / parts_in_cent }
 
 fn Model.credited(self) -> Int { @credited_parts / parts_in_cent }
 
+fn Model.balance(self) -> Int { @charged() - @credited() - @interest_paid }
+
 // 0 is on time, 1 in grace, 2 in default, 3 under notice and 4 uncured.
 fn Model.trouble(self, side: Side) -> Int {
   if side is :developer {
@@ -145,7 +148,8 @@ fn Model.allows(self, action: Action) -> Bool {
       job = @jobs[job_named(name)]
       job.is_certified and not job.is_called and @debts.any(debt => debt.job == job_named(name))
     }
-    :payment(payment) => @entries.all(entry => entry.receipt != payment.receipt)
+    :payment(payment) =>
+      payment.interest <= payment.amount and @entries.all(entry => entry.receipt != payment.receipt)
     :agreed_delay(delay) => not @delays_today.has(delay)
     :default_notice_by(side) => @may_enforce(side, 2)
     :cancellation_by(side) => @may_enforce(side, 4)
@@ -170,9 +174,12 @@ fn Model.apply(edit self, action: Action) {
       }
     }
     :payment(payment) => {
+      var interest = 0
       if @ending is none {
-        @paid += payment.amount.units
-        @demanded -= payment.amount.units
+        interest = @balance().clamp(0, payment.interest.units)
+        @interest_paid += interest
+        @paid += payment.amount.units - interest
+        @demanded -= payment.amount.units - interest
       } else {
         @paid_since_end += payment.amount.units
       }
@@ -183,6 +190,7 @@ fn Model.apply(edit self, action: Action) {
         payer: @buyer,
         receipt: payment.receipt,
         amount: payment.amount,
+        interest: Cash.units(interest),
       })
     }
     :agreed_delay(delay) => {
@@ -225,8 +233,9 @@ fn Model.standing(self, side: Side) -> Standing {
 
 fn Model.settlement(self, by: Side) -> Settlement {
   forfeit = @terms.price.units * @terms.forfeit_percent.units / 10_000
-  refund = if by is :buyer { @paid } else { max(0, @paid - forfeit) }
-  Settlement { refund: Cash.units(refund + @paid_since_end), retained: Cash.units(@paid - refund) }
+  paid = @paid + @interest_paid
+  refund = if by is :buyer { paid } else { max(0, paid - forfeit) }
+  Settlement { refund: Cash.units(refund + @paid_since_end), retained: Cash.units(paid - refund) }
 }
 
 fn Model.unpaid_status(self, debt: Debt) -> Status {
@@ -263,7 +272,8 @@ fn Model.lines(self) -> List<Line> {
 fn expect_same(contract: Contract, model: Model) {
   expect contract.today() == Day(model.today) and contract.calendar_day == model.date()
   expect contract.buyer == model.buyer
-  expect contract.ledger.total.units == model.paid + model.paid_since_end
+  expect contract.ledger.total.units == model.paid + model.interest_paid + model.paid_since_end
+  expect contract.ledger.toward_price.units == model.paid + model.paid_since_end
   expect contract.paid_since_end.units == model.paid_since_end
   expect contract.ledger.entries == model.entries and contract.resales == model.resales
   expect contract.ending == model.ending
@@ -273,9 +283,14 @@ fn expect_same(contract: Contract, model: Model) {
   expect contract.due_now().units == if model.is_suspended { 0 } else { model.unpaid(0) }
   expect contract.arrears().units == model.unpaid(1)
   expect schedule.lines(contract) == model.lines()
-  expect contract.interest()
-    == Interest { charged: Cash.units(model.charged()), credited: Cash.units(model.credited()) }
+  expect contract.interest() == Interest {
+    charged: Cash.units(model.charged()),
+    credited: Cash.units(model.credited()),
+    paid: Cash.units(model.interest_paid),
+  }
 
+  expect contract.interest_owed().units
+    == if model.ending is none { max(0, model.balance()) } else { 0 }
   for side in Side.all {
     expect contract.standing(side) == model.standing(side)
     expect contract.settlement(side) == model.settlement(side)
@@ -354,6 +369,13 @@ fn random_start(edit rng: random.Rng, has_interest: Bool) -> Model {
   Model.new(terms, Int(terms.signed) - if rng.below(2) == 0 { 0 } else { 1 + rng.below(20) })
 }
 
+fn random_payment(edit rng: random.Rng, receipt: Str, has_interest: Bool) -> Payment {
+  amount = random_amount(edit rng, 6, has_interest)
+  if not has_interest { return Payment { receipt, amount } }
+  parts = [0, rng.below(10), rng.below(amount.units), amount.units, amount.units + rng.below(2)]
+  Payment { receipt, amount, interest: Cash.units(parts[rng.below(parts.size)]) }
+}
+
 fn random_action(edit rng: random.Rng, terms: Terms, step: Int) -> Action {
   receipt = if rng.below(8) == 0 { "reused" } else { "{step}" }
   milestone = "{rng.below(terms.milestones.size)}"
@@ -361,10 +383,7 @@ fn random_action(edit rng: random.Rng, terms: Terms, step: Int) -> Action {
   match rng.below(12) {
     0 => :certificate(milestone)
     1 => :agreed_delay(Delay { milestone, days: rng.below(6) })
-    2 => :payment(Payment {
-      receipt,
-      amount: random_amount(edit rng, 6, terms.interest is not none),
-    })
+    2 => :payment(random_payment(edit rng, receipt, terms.interest is not none))
     3 | 4 => :payment_notice(milestone)
     5..=8 => :default_notice_by(side)
     9 => :cancellation_by(side)

@@ -34,7 +34,7 @@ fn summary(contract: Contract, more_rows: [Row]) -> Text {
     ["Paid", amount(contract.ledger.total)],
   ]
 
-  overpaid = shortfall(contract.ledger.total, contract.terms.price)
+  overpaid = shortfall(contract.ledger.toward_price, contract.terms.price)
   if overpaid > 0 { rows.push(["Overpaid", amount(overpaid)]) }
   rows.extend(more_rows)
   unicode.format_table(rows, [])

@@ -2,7 +2,7 @@
 import ./calendar { Day }
 import ./contract { Contract }
 import ./events { Action, Payment }
-import ./money { PositiveMoney }
+import ./money { Money, PositiveMoney }
 import ./terms { DefaultTerms, Installment, InterestRates, Milestone, Terms }
 
 pub fn sample_terms() -> Terms {
@@ -44,9 +44,9 @@ pub fn act(edit contract: Contract, day: Day, action: Action) {
   contract.record(action)
 }
 
-pub fn pay(edit contract: Contract, day: Day, amount: PositiveMoney) {
+pub fn pay(edit contract: Contract, day: Day, amount: PositiveMoney, interest: Money = 0) {
   receipt = "R{contract.ledger.entries.size + 1}"
-  act(edit contract, day, :payment(Payment { receipt, amount }))
+  act(edit contract, day, :payment(Payment { receipt, amount, interest }))
 }
 
 // The deposit is paid, and the first stage's 300 falls due on day 114.

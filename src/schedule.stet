@@ -36,10 +36,10 @@ pub fn lines(contract: Contract) -> List<Line> {
   // They're in the order of their due days.
   claim every at, line in result { line.name == by_due_day(contract)[at].1.name }
 
-  // The lines share out what was paid before any ending, and none gets any until those above it are
-  // paid in full.
+  // The lines share out what went toward the price before any ending, and none gets any until those
+  // above it are paid in full.
   claim result.sum(line => line.paid.units)
-    == min(contract.cents_before_end(), contract.terms.price.units)
+    == min(contract.cents_toward_price(), contract.terms.price.units)
   claim is_paid_from_top(result)
 
   // Those that are due today or overdue ask for just what's due now.
@@ -53,7 +53,7 @@ pub fn lines(contract: Contract) -> List<Line> {
   }
 
   dated = by_due_day(contract)
-  var schedule = List<Line>(), unspent: Money = contract.paid_before_end()
+  var schedule = List<Line>(), unspent: Money = contract.price_paid()
   for at, (due, installment) in dated {
     invariant is_listed_so_far(schedule, contract, dated[..at], unspent.units)
     invariant if at < dated.size and dated[at].0 is some(day) and day <= contract.today() {

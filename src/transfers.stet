@@ -10,8 +10,8 @@ spec fn Contract.owner_after(self, count: Int) -> Text {
 
 spec fn Contract.may_resell(self) -> Bool {
   @is_in_force()
-    and @ledger.total.units >= @cents_overdue(@terms.installments, 0)
-    and @ledger.total.units * 10_000 >= @terms.price.units * @terms.resale_percent.units
+    and @ledger.toward_price.units >= @cents_overdue(@terms.installments, 0)
+    and @ledger.toward_price.units * 10_000 >= @terms.price.units * @terms.resale_percent.units
 }
 
 // Returns why the buyer can't sell the contract on today, or none if they can.
@@ -20,7 +20,7 @@ pub fn Contract.resale_refusal(self) -> Refusal? {
 
   if @closed_refusal() is some(refusal) { return refusal }
   if @arrears() > 0 { return :in_arrears }
-  if not reaches_share(@ledger.total, @terms.price, @terms.resale_percent) {
+  if not reaches_share(@ledger.toward_price, @terms.price, @terms.resale_percent) {
     return :too_little_paid
   }
 
@@ -37,7 +37,7 @@ fn Contract.resell(edit self, to: Str) {
 
 spec fn Contract.may_hand_over(self) -> Bool {
   @is_in_force()
-    and @ledger.total >= @terms.price
+    and @ledger.toward_price >= @terms.price
     and every _, stage in @building.stages { stage.work is not :awaited }
 }
 
@@ -47,7 +47,7 @@ pub fn Contract.handover_refusal(self) -> Refusal? {
 
   if @closed_refusal() is some(refusal) { return refusal }
   if @building.oldest_promise() is not none { return :unfinished }
-  if @ledger.total < @terms.price { :not_paid_in_full } else { none }
+  if @ledger.toward_price < @terms.price { :not_paid_in_full } else { none }
 }
 
 fn Contract.hand_over(edit self) {
