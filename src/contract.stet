@@ -26,6 +26,7 @@ pub type Contract {
   pub readonly calendar_day: Day,     // It goes on after an ending, where `today()` stops.
   delays: Set<(Day, Delay)> = Set(),  // Each agreed delay, with its day.
   accrual: Accrual,
+  waived: Money = 0,
 }
   claim @terms.installments.sum(each => each.amount.units) == @terms.price.units
   claim @paid_since_end <= @ledger.toward_price
@@ -222,6 +223,7 @@ pub fn Contract.record(edit self, action: Action) fails Refusal {
     :resale_to(buyer) =>
       succeeds == ((old self).may_resell() and name_key(buyer) != name_key(old @buyer))
     :handover => succeeds == (old self).may_hand_over()
+    :interest_waiver => succeeds == (old self).may_waive()
     :agreed_delay(delay) => succeeds == (old self).may_agree_to(delay)
     :certificate(_) | :payment_notice(_) | :payment(_) => true
   }
@@ -385,6 +387,7 @@ pub fn Contract.record(edit self, action: Action) fails Refusal {
     :cancellation_by(side) => @cancel(side)
     :resale_to(buyer) => @resell(buyer)
     :handover => @hand_over()
+    :interest_waiver => @waive_interest()
   }
 }
 
@@ -397,7 +400,7 @@ pub spec fn Contract.shows(self, action: Action, day: Day) -> Bool {
     :agreed_delay(delay) => @delays.has((day, delay))
     :cancellation_by(side) => @ending is some(:canceled(on, by, _)) and on == day and by == side
     :handover => @ending is some(:handed_over(on)) and on == day
-    :payment(_) | :default_notice_by(_) | :resale_to(_) => true
+    :payment(_) | :default_notice_by(_) | :resale_to(_) | :interest_waiver => true
   }
 }
 

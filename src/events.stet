@@ -15,6 +15,7 @@ pub type Action =
   | cancellation_by(Side)
   | resale_to(buyer: Name)
   | handover
+  | interest_waiver  // The developer waives all the interest that's owed.
 
 pub type Side = buyer | developer
 
@@ -53,4 +54,6 @@ pub table Refusal      | message: Str {
   same_buyer           | "the contract is already that buyer's"
   unfinished           | "not all of the work is certified"
   not_paid_in_full     | "the price isn't paid in full"
+  owes_interest        | "the buyer owes interest"
+  owes_no_interest     | "the buyer owes no interest"
 }

@@ -1,10 +1,10 @@
 // What lateness costs each side: interest on overdue installments, and credit for late building.
 part of contract
 
-pub data Interest { charged: Money = 0, credited: Money = 0, paid: Money = 0 }
+pub data Interest { charged: Money = 0, credited: Money = 0, waived: Money = 0, paid: Money = 0 }
 
 // The buyer owes interest if this is above zero.
-pub fn Interest.balance(self) -> Cash { @charged - @paid - @credited }
+pub fn Interest.balance(self) -> Cash { @charged - @waived - @paid - @credited }
 
 // What has borne interest so far. Nothing is rounded here, so it doesn't matter in what steps the
 // days pass. It stays empty if the terms have no interest.
@@ -49,12 +49,28 @@ fn Contract.late_days_until(self, day: Day) -> Size {
   max(0, day.days_since(max(promised, max(@today(), @terms.signed))))
 }
 
+spec fn Contract.cents_charged(self) -> Int {
+  rates = @terms.interest else return 0
+  Int(@accrual.overdue) * rates.buyer_percent.units / (365 * 10_000)
+}
+
+spec fn Contract.cents_credited(self) -> Int {
+  rates = @terms.interest else return 0
+  Int(@accrual.paid_for_late_work) * rates.developer_percent.units / (365 * 10_000)
+}
+
+spec fn Contract.cents_of_balance(self) -> Int {
+  paid = @ledger.total.units - @ledger.toward_price.units
+  @cents_charged() - @cents_credited() - @waived.units - paid
+}
+
 // Returns the interest through today. It's all zero if the terms have none.
 pub fn Contract.interest(self) -> Interest {
   rates = @terms.interest else return Interest {}
   Interest {
     charged: accrued(@accrual.overdue, rates.buyer_percent),
     credited: accrued(@accrual.paid_for_late_work, rates.developer_percent),
+    waived: @waived,
     paid: @ledger.total - @ledger.toward_price,
   }
 }
@@ -66,4 +82,19 @@ fn accrued(cent_days: CentDays, rate: Percent) -> Money {
 // Returns the interest that the buyer has to pay or have waived. An ending has settled it.
 pub fn Contract.interest_owed(self) -> Money {
   if @ending is none { max(0, @interest().balance()) } else { 0 }
+}
+
+spec fn Contract.may_waive(self) -> Bool { @is_in_force() and @cents_of_balance() > 0 }
+
+// Returns why no interest can be waived today, or none if it can.
+pub fn Contract.waiver_refusal(self) -> Refusal? {
+  claim (result is none) == @may_waive()
+
+  if @closed_refusal() is some(refusal) { return refusal }
+  if @interest_owed() > 0 { none } else { :owes_no_interest }
+}
+
+fn Contract.waive_interest(edit self) {
+  if @waiver_refusal() is some(refusal) { fail refusal }
+  @waived += @interest_owed()
 }

@@ -2,6 +2,7 @@ import ./calendar { Day }
 import ./contract { Contract, Interest }
 import ./events { Delay, Refusal }
 import ./samples { act, interest_contract, interest_terms, pay, sample_contract }
+import ./terms { InterestRates }
 
 fn interest_through(edit contract: Contract, day: Day) -> Interest {
   contract.advance_to(day)
@@ -106,4 +107,47 @@ test "credit pays no installment, and leaves no interest to pay" {
   pay(edit contract, 120, 0.50, interest: 0.50)
   expect contract.interest().balance() == -3.84 and contract.interest_owed() == 0
   expect contract.due_now() == 0.50
+}
+
+test "a waiver clears what's owed, and no more" {
+  var contract = interest_contract()
+  expect contract.record(:interest_waiver) fails Refusal.not_signed
+  expect act(edit contract, 0, :interest_waiver) fails Refusal.owes_no_interest
+  pay(edit contract, 10, 0.25, interest: 0.25)
+  contract.record(:interest_waiver)
+  expect contract.interest() == Interest { charged: 1, waived: 0.75, paid: 0.25 }
+  expect contract.record(:interest_waiver) fails Refusal.owes_no_interest
+  contract.advance_to(11)
+  expect contract.interest_owed() == 0.10
+}
+
+test "terms without interest have none to waive" {
+  var contract = sample_contract()
+  expect act(edit contract, 50, :interest_waiver) fails Refusal.owes_no_interest
+}
+
+test "interest is the last reason against a resale, even in a suspension" {
+  var terms = interest_terms()
+  terms.interest = InterestRates { buyer_percent: 36.5, developer_percent: 0 }
+  var contract = Contract.new(terms, 0)
+  expect act(edit contract, 140, :resale_to("Ana")) fails Refusal.in_arrears
+  pay(edit contract, 140, 412.99, interest: 12.99)
+  expect contract.record(:resale_to("Ana")) fails Refusal.same_buyer
+  expect contract.record(:resale_to("Ben")) fails Refusal.owes_interest
+  contract.record(:interest_waiver)
+  contract.record(:resale_to("Ben"))
+  expect contract.interest() == Interest { charged: 13, waived: 0.01, paid: 12.99 }
+}
+
+test "a handover needs the price and the interest, and neither pays the other" {
+  var contract = interest_contract()
+  pay(edit contract, 10, 1000, interest: 0.50)
+  expect contract.record(:handover) fails Refusal.unfinished
+  for milestone in ["foundation", "roof"] { contract.record(:certificate(milestone)) }
+  expect contract.record(:handover) fails Refusal.not_paid_in_full
+  pay(edit contract, 10, 50)
+  expect contract.record(:handover) fails Refusal.owes_interest
+  pay(edit contract, 10, 0.50, interest: 0.50)
+  contract.record(:handover)
+  expect contract.record(:interest_waiver) fails Refusal.ended
 }

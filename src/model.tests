@@ -29,6 +29,7 @@ data Model {
   days_since_end: Int = 0,
   paid: Int = 0,  // Toward the price, before any ending.
   interest_paid: Int = 0,
+  waived: Int = 0,
   paid_since_end: Int = 0,
   is_suspended: Bool = false,
   suspended_days: List<Int> = [],
@@ -113,7 +114,7 @@ fn Model.charged(self) -> Int { @charged_parts / parts_in_cent }
 
 fn Model.credited(self) -> Int { @credited_parts / parts_in_cent }
 
-fn Model.balance(self) -> Int { @charged() - @credited() - @interest_paid }
+fn Model.balance(self) -> Int { @charged() - @credited() - @waived - @interest_paid }
 
 // 0 is on time, 1 in grace, 2 in default, 3 under notice and 4 uncured.
 fn Model.trouble(self, side: Side) -> Int {
@@ -141,6 +142,7 @@ fn Model.may_enforce(self, by: Side, trouble: Int) -> Bool {
 fn Model.allows(self, action: Action) -> Bool {
   if @ending is not none and action is not :payment(_) { return false }
   if @today < Int(@terms.signed) and action is not :certificate(_) | :payment(_) { return false }
+  if @balance() > 0 and action is :resale_to(_) | :handover { return false }
   price = @terms.price.units
   match action {
     :certificate(name) => not @jobs[job_named(name)].is_certified
@@ -156,6 +158,7 @@ fn Model.allows(self, action: Action) -> Bool {
     :resale_to(buyer) =>
       buyer != @buyer and @unpaid(1) == 0 and @paid * 10_000 >= price * @terms.resale_percent.units
     :handover => @paid >= price and @jobs.all(job => job.is_certified)
+    :interest_waiver => @balance() > 0
   }
 }
 
@@ -212,6 +215,7 @@ fn Model.apply(edit self, action: Action) {
     }
     :cancellation_by(side) => @ending = :canceled(today, side, @settlement(side))
     :handover => @ending = :handed_over(today)
+    :interest_waiver => @waived += @balance()
   }
 
   for at in 0..@jobs.size {
@@ -286,6 +290,7 @@ fn expect_same(contract: Contract, model: Model) {
   expect contract.interest() == Interest {
     charged: Cash.units(model.charged()),
     credited: Cash.units(model.credited()),
+    waived: Cash.units(model.waived),
     paid: Cash.units(model.interest_paid),
   }
 
@@ -380,7 +385,7 @@ fn random_action(edit rng: random.Rng, terms: Terms, step: Int) -> Action {
   receipt = if rng.below(8) == 0 { "reused" } else { "{step}" }
   milestone = "{rng.below(terms.milestones.size)}"
   side = Side.all[rng.below(2)]
-  match rng.below(12) {
+  match rng.below(if terms.interest is none { 12 } else { 13 }) {
     0 => :certificate(milestone)
     1 => :agreed_delay(Delay { milestone, days: rng.below(6) })
     2 => :payment(random_payment(edit rng, receipt, terms.interest is not none))
@@ -388,7 +393,8 @@ fn random_action(edit rng: random.Rng, terms: Terms, step: Int) -> Action {
     5..=8 => :default_notice_by(side)
     9 => :cancellation_by(side)
     10 => :resale_to("{rng.below(2)}")
-    else => :handover
+    11 => :handover
+    else => :interest_waiver
   }
 }
 
@@ -441,6 +447,9 @@ test "a contract agrees with the model, whatever is tried" {
   expect before_signing.count(action => action is :certificate(_)) >= 50
   expect before_signing.count(action => action is :payment(_)) >= 50
   expect repeated_delays >= 30
+  if has_interest {
+    expect accepted.count(action => action is :interest_waiver) >= 50
+  }
 
   // Money comes after each kind of ending too.
   expect paid_after.count(ending => ending is :handed_over(_)) >= 50

@@ -12,6 +12,7 @@ spec fn Contract.may_resell(self) -> Bool {
   @is_in_force()
     and @ledger.toward_price.units >= @cents_overdue(@terms.installments, 0)
     and @ledger.toward_price.units * 10_000 >= @terms.price.units * @terms.resale_percent.units
+    and @cents_of_balance() <= 0
 }
 
 // Returns why the buyer can't sell the contract on today, or none if they can.
@@ -24,13 +25,18 @@ pub fn Contract.resale_refusal(self) -> Refusal? {
     return :too_little_paid
   }
 
-  none
+  if @interest_owed() > 0 { :owes_interest } else { none }
 }
 
 // The new buyer steps into the old one's place, with the same payments, deadlines and notices.
 fn Contract.resell(edit self, to: Str) {
-  if @resale_refusal() is some(refusal) { fail refusal }
-  if name_key(to) == name_key(@buyer) { fail Refusal.same_buyer }
+  // Interest is the last reason that's given, even after the buyer's name.
+  refusal = @resale_refusal()
+  if name_key(to) == name_key(@buyer) and refusal is none | some(:owes_interest) {
+    fail Refusal.same_buyer
+  }
+
+  if refusal is some(reason) { fail reason }
   @resales.push(Resale { on: @today(), from: @buyer, to })
   @buyer = to
 }
@@ -38,6 +44,7 @@ fn Contract.resell(edit self, to: Str) {
 spec fn Contract.may_hand_over(self) -> Bool {
   @is_in_force()
     and @ledger.toward_price >= @terms.price
+    and @cents_of_balance() <= 0
     and every _, stage in @building.stages { stage.work is not :awaited }
 }
 
@@ -47,7 +54,8 @@ pub fn Contract.handover_refusal(self) -> Refusal? {
 
   if @closed_refusal() is some(refusal) { return refusal }
   if @building.oldest_promise() is not none { return :unfinished }
-  if @ledger.toward_price < @terms.price { :not_paid_in_full } else { none }
+  if @ledger.toward_price < @terms.price { return :not_paid_in_full }
+  if @interest_owed() > 0 { :owes_interest } else { none }
 }
 
 fn Contract.hand_over(edit self) {
