@@ -61,9 +61,11 @@ pub type Contract {
 
   claim if @ending is some(:canceled(_, by, settlement)) {
     settlement.refund + settlement.retained == @ledger.total
-      and settlement.retained.units * 10_000 <= @terms.price.units * @terms.forfeit_percent.units
+      and (settlement.retained.units - @cents_charged()) * 10_000
+        <= @terms.price.units * @terms.forfeit_percent.units
       and (by is :developer or settlement.retained == 0)
       and settlement.retained.units == @cents_retained(by)
+      and settlement.compensation.units == max(0, -@cents_claimed(by))
   }
 
   // A side that was canceled on had its full time to cure. For the buyer, no suspended day counts.
@@ -235,13 +237,14 @@ pub fn Contract.record(edit self, action: Action) fails Refusal {
         and (old @ledger).has_room_for(payment.receipt, payment.amount))
   }
 
-  // Nothing changes how or when a contract ended, or what the developer retains.
+  // Nothing changes how or when a contract ended, or what the developer retains or owes.
   claim if old @ending is some(ending) {
     match ending {
       :canceled(day, by, settlement) => @ending is some(:canceled(day_now, by_now, settlement_now))
         and day_now == day
         and by_now == by
         and settlement_now.retained == settlement.retained
+        and settlement_now.compensation == settlement.compensation
       :handed_over(_) => @ending == ending
     }
   }

@@ -1,6 +1,7 @@
 import ./calendar { Day }
 import ./contract { Contract, Interest }
 import ./events { Delay, Refusal }
+import ./money { Settlement }
 import ./samples { act, interest_contract, interest_terms, pay, sample_contract }
 import ./terms { InterestRates }
 
@@ -150,4 +151,49 @@ test "a handover needs the price and the interest, and neither pays the other" {
   pay(edit contract, 10, 0.50, interest: 0.50)
   contract.record(:handover)
   expect contract.record(:interest_waiver) fails Refusal.ended
+}
+
+test "a developer who cancels claims the interest too, as far as anything was paid" {
+  var contract = interest_contract()
+  act(edit contract, 20, :default_notice_by(:developer))
+  pay(edit contract, 20, 1.50, interest: 1.50)
+  contract.record(:interest_waiver)
+  act(edit contract, 41, :cancellation_by(:developer))
+  pay(edit contract, 500, 300, interest: 2)
+  expect contract.ending == :canceled(41, :developer, Settlement { refund: 300, retained: 1.50 })
+  expect contract.interest() == Interest { charged: 4.10, waived: 0.50, paid: 1.50 }
+  expect contract.interest_owed() == 0
+}
+
+test "credit comes off a developer's claim, and what's left over is compensation" {
+  var contract = interest_contract()
+  pay(edit contract, 10, 500)
+  expect contract.settlement(:developer) == Settlement { refund: 349, retained: 151 }
+  contract.record(:interest_waiver)
+  contract.advance_to(249)
+  expect contract.settlement(:developer) == Settlement { refund: 499, retained: 1 }
+  contract.advance_to(251)
+  expect contract.settlement(:developer) == Settlement { refund: 500, retained: 0, compensation: 1 }
+  expect contract.compensation() == 0
+}
+
+test "a buyer who cancels gets back the interest too, and the whole credit" {
+  var contract = interest_contract()
+  pay(edit contract, 10, 100.50, interest: 0.50)
+  act(edit contract, 161, :default_notice_by(:buyer))
+  act(edit contract, 202, :cancellation_by(:buyer))
+  pay(edit contract, 300, 10)
+  expect contract.ending
+    == :canceled(202, :buyer, Settlement { refund: 110.50, retained: 0, compensation: 20.40 })
+  expect contract.compensation() == 20.40
+}
+
+test "at a handover, a balance below zero is the compensation" {
+  var contract = interest_contract()
+  pay(edit contract, 10, 1000)
+  act(edit contract, 105, :certificate("foundation"))
+  contract.record(:certificate("roof"))
+  contract.record(:handover)
+  pay(edit contract, 400, 10, interest: 10)
+  expect contract.compensation() == 9
 }

@@ -238,8 +238,25 @@ fn Model.standing(self, side: Side) -> Standing {
 fn Model.settlement(self, by: Side) -> Settlement {
   forfeit = @terms.price.units * @terms.forfeit_percent.units / 10_000
   paid = @paid + @interest_paid
-  refund = if by is :buyer { paid } else { max(0, paid - forfeit) }
-  Settlement { refund: Cash.units(refund + @paid_since_end), retained: Cash.units(paid - refund) }
+  claimed = forfeit + @charged() - @waived - @credited()
+  (refund, compensation) = if by is :buyer {
+    (paid, @credited())
+  } else if claimed < 0 {
+    (paid, -claimed)
+  } else {
+    (max(0, paid - claimed), 0)
+  }
+
+  Settlement {
+    refund: Cash.units(refund + @paid_since_end),
+    retained: Cash.units(paid - refund),
+    compensation: Cash.units(compensation),
+  }
+}
+
+fn Model.compensation(self) -> Int {
+  if @ending is some(:canceled(_, by, _)) { return @settlement(by).compensation.units }
+  if @ending is some(:handed_over(_)) and @balance() < 0 { -@balance() } else { 0 }
 }
 
 fn Model.unpaid_status(self, debt: Debt) -> Status {
@@ -280,7 +297,7 @@ fn expect_same(contract: Contract, model: Model) {
   expect contract.ledger.toward_price.units == model.paid + model.paid_since_end
   expect contract.paid_since_end.units == model.paid_since_end
   expect contract.ledger.entries == model.entries and contract.resales == model.resales
-  expect contract.ending == model.ending
+  expect contract.ending == model.ending and contract.compensation().units == model.compensation()
   expect contract.building.stages.map((_, stage) => Int(stage.promised))
     == model.jobs.map(job => job.promised)
   expect contract.clock.is_suspended() == model.is_suspended

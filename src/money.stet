@@ -10,8 +10,9 @@ pub type Percent = Hundredths where 0 <= it <= 100
 // The `units` of a Percent that's 100.
 const whole = 10_000
 
-// What each side keeps of the buyer's payments when a contract is canceled.
-pub data Settlement { refund: Money, retained: Money }
+// What each side keeps of the buyer's payments when a contract is canceled, and what the developer
+// owes on top of the refund.
+pub data Settlement { refund: Money, retained: Money, compensation: Money = 0 }
 
 // Returns this share of an amount, without any fraction of a cent.
 pub fn share(amount: Money, percent: Percent) -> Money {

@@ -168,7 +168,7 @@ fn action_row(action: Str, refusal: Refusal?) -> Row {
 fn settlements(contract: Contract) -> Text {
   var rows = List<Row>()
   for by in Side.all {
-    Settlement { refund, retained } = contract.settlement(by)
+    Settlement { refund, retained, .. } = contract.settlement(by)
     rows.push(["by the {by.name}", amount(refund), amount(retained)])
   }
 
