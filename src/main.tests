@@ -249,3 +249,373 @@ test "input that can't be used is refused, with the reason" with scenarios {
     expect run_command("12b.json --on 2027-02-30").exit_code == 2
   })
 }
+
+// Runs the example with interest in its terms, and these events after its own.
+fn run_with_interest(events: Str, day: Str) -> CommandResult {
+  interest = `"interest": {"buyer_percent": 12, "developer_percent": 3}, "unit"`
+  more = if events.is_empty() { "" } else { ", {events}" }
+  input = example.utf8_lossy()
+    .replace(`"unit"`, interest)
+    .replace(`"developer"}}`, `"developer"}}` + more)
+  run_command("--on {day}", input: input)
+}
+
+const terms_of_3c = `
+  {
+    "unit": "3C", "buyer": "Ana Reyes", "signed": "2027-01-01", "price": 365000,
+    "milestones": [
+      {"name": "roof", "promised": "2027-03-01"},
+      {"name": "completion", "promised": "2027-03-11"}
+    ],
+    "installments": [
+      {"name": "deposit", "amount": 73000, "due": {"on": "2027-01-01"}},
+      {"name": "second", "amount": 73000, "due": {"on": "2027-02-01"}},
+      {"name": "balance", "amount": 219000, "due": {"milestone": "completion"}}
+    ],
+    "days_to_pay": 10, "suspend_after_days": 20,
+    "buyer_default": {"grace_days": 10, "cure_days": 15},
+    "developer_default": {"grace_days": 30, "cure_days": 15},
+    "forfeit_percent": 10, "resale_percent": 30,
+    "interest": {RATES}
+  }
+  `
+
+// Runs a sale of unit 3C. `zeros` go on the end of its price and its installments.
+fn run_3c(rates: Str, events: Str, day: Str, zeros: Str = "") -> CommandResult {
+  terms = terms_of_3c.replace("RATES", rates).replace("000,", "000{zeros},")
+  run_command("--on {day}", input: "\{\"terms\": {terms}, \"history\": [{events}]}")
+}
+
+test "interest is charged and credited, and the report sets them against each other"
+    with scenarios {
+  with_tool(() => {
+    expect run_with_interest("", "2027-01-08") == printed("""
+      Unit          Harbor Tower 12B
+      Buyer         Ben Okafor
+      Price         400,000.00
+      Paid          155,000.50
+      Due now       64,999.50
+      As of         2027-01-08
+      Behind        the buyer
+      Buyer is      28 days late, under notice to cure by 2027-02-03
+      Developer is  on time
+      Suspended     the buyer's duties, from 2026-11-16 through 2026-11-25
+
+      Milestone   Promised    Status
+      foundation  2026-04-01  certified 2026-03-28, notice given 2026-03-30
+      roof        2026-10-01  certified 2026-11-25, notice given 2026-11-27
+      completion  2027-07-01  awaited
+
+      Installment       Amount       Paid  Status
+      deposit        40,000.00  40,000.00  paid
+      first stage    80,000.00  80,000.00  paid
+      second stage  100,000.00  35,000.50  overdue, was due 2026-12-11
+      anniversary    20,000.00       0.00  due 2027-01-25
+      balance       160,000.00       0.00  awaits the certificate
+
+      Interest           Amount
+      charged            598.35
+      credited           542.46
+      waived               0.00
+      paid                 0.00
+      owed by the buyer   55.89
+
+      Receipt  Date           Amount  Interest  Payer
+      R-101    2026-01-15  40,000.00      0.00  Ana Reyes
+      R-188    2026-04-10  80,000.00      0.00  Ana Reyes
+      R-342    2026-12-11  35,000.50      0.00  Ben Okafor
+
+      Resold      From       To
+      2026-06-02  Ana Reyes  Ben Okafor
+
+      Action                           Open
+      resale                           no: the buyer has overdue installments
+      handover                         no: not all of the work is certified
+      default notice by the buyer      no: the other side isn't in default
+      cancellation by the buyer        no: the other side isn't in default
+      default notice by the developer  no: the other side is already under notice
+      cancellation by the developer    no: the other side still has time to cure
+
+      If canceled           Refund   Retained  Compensation
+      by the buyer      155,000.50       0.00        542.46
+      by the developer  114,944.61  40,055.89          0.00
+
+      """)
+  })
+}
+
+test "credit goes on through a suspension, and may outgrow the charges" with scenarios {
+  rates = `"buyer_percent": 10, "developer_percent": 30`
+  events = `
+    {"on": "2027-01-01", "action": {"payment": {"receipt": "R-1", "amount": 73000}}},
+    {"on": "2027-02-02", "action": {"payment": {"receipt": "R-2", "amount": 36500}}},
+    {"on": "2027-03-31", "action": {"agreed_delay": {"milestone": "roof", "days": 60}}}
+    `
+  with_tool(() => {
+    expect run_3c(rates, events, "2027-04-05") == printed("""
+      Unit          3C
+      Buyer         Ana Reyes
+      Price         365,000.00
+      Paid          109,500.00
+      Due now       36,500.00
+      As of         2027-04-05
+      Behind        the buyer
+      Buyer is      53 days late, in default
+      Developer is  on time
+      Suspended     the buyer's duties, from 2027-03-22 through 2027-03-31
+
+      Milestone   Promised    Status
+      roof        2027-04-30  awaited
+      completion  2027-05-10  awaited
+
+      Installment      Amount       Paid  Status
+      deposit       73,000.00  73,000.00  paid
+      second        73,000.00  36,500.00  overdue, was due 2027-02-01
+      balance      219,000.00       0.00  awaits the certificate
+
+      Interest             Amount
+      charged              540.00
+      credited           2,700.00
+      waived                 0.00
+      paid                   0.00
+      owed to the buyer  2,160.00
+
+      Receipt  Date           Amount  Interest  Payer
+      R-1      2027-01-01  73,000.00      0.00  Ana Reyes
+      R-2      2027-02-02  36,500.00      0.00  Ana Reyes
+
+      Action                           Open
+      resale                           no: the buyer has overdue installments
+      handover                         no: not all of the work is certified
+      default notice by the buyer      no: the other side isn't in default
+      cancellation by the buyer        no: the other side isn't in default
+      default notice by the developer  yes
+      cancellation by the developer    no: the other side hasn't been given notice of its default
+
+      If canceled           Refund   Retained  Compensation
+      by the buyer      109,500.00       0.00      2,700.00
+      by the developer   75,160.00  34,340.00          0.00
+
+      """)
+  })
+}
+
+test "a buyer who has caught up can't resell while interest is owed" with scenarios {
+  events = `
+    {"on": "2027-01-11", "action": {"payment": {"receipt": "R-400", "amount": 64999.5}}},
+    {"on": "2027-01-12", "action": {"resale_to": "Cy Tan"}}
+    `
+  with_tool(() => {
+    expect run_with_interest(events, "2027-01-12")
+      == refusal(1, "event 12, on 2027-01-12, is refused: the buyer owes interest")
+  })
+}
+
+test "a payment and a waiver clear the interest for a resale" with scenarios {
+  events = `
+    {"on": "2027-01-11",
+      "action": {"payment": {"receipt": "R-400", "amount": 65055.39, "interest": 55.89}}},
+    {"on": "2027-01-12", "action": "interest_waiver"},
+    {"on": "2027-01-12", "action": {"resale_to": "Cy Tan"}}
+    `
+  with_tool(() => {
+    expect run_with_interest(events, "2027-01-12") == printed("""
+      Unit          Harbor Tower 12B
+      Buyer         Cy Tan
+      Price         400,000.00
+      Paid          220,055.89
+      Due now       0.00
+      As of         2027-01-12
+      Behind        neither side
+      Buyer is      on time
+      Developer is  on time
+      Suspended     the buyer's duties, from 2026-11-16 through 2026-11-25
+
+      Milestone   Promised    Status
+      foundation  2026-04-01  certified 2026-03-28, notice given 2026-03-30
+      roof        2026-10-01  certified 2026-11-25, notice given 2026-11-27
+      completion  2027-07-01  awaited
+
+      Installment       Amount        Paid  Status
+      deposit        40,000.00   40,000.00  paid
+      first stage    80,000.00   80,000.00  paid
+      second stage  100,000.00  100,000.00  paid
+      anniversary    20,000.00        0.00  due 2027-01-25
+      balance       160,000.00        0.00  awaits the certificate
+
+      Interest           Amount
+      charged            662.46
+      credited           542.46
+      waived              64.11
+      paid                55.89
+      owed by the buyer    0.00
+
+      Receipt  Date           Amount  Interest  Payer
+      R-101    2026-01-15  40,000.00      0.00  Ana Reyes
+      R-188    2026-04-10  80,000.00      0.00  Ana Reyes
+      R-342    2026-12-11  35,000.50      0.00  Ben Okafor
+      R-400    2027-01-11  65,055.39     55.89  Ben Okafor
+
+      Resold      From        To
+      2026-06-02  Ana Reyes   Ben Okafor
+      2027-01-12  Ben Okafor  Cy Tan
+
+      Action                           Open
+      resale                           yes
+      handover                         no: not all of the work is certified
+      default notice by the buyer      no: the other side isn't in default
+      cancellation by the buyer        no: the other side isn't in default
+      default notice by the developer  no: the other side isn't in default
+      cancellation by the developer    no: the other side isn't in default
+
+      If canceled           Refund   Retained  Compensation
+      by the buyer      220,055.89       0.00        542.46
+      by the developer  180,000.00  40,055.89          0.00
+
+      """)
+  })
+}
+
+test "a developer who cancels retains the interest, and none is paid afterward" with scenarios {
+  events = `
+    {"on": "2027-02-01",
+      "action": {"payment": {"receipt": "R-400", "amount": 300, "interest": 300}}},
+    {"on": "2027-02-04", "action": {"cancellation_by": "developer"}},
+    {"on": "2027-02-05",
+      "action": {"payment": {"receipt": "R-401", "amount": 65500, "interest": 500.5}}}
+    `
+  with_tool(() => {
+    expect run_with_interest(events, "2027-06-01") == printed("""
+      Unit          Harbor Tower 12B
+      Buyer         Ben Okafor
+      Price         400,000.00
+      Paid          220,800.50
+      Canceled      2027-02-04, by the developer
+      Paid since    65,500.00
+      Refund        180,101.88
+      Retained      40,698.62
+      Compensation  0.00
+
+      Interest    Amount
+      charged   1,241.08
+      credited    542.46
+      waived        0.00
+      paid        300.00
+
+      Receipt  Date           Amount  Interest  Payer
+      R-101    2026-01-15  40,000.00      0.00  Ana Reyes
+      R-188    2026-04-10  80,000.00      0.00  Ana Reyes
+      R-342    2026-12-11  35,000.50      0.00  Ben Okafor
+      R-400    2027-02-01     300.00    300.00  Ben Okafor
+      R-401    2027-02-05  65,500.00      0.00  Ben Okafor
+
+      Resold      From       To
+      2026-06-02  Ana Reyes  Ben Okafor
+
+      """)
+  })
+}
+
+test "a buyer who cancels is compensated with the whole credit" with scenarios {
+  rates = `"buyer_percent": 10, "developer_percent": 5`
+  events = `
+    {"on": "2027-01-01", "action": {"payment": {"receipt": "R-1", "amount": 73000}}},
+    {"on": "2027-02-11",
+      "action": {"payment": {"receipt": "R-2", "amount": 73200, "interest": 200}}},
+    {"on": "2027-04-01", "action": {"default_notice_by": "buyer"}},
+    {"on": "2027-04-17", "action": {"cancellation_by": "buyer"}}
+    `
+  with_tool(() => {
+    expect run_3c(rates, events, "2027-12-31") == printed("""
+      Unit          3C
+      Buyer         Ana Reyes
+      Price         365,000.00
+      Paid          146,200.00
+      Canceled      2027-04-17, by the buyer
+      Refund        146,200.00
+      Retained      0.00
+      Compensation  940.00
+
+      Interest  Amount
+      charged   200.00
+      credited  940.00
+      waived      0.00
+      paid      200.00
+
+      Receipt  Date           Amount  Interest  Payer
+      R-1      2027-01-01  73,000.00      0.00  Ana Reyes
+      R-2      2027-02-11  73,200.00    200.00  Ana Reyes
+
+      """)
+  })
+}
+
+test "a large sale is handed over with compensation, years late" with scenarios {
+  rates = `"buyer_percent": 18.25, "developer_percent": 7.5`
+  events = `
+    {"on": "2027-01-01", "action": {"payment": {"receipt": "R-1", "amount": 7300000000}}},
+    {"on": "2027-02-11",
+      "action": {"payment": {"receipt": "R-2", "amount": 7350000000, "interest": 50000000}}},
+    {"on": "2030-03-01", "action": {"certificate": "roof"}},
+    {"on": "2030-03-01", "action": {"certificate": "completion"}},
+    {"on": "2030-03-02", "action": {"payment_notice": "completion"}},
+    {"on": "2030-03-12", "action": {"payment": {"receipt": "R-3", "amount": 21900000000}}},
+    {"on": "2030-03-15", "action": "handover"}
+    `
+  with_tool(() => {
+    expect run_3c(rates, events, "2030-04-01", zeros: "00000") == printed("""
+      Unit          3C
+      Buyer         Ana Reyes
+      Price         36,500,000,000.00
+      Paid          36,550,000,000.00
+      Overpaid      13,500,000.00
+      Handed over   2030-03-15
+      Compensation  3,291,040,273.97
+
+      Interest            Amount
+      charged      36,500,000.00
+      credited  3,291,040,273.97
+      waived                0.00
+      paid         36,500,000.00
+
+      Receipt  Date                   Amount       Interest  Payer
+      R-1      2027-01-01   7,300,000,000.00           0.00  Ana Reyes
+      R-2      2027-02-11   7,350,000,000.00  36,500,000.00  Ana Reyes
+      R-3      2030-03-12  21,900,000,000.00           0.00  Ana Reyes
+
+      """)
+  })
+}
+
+test "a payment can't be less than its part for interest" with scenarios {
+  events = `
+    {"on": "2027-01-08",
+      "action": {"payment": {"receipt": "R-400", "amount": 50, "interest": 50.01}}}
+    `
+  with_tool(() => {
+    expect run_with_interest(events, "2027-01-08")
+      == refusal(1, "event 11, on 2027-01-08, is refused: the interest is more than the payment")
+  })
+}
+
+test "interest that can't be used is refused, with the reason" with scenarios {
+  negative =
+    `{"on": "2027-01-08", "action": {"payment": {"receipt": "R", "amount": 5, "interest": -1}}}`
+  with_tool(() => {
+    expect run_with_interest(negative, "2027-01-08")
+      == refusal(2, `"history[10].action.payment.interest": must be at least 0`)
+    expect run_3c(`"buyer_percent": 100.01, "developer_percent": 0`, "", "2027-01-08")
+      == refusal(2, `"terms.interest.buyer_percent": must be 0 to 100`)
+    expect run_3c(`"buyer_percent": 10`, "", "2027-01-08").exit_code == 2
+    expect run_3c(
+      `"buyer_percent": 100, "developer_percent": 0`,
+      "",
+      "2027-01-08",
+      zeros: "00000000",
+    )
+      == refusal(
+        1,
+        "the terms are refused: the price and its interest could come to more than can be counted",
+      )
+  })
+}

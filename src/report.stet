@@ -9,13 +9,15 @@ type Row = List<Text>
 
 pub fn report(contract: Contract) -> Text {
   sections: List<Text> = if contract.ending is some(ending) {
-    rows = ending_rows(ending, contract.paid_since_end)
-    [summary(contract, rows), payments(contract), resales(contract)]
+    var rows = ending_rows(ending, contract.paid_since_end)
+    if has_interest(contract) { rows.push(["Compensation", amount(contract.compensation())]) }
+    [summary(contract, rows), interest(contract), payments(contract), resales(contract)]
   } else {
     [
       summary(contract, position_rows(contract)),
       milestones(contract),
       installments(contract),
+      interest(contract),
       payments(contract),
       resales(contract),
       actions(contract),
@@ -128,13 +130,47 @@ fn installment_row(line: schedule.Line) -> Row {
   [line.name, amount(line.amount), amount(line.paid), status]
 }
 
+fn has_interest(contract: Contract) -> Bool { contract.terms.interest is not none }
+
+fn interest(contract: Contract) -> Text {
+  if not has_interest(contract) { return "" }
+  totals = contract.interest()
+  var rows: List<Row> = [
+    ["charged", amount(totals.charged)],
+    ["credited", amount(totals.credited)],
+    ["waived", amount(totals.waived)],
+    ["paid", amount(totals.paid)],
+  ]
+
+  if contract.ending is none {
+    balance = totals.balance()
+    rows.push([
+      if balance < 0 { "owed to the buyer" } else { "owed by the buyer" },
+      amount(balance.abs()),
+    ])
+  }
+
+  section(["Interest", "Amount"], rows, [:left, :right])
+}
+
 fn payments(contract: Contract) -> Text {
   var rows = List<Row>()
   for entry in contract.ledger.entries {
-    rows.push([entry.receipt, "{entry.on}", amount(entry.amount), entry.payer])
+    var row: Row = [entry.receipt, "{entry.on}", amount(entry.amount), entry.payer]
+    if has_interest(contract) { row.insert(3, amount(entry.interest)) }
+    rows.push(row)
   }
 
-  section(["Receipt", "Date", "Amount", "Payer"], rows, [:left, :left, :right])
+  if has_interest(contract) {
+    section(["Receipt", "Date", "Amount", "Interest", "Payer"], rows, [
+      :left,
+      :left,
+      :right,
+      :right,
+    ])
+  } else {
+    section(["Receipt", "Date", "Amount", "Payer"], rows, [:left, :left, :right])
+  }
 }
 
 fn resales(contract: Contract) -> Text {
@@ -168,11 +204,15 @@ fn action_row(action: Str, refusal: Refusal?) -> Row {
 fn settlements(contract: Contract) -> Text {
   var rows = List<Row>()
   for by in Side.all {
-    Settlement { refund, retained, .. } = contract.settlement(by)
-    rows.push(["by the {by.name}", amount(refund), amount(retained)])
+    Settlement { refund, retained, compensation } = contract.settlement(by)
+    var row: Row = ["by the {by.name}", amount(refund), amount(retained)]
+    if has_interest(contract) { row.push(amount(compensation)) }
+    rows.push(row)
   }
 
-  section(["If canceled", "Refund", "Retained"], rows, [:left, :right, :right])
+  var heading: Row = ["If canceled", "Refund", "Retained"]
+  if has_interest(contract) { heading.push("Compensation") }
+  section(heading, rows, [:left, :right, :right, :right])
 }
 
 // Returns a table, or nothing if it has no rows.
