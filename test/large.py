@@ -44,15 +44,27 @@ for i in range(MILESTONES):
     ]
     history += [{"on": date(200 * i + day), "action": action} for day, action in actions]
 
-report = subprocess.run(
-    [os.environ["PROGRAM"], "--on", date(200 * MILESTONES)],
-    input=json.dumps({"terms": terms, "history": history[::-1]}),
-    stdout=subprocess.PIPE,
-    text=True,
-    check=True,
-).stdout
-rows = [" ".join(line.split()) for line in report.splitlines()]
 
+def report(day):
+    text = subprocess.run(
+        [os.environ["PROGRAM"], "--on", day],
+        input=json.dumps({"terms": terms, "history": history[::-1]}),
+        stdout=subprocess.PIPE,
+        text=True,
+        check=True,
+    ).stdout
+    return [" ".join(line.split()) for line in text.splitlines()]
+
+
+rows = report(date(200 * MILESTONES))
 for row in ["Buyer buyer 999", "Paid 100,000.00", "Behind neither side", "handover yes"]:
     assert row in rows, row
 assert sum(row.startswith("Suspended") for row in rows) == MILESTONES
+
+# With interest, each installment is charged 6.35, and what's owed is waived before the resale. Each
+# milestone is 11 days late, and credited on the installments before it.
+terms["interest"] = {"buyer_percent": 36.5, "developer_percent": 0.01}
+history += [{"on": date(200 * i + 140), "action": "interest_waiver"} for i in range(MILESTONES)]
+rows = report("9999-12-31")
+for row in ["charged 6,350.00", "credited 150.53", "waived 6,199.47", "handover yes"]:
+    assert row in rows, row

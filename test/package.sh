@@ -43,6 +43,18 @@ test "a caller can record money that comes after a cancellation" {
   expect contract.ending
     == :canceled(day, :developer, offplan.Settlement { refund: 180_000, retained: 40_000 })
 }
+
+test "a caller gets the same interest, however it steps through the days" {
+  day = Day.read("2027-01-08") else panic("that's a date")
+  var with_interest = json.decode_strict<Sale>(sale)
+  with_interest.terms.interest = offplan.InterestRates { buyer_percent: 12, developer_percent: 3 }
+  var contract = with_interest.replay(day)
+  expect contract.interest() == offplan.Interest { charged: 598.35, credited: 542.46 }
+  expect contract.interest_owed() == 55.89 and contract.waiver_refusal() is none
+  expect contract.settlement(:buyer).compensation == 542.46
+  for days in 1..=1000 { contract.advance_to(day.plus(days)) }
+  expect contract.interest() == with_interest.replay(day.plus(1000)).interest()
+}
 END
 
 stet test src/example.stet
