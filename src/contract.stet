@@ -1,9 +1,9 @@
 // One contract, as it stands today. `record` is the only way to act on it.
-part defaults, interest, transfers, proofs/contract
+part defaults, interest, transfers, proofs/contract, proofs/interest
 
 import unicode { name_key }
 import ./building { Building }
-import ./calendar { BuyerClock, Day, Days, covers, running_days }
+import ./calendar { BuyerClock, Day, Days, Span, covers, running_days }
 import ./dues { Dues }
 import ./events { Action, Delay, Payment, Refusal, Side }
 import ./ledger { Entry, Ledger }
@@ -40,6 +40,17 @@ pub type Contract {
       :called(certified, notice) => certified <= notice
     }
   }
+
+  // A payment notice is given while the contract is in force.
+  claim every name: Text {
+    if @building.work(name) is :called(_, notice) { @terms.signed <= notice <= @clock.today }
+  }
+
+  // Interest runs on just the installments that are overdue, on each running day to come.
+  claim @terms.interest is none or @foresees_overdue()
+
+  // No more interest is ever taken or waived than was charged.
+  claim @waived.units + @ledger.total.units - @ledger.toward_price.units <= @cents_charged()
 
   // No day up to the signing is suspended.
   claim every span in @clock.suspensions { span.first > @terms.signed }
@@ -81,6 +92,7 @@ pub type Contract {
 
   claim if @ending is some(:handed_over(_)) {
     @cents_toward_price() >= @terms.price.units
+      and @cents_of_balance() <= 0
       and every _, stage in @building.stages { stage.work is not :awaited }
   }
 
@@ -179,18 +191,38 @@ pub fn Contract.advance_to(edit self, day: Day) {
       }
   }
 
-  if @ending is none {
-    suspended_from = @first_day_too_late()
-    if @terms.interest is not none {
-      @accrual.pass(
-        @running_days_until(day),
-        @late_days_until(day),
-        @ledger.toward_price,
-        @terms.price,
-      )
-    }
+  // Each day that passes bears interest on what's overdue, and on what's paid for late work.
+  claim if @ending is none and @terms.interest is not none {
+    @accrual.overdue
+        == old @accrual.overdue + (old self).cent_days_overdue(@clock.suspensions, Int(day))
+      and @accrual.paid_for_late_work
+        == old @accrual.paid_for_late_work + (old self).cent_days_late(Int(day))
+  } else {
+    identical(@accrual, old @accrual)
+  }
 
-    @clock.advance_to(day, suspended_from)
+  if @ending is none {
+    spec before = self
+    suspended_from = @first_day_too_late()
+    if @terms.interest is none {
+      @clock.advance_to(day, suspended_from)
+    } else {
+      running = @running_days_until(day)
+      proof late_days_add_up(self, Int(day), @building.oldest_promise())
+      @accrual.pass(running, @late_days_until(day), @ledger.toward_price, @terms.price)
+      @clock.advance_to(day, suspended_from)
+
+      prove before.runs_for(running, @clock.suspensions, Int(day))
+      proof time_runs_on(before, @clock.suspensions, running, Int(day))
+      proof overdue_days_add_up(before, @clock.suspensions, running, Int(day))
+      prove every each in @terms.installments { @time_to_pay(each) == before.time_to_pay(each) }
+      prove every later: Int {
+        @cents_overdue(@terms.installments, @accrual.dues.today - later)
+          == before.cents_overdue(@terms.installments, before.accrual.dues.today - later)
+      }
+
+      prove @foresees_overdue()
+    }
   }
 
   @calendar_day = day
@@ -260,6 +292,15 @@ pub fn Contract.record(edit self, action: Action) fails Refusal {
       })
   } else {
     @paid_since_end == old @paid_since_end
+  }
+
+  // Only time charges or credits interest. A waiver clears just what's owed, and a payment no more.
+  claim @accrual.overdue == old @accrual.overdue
+    and @accrual.paid_for_late_work == old @accrual.paid_for_late_work
+  claim if succeeds and action is :interest_waiver {
+    @cents_of_balance() == 0 and identical(self, Contract { ..old self, waived: @waived })
+  } else {
+    @waived == old @waived
   }
 
   // What's accepted takes effect.
@@ -377,12 +418,16 @@ pub fn Contract.record(edit self, action: Action) fails Refusal {
     :certificate(milestone) => {
       @building.certify(milestone, today)
       @notice_to_developer = uncured_part(@notice_to_developer, @building, today, grace_days)
+      prove every each in @terms.installments { @time_to_pay(each) == (old self).time_to_pay(each) }
+      prove @terms.interest is none or @foresees_overdue()
     }
     :agreed_delay(delay) => {
       if @delays.has((today, delay)) { fail Refusal.repeated_delay }
       @building.postpone(delay.milestone, delay.days)
       @delays.add((today, delay))
       @notice_to_developer = uncured_part(@notice_to_developer, @building, today, grace_days)
+      prove every each in @terms.installments { @time_to_pay(each) == (old self).time_to_pay(each) }
+      prove @terms.interest is none or @foresees_overdue()
     }
     :payment_notice(milestone) => @give_payment_notice(milestone)
     :payment(payment) => @take_payment(payment)
@@ -429,14 +474,39 @@ pub fn Contract.payment_notice_refusal(self, milestone: Str) -> Refusal? {
 }
 
 fn Contract.give_payment_notice(edit self, milestone: Str) {
+  claim if fails { identical(self, old self) }
+  claim identical(self, Contract { ..old self, building: @building, accrual: @accrual })
+
   if @payment_notice_refusal(milestone) is some(refusal) { fail refusal }
   @building.call(milestone, @today())
 
   // Even with no days to pay, a notice on a suspended day waits for a running one.
-  @accrual.call(@terms, milestone, max(@terms.days_to_pay, Int(@clock.is_suspended())))
+  days = max(@terms.days_to_pay, Int(@clock.is_suspended()))
+  @accrual.call(@terms, milestone, days)
+  spec today = @accrual.dues.today
+  prove every day: Int {
+    every each in @terms.installments {
+      is_called = each.due is :milestone(name) and name == milestone
+      @is_overdue(each, today - day)
+        == if is_called { day > today + days } else { (old self).is_overdue(each, today - day) }
+    }
+  }
+
+  prove every day: Int {
+    @cents_overdue(@terms.installments, today - day)
+      == (old self).cents_overdue(@terms.installments, today - day)
+        + cents_called(@terms, milestone, day > today + days)
+  }
+
+  prove @terms.interest is none or @foresees_overdue()
 }
 
 fn Contract.take_payment(edit self, payment: Payment) {
+  claim if fails { identical(self, old self) }
+  claim succeeds
+    == (payment.interest <= payment.amount
+      and (old @ledger).has_room_for(payment.receipt, payment.amount))
+
   if payment.interest > payment.amount { fail Refusal.interest_over_amount }
   interest = min(payment.interest, @interest_owed())
   @ledger.add(Entry {

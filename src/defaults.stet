@@ -159,6 +159,9 @@ pub fn Contract.default_notice_refusal(self, by: Side) -> Refusal? {
 }
 
 fn Contract.give_default_notice(edit self, by: Side) {
+  claim succeeds == (old self).may_give_notice(by)
+  claim if fails { identical(self, old self) }
+
   if @default_notice_refusal(by) is some(refusal) { fail refusal }
   match by {
     :buyer => @notice_to_developer = NoticeToDeveloper {
@@ -227,6 +230,10 @@ pub fn Contract.settlement(self, by: Side) -> Settlement {
 }
 
 fn Contract.cancel(edit self, by: Side) {
+  claim succeeds == (old self).may_cancel(by)
+  claim identical(self, Contract { ..old self, ending: @ending })
+  claim if succeeds { @shows(:cancellation_by(by), @today()) } else { identical(self, old self) }
+
   if @cancellation_refusal(by) is some(refusal) { fail refusal }
   @ending = :canceled(@today(), by, @settlement(by))
 }

@@ -8,17 +8,15 @@ import ./money { CentDays, Money, shortfall }
 data Due { day: Int, amount: Money }
 
 pub type Dues {
-  today: Int = 0,      // The running days that have passed.
-  overdue: Money = 0,  // Whether it's paid or not.
+  internal readonly today: Int = 0,  // The running days that have passed.
+  overdue: Money = 0,                // Whether it's paid or not.
   ahead: Heap<Due> = Heap(),
 }
   claim is_heap(@ahead.items(), is_sooner)
   claim every due in @ahead.items() { due.day >= @today }
 
-// What will be overdue, paid or not, on the running day that's this far ahead.
-pub spec fn Dues.cents_overdue_in(self, days: Int) -> Int { @cents_overdue_on(@today + days) }
-
-spec fn Dues.cents_overdue_on(self, day: Int) -> Int {
+// What will be overdue, paid or not, on a running day that's still ahead.
+pub spec fn Dues.cents_overdue_on(self, day: Int) -> Int {
   @overdue.units + @ahead.items().sum(due => if due.day < day { due.amount.units } else { 0 })
 }
 
@@ -27,22 +25,23 @@ pub spec fn Dues.cent_days(self, days: Int, paid: Int) -> Int {
   decreases days
 
   if days <= 0 { return 0 }
-  @cent_days(days - 1, paid) + max(0, @cents_overdue_in(days) - paid)
+  @cent_days(days - 1, paid) + max(0, @cents_overdue_on(@today + days) - paid)
 }
 
 fn is_sooner(a: Due, b: Due) -> Bool { a.day < b.day }
 
 internal fn Dues.new() -> Dues {
-  claim every later: Int { result.cents_overdue_in(later) == 0 }
+  claim result.today == 0 and every day: Int { result.cents_overdue_on(day) == 0 }
 
   Dues {}
 }
 
 // Adds an amount that falls due in this many running days.
 internal fn Dues.add(edit self, amount: Money, days: Size) {
-  claim every later: Int {
-    @cents_overdue_in(later)
-      == (old self).cents_overdue_in(later) + if later > days { amount.units } else { 0 }
+  claim @today == old @today
+  claim every day: Int {
+    @cents_overdue_on(day)
+      == (old self).cents_overdue_on(day) + if day > @today + days { amount.units } else { 0 }
   }
 
   @ahead.push(Due { day: @today + days, amount }, is_sooner)
@@ -51,8 +50,9 @@ internal fn Dues.add(edit self, amount: Money, days: Size) {
 // Lets running days pass, and returns the sum of what's overdue and unpaid on each.
 internal fn Dues.run(edit self, days: Size, paid: Money) -> CentDays {
   claim result == (old self).cent_days(days, paid.units)
+  claim @today == old @today + days
   claim every later: Int {
-    later <= 0 or @cents_overdue_in(later) == (old self).cents_overdue_in(days + later)
+    later <= @today or @cents_overdue_on(later) == (old self).cents_overdue_on(later)
   }
 
   spec start = self
@@ -68,8 +68,8 @@ internal fn Dues.run(edit self, days: Size, paid: Money) -> CentDays {
 
     proof heap_root_is_minimum(@ahead.items(), is_sooner)
     prove every due in @ahead.items() { due.day >= next.day }
-    prove every later in 1..=next.day - @today { @cents_overdue_in(later) == @overdue.units }
-    proof level_days(start, @today - start.today, next.day - @today, @overdue.units, paid.units)
+    prove every later in @today + 1..=next.day { @cents_overdue_on(later) == @overdue.units }
+    proof level_days(start, @today, next.day, @overdue.units, paid.units)
     Due { day, amount } = @ahead.pop(is_sooner) else never
     total += i128(shortfall(@overdue, paid).units) * (day - @today)
     @today = day
@@ -78,8 +78,8 @@ internal fn Dues.run(edit self, days: Size, paid: Money) -> CentDays {
 
   proof heap_root_is_minimum(@ahead.items(), is_sooner)
   prove every due in @ahead.items() { due.day >= end }
-  prove every later in 1..=end - @today { @cents_overdue_in(later) == @overdue.units }
-  proof level_days(start, @today - start.today, end - @today, @overdue.units, paid.units)
+  prove every later in @today + 1..=end { @cents_overdue_on(later) == @overdue.units }
+  proof level_days(start, @today, end, @overdue.units, paid.units)
   total += i128(shortfall(@overdue, paid).units) * (end - @today)
   @today = end
   total

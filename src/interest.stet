@@ -11,6 +11,13 @@ pub fn Interest.balance(self) -> Cash { @charged - @waived - @paid - @credited }
 type Accrual { dues: Dues, overdue: CentDays = 0, paid_for_late_work: CentDays = 0 }
 
 fn Accrual.new(terms: Terms) -> Accrual {
+  claim result.overdue == 0 and result.paid_for_late_work == 0 and result.dues.today == 0
+  claim if terms.interest is not none {
+    every day: Int {
+      result.dues.cents_overdue_on(day) == cents_dated_before(terms, day)
+    }
+  }
+
   var dues = Dues.new()
   if terms.interest is none { return Accrual { dues } }
   for installment in terms.installments {
@@ -22,6 +29,15 @@ fn Accrual.new(terms: Terms) -> Accrual {
 
 // Starts the time to pay a milestone's installments, which is this many running days.
 fn Accrual.call(edit self, terms: Terms, milestone: Str, days: Days) {
+  claim identical(self, Accrual { ..old self, dues: @dues }) and @dues.today == old @dues.today
+  claim if terms.interest is not none {
+    every day: Int {
+      @dues.cents_overdue_on(day)
+        == (old @dues).cents_overdue_on(day)
+          + cents_called(terms, milestone, day > @dues.today + days)
+    }
+  }
+
   if terms.interest is none { return }
   for installment in terms.installments {
     if installment.due is :milestone(name) and name == milestone {
@@ -33,8 +49,49 @@ fn Accrual.call(edit self, terms: Terms, milestone: Str, days: Days) {
 // Lets days pass, with `paid` paid toward the price throughout. Of those days, `running` aren't
 // suspended, and on `late` some work is past its promised day.
 fn Accrual.pass(edit self, running: Size, late: Size, paid: Money, price: Money) {
+  claim @overdue == old @overdue + (old @dues).cent_days(running, paid.units)
+  claim @paid_for_late_work == old @paid_for_late_work + min(paid, price).units * late
+  claim @dues.today == old @dues.today + running
+  claim every day: Int {
+    day <= @dues.today or @dues.cents_overdue_on(day) == (old @dues).cents_overdue_on(day)
+  }
+
   @overdue += @dues.run(running, paid)
   @paid_for_late_work += i128(min(paid, price).units) * late
+}
+
+// Adds up, one by one, the days after today and through `end` that aren't among `suspensions`, each
+// with what's unpaid of the installments that were due before it.
+spec fn Contract.cent_days_overdue(self, suspensions: [Span], end: Int) -> Int {
+  decreases end - Int(@clock.today)
+
+  if end <= Int(@clock.today) { return 0 }
+  is_charged = end > Int(@terms.signed) and not covers(suspensions, end)
+  unpaid = max(0, @cents_due_before(suspensions, end) - @ledger.toward_price.units)
+  @cent_days_overdue(suspensions, end - 1) + if is_charged { unpaid } else { 0 }
+}
+
+spec fn Contract.cents_due_before(self, suspensions: [Span], day: Int) -> Int {
+  @terms.installments.sum(
+    each => if @time_to_pay(each) is some((start, days))
+        and running_days(suspensions, start, day) > days {
+      each.amount.units
+    } else {
+      0
+    }
+  )
+}
+
+// The same for the days on which any work is late, each with what's paid of the price.
+spec fn Contract.cent_days_late(self, end: Int) -> Int {
+  decreases end - Int(@clock.today)
+
+  if end <= Int(@clock.today) { return 0 }
+  is_credited = end > Int(@terms.signed)
+    and any _, stage in @building.stages { stage.work is :awaited and end > Int(stage.promised) }
+
+  paid = min(@ledger.toward_price.units, @terms.price.units)
+  @cent_days_late(end - 1) + if is_credited { paid } else { 0 }
 }
 
 // Returns how many of the coming days, from after the signing through `day`, won't be suspended.
@@ -66,6 +123,10 @@ spec fn Contract.cents_of_balance(self) -> Int {
 
 // Returns the interest through today. It's all zero if the terms have none.
 pub fn Contract.interest(self) -> Interest {
+  claim result.charged.units == @cents_charged() and result.credited.units == @cents_credited()
+  claim result.waived == @waived
+  claim result.paid.units == @ledger.entries.sum(entry => entry.interest.units)
+
   rates = @terms.interest else return Interest {}
   Interest {
     charged: accrued(@accrual.overdue, rates.buyer_percent),
@@ -81,6 +142,8 @@ fn accrued(cent_days: CentDays, rate: Percent) -> Money {
 
 // Returns the interest that the buyer has to pay or have waived. An ending has settled it.
 pub fn Contract.interest_owed(self) -> Money {
+  claim result.units == if @ending is none { max(0, @cents_of_balance()) } else { 0 }
+
   if @ending is none { max(0, @interest().balance()) } else { 0 }
 }
 
@@ -95,6 +158,10 @@ pub fn Contract.waiver_refusal(self) -> Refusal? {
 }
 
 fn Contract.waive_interest(edit self) {
+  claim succeeds == (old self).may_waive()
+  claim identical(self, Contract { ..old self, waived: @waived })
+  claim if succeeds { @cents_of_balance() == 0 } else { identical(self, old self) }
+
   if @waiver_refusal() is some(refusal) { fail refusal }
   @waived += @interest_owed()
 }
@@ -102,6 +169,12 @@ fn Contract.waive_interest(edit self) {
 // Returns what the developer owes the buyer, on top of any refund, now that the contract has ended.
 // Until then it's zero.
 pub fn Contract.compensation(self) -> Money {
+  claim result.units == match @ending {
+    none => 0
+    some(:canceled(_, by, _)) => max(0, -@cents_claimed(by))
+    some(:handed_over(_)) => -@cents_of_balance()
+  }
+
   ending = @ending else return 0
   match ending {
     :canceled(_, _, settlement) => settlement.compensation

@@ -34,6 +34,8 @@ pub type CentDays = i128 where it >= 0
 // Returns simple interest at a yearly rate, without any fraction of a cent, or none if it's more
 // than can be counted.
 pub fn interest_on(cent_days: CentDays, rate: Percent) -> Money? {
+  claim if result is some(interest) { interest.units == cent_days * rate.units / (365 * 10_000) }
+
   Cash.units(try Int.of(cent_days * rate.units / (365 * whole)))
 }
 

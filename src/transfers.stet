@@ -30,6 +30,14 @@ pub fn Contract.resale_refusal(self) -> Refusal? {
 
 // The new buyer steps into the old one's place, with the same payments, deadlines and notices.
 fn Contract.resell(edit self, to: Str) {
+  claim succeeds == ((old self).may_resell() and name_key(to) != name_key(old @buyer))
+  claim if succeeds {
+    identical(self, Contract { ..old self, buyer: to, resales: @resales })
+      and @resales == old @resales + [Resale { on: @today(), from: old @buyer, to }]
+  } else {
+    identical(self, old self)
+  }
+
   // Interest is the last reason that's given, even after the buyer's name.
   refusal = @resale_refusal()
   if name_key(to) == name_key(@buyer) and refusal is none | some(:owes_interest) {
@@ -59,6 +67,10 @@ pub fn Contract.handover_refusal(self) -> Refusal? {
 }
 
 fn Contract.hand_over(edit self) {
+  claim succeeds == (old self).may_hand_over()
+  claim identical(self, Contract { ..old self, ending: @ending })
+  claim if succeeds { @ending == :handed_over(@today()) } else { identical(self, old self) }
+
   if @handover_refusal() is some(refusal) { fail refusal }
   @ending = :handed_over(@today())
 }

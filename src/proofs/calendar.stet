@@ -49,3 +49,26 @@ pub proof fn periods_add_up(spans: [Span], start: Int, middle: Int, end: Int) {
 
   if end > middle { periods_add_up(spans, start, middle, end - 1) }
 }
+
+// Time has moved on from `today`, and only the first `running` of the days that a period gains
+// count.
+pub proof fn days_added(
+  before: [Span],
+  after: [Span],
+  start: Int,
+  today: Int,
+  running: Int,
+  end: Int,
+) {
+  spec from = max(today, start)
+
+  require running >= 0
+  require every day in start..=today { covers(after, day) == covers(before, day) }
+  require every day in from + 1..=end { covers(after, day) == (day > from + running) }
+  decreases end - start
+
+  claim running_days(after, start, end)
+    == running_days(before, start, min(today, end)) + min(running, max(0, end - from))
+
+  if end > start { days_added(before, after, start, today, running, end - 1) }
+}

@@ -2,13 +2,13 @@
 part of dues
 
 // While nothing more falls due, each day adds the same amount.
-proof fn level_days(dues: Dues, passed: Int, days: Int, overdue: Int, paid: Int) {
-  require passed >= 0 and days >= 0
-  require every later in 1..=days { dues.cents_overdue_in(passed + later) == overdue }
-  decreases days
+proof fn level_days(dues: Dues, start: Int, end: Int, overdue: Int, paid: Int) {
+  require dues.today <= start <= end
+  require every day in start + 1..=end { dues.cents_overdue_on(day) == overdue }
+  decreases end - start
 
-  claim dues.cent_days(passed + days, paid)
-    == dues.cent_days(passed, paid) + max(0, overdue - paid) * days
+  claim dues.cent_days(end - dues.today, paid)
+    == dues.cent_days(start - dues.today, paid) + max(0, overdue - paid) * (end - start)
 
-  if days > 0 { level_days(dues, passed, days - 1, overdue, paid) }
+  if end > start { level_days(dues, start, end - 1, overdue, paid) }
 }
