@@ -134,6 +134,13 @@ pub fn Contract.new(take terms: Terms, today: Day) -> Contract fails Flaw {
   claim if succeeds { result.building.is_promised_as(result.terms.milestones) }
   claim if succeeds { result.delays.is_empty() }
 
+  // There's no interest up to the signing, and no credit before anything is paid.
+  claim if succeeds {
+    result.waived == 0 and result.accrual.paid_for_late_work == 0
+  }
+
+  claim if succeeds and today <= result.terms.signed { result.accrual.overdue == 0 }
+
   terms.check()
   start = min(today, terms.signed)
   var contract = Contract {
@@ -201,6 +208,11 @@ pub fn Contract.advance_to(edit self, day: Day) {
     identical(@accrual, old @accrual)
   }
 
+  // A buyer is charged for no suspended day, and on no more than the arrears that they're left in.
+  claim @accrual.overdue - old @accrual.overdue
+    <= running_days(@clock.suspensions, Int(old @clock.today), Int(@clock.today))
+      * max(0, @cents_overdue(@terms.installments, 0) - @ledger.toward_price.units)
+
   if @ending is none {
     spec before = self
     suspended_from = @first_day_too_late()
@@ -222,6 +234,14 @@ pub fn Contract.advance_to(edit self, day: Day) {
       }
 
       prove @foresees_overdue()
+      prove before.cents_due_before(@clock.suspensions, Int(day))
+        == @cents_overdue(@terms.installments, 0)
+      proof arrears_bound_charges(
+        before,
+        @clock.suspensions,
+        Int(day),
+        max(0, @cents_overdue(@terms.installments, 0) - @ledger.toward_price.units),
+      )
     }
   }
 

@@ -66,6 +66,18 @@ pub fn Contract.standing(self, side: Side) -> Standing {
   // Once a contract has ended, nobody is behind or has anything to cure.
   claim (result is :ended) == (@ending is not none)
 
+  // Whatever interest is owed, a buyer is only behind for an installment that's overdue, or that a
+  // notice has demanded.
+  claim if side is :buyer and @ending is none {
+    asked = if @notice_to_buyer is some(notice) {
+      notice.total_demanded.units
+    } else {
+      @cents_overdue(@terms.installments, 0)
+    }
+
+    (result is :on_time) == (@ledger.toward_price.units >= asked)
+  }
+
   if @ending is not none { return :ended }
   match side {
     :buyer => @buyer_standing()

@@ -162,6 +162,7 @@ spec fn is_entry_for(entry: Entry, event: Event) -> Bool {
     and entry.on == event.on
     and entry.receipt == payment.receipt
     and entry.amount == payment.amount
+    and entry.interest <= payment.interest
 }
 
 // Every certificate and payment notice that the contract relies on is in the history.

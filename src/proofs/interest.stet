@@ -102,3 +102,26 @@ proof fn late_days_add_up(contract: Contract, end: Int, oldest: Day?) {
 
   if end > Int(contract.clock.today) { late_days_add_up(contract, end - 1, oldest) }
 }
+
+// With no payment, what's overdue only grows, so no day is charged on more than the last.
+proof fn arrears_bound_charges(contract: Contract, suspensions: [Span], end: Int, most: Int) {
+  spec today = Int(contract.clock.today)
+
+  require most >= 0
+  require contract.cents_due_before(suspensions, end) - contract.ledger.toward_price.units <= most
+  decreases end - today
+
+  claim contract.cent_days_overdue(suspensions, end) <= running_days(suspensions, today, end) * most
+
+  if end > today {
+    prove every each in contract.terms.installments {
+      if contract.time_to_pay(each) is some((start, _)) {
+        running_days(suspensions, start, end - 1) <= running_days(suspensions, start, end)
+      }
+    }
+
+    prove contract.cents_due_before(suspensions, end - 1)
+      <= contract.cents_due_before(suspensions, end)
+    arrears_bound_charges(contract, suspensions, end - 1, most)
+  }
+}
