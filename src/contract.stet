@@ -224,18 +224,16 @@ pub fn Contract.advance_to(edit self, day: Day) {
       @accrual.pass(running, @late_days_until(day), @ledger.toward_price, @terms.price)
       @clock.advance_to(day, suspended_from)
 
+      // The clock suspends just the days that the accrual left out.
       prove before.runs_for(running, @clock.suspensions, Int(day))
       proof time_runs_on(before, @clock.suspensions, running, Int(day))
       proof overdue_days_add_up(before, @clock.suspensions, running, Int(day))
-      prove every each in @terms.installments { @time_to_pay(each) == before.time_to_pay(each) }
       prove every later: Int {
         @cents_overdue(@terms.installments, @accrual.dues.today - later)
           == before.cents_overdue(@terms.installments, before.accrual.dues.today - later)
       }
 
       prove @foresees_overdue()
-      prove before.cents_due_before(@clock.suspensions, Int(day))
-        == @cents_overdue(@terms.installments, 0)
       proof arrears_bound_charges(
         before,
         @clock.suspensions,

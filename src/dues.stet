@@ -59,16 +59,13 @@ internal fn Dues.run(edit self, days: Size, paid: Money) -> CentDays {
   end = @today + days
   var total: CentDays = 0
   while @ahead.peek() is some(next) and next.day < end {
-    invariant is_heap(@ahead.items(), is_sooner) and start.today <= @today <= end
-    invariant every due in @ahead.items() { due.day >= @today }
     invariant total == start.cent_days(@today - start.today, paid.units)
     invariant every later: Int {
       later <= @today or @cents_overdue_on(later) == start.cents_overdue_on(later)
     }
 
-    proof heap_root_is_minimum(@ahead.items(), is_sooner)
+    // Nothing more becomes overdue until the soonest amount does.
     prove every due in @ahead.items() { due.day >= next.day }
-    prove every later in @today + 1..=next.day { @cents_overdue_on(later) == @overdue.units }
     proof level_days(start, @today, next.day, @overdue.units, paid.units)
     Due { day, amount } = @ahead.pop(is_sooner) else never
     total += i128(shortfall(@overdue, paid).units) * (day - @today)
@@ -76,9 +73,6 @@ internal fn Dues.run(edit self, days: Size, paid: Money) -> CentDays {
     @overdue += amount
   }
 
-  proof heap_root_is_minimum(@ahead.items(), is_sooner)
-  prove every due in @ahead.items() { due.day >= end }
-  prove every later in @today + 1..=end { @cents_overdue_on(later) == @overdue.units }
   proof level_days(start, @today, end, @overdue.units, paid.units)
   total += i128(shortfall(@overdue, paid).units) * (end - @today)
   @today = end

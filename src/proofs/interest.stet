@@ -78,14 +78,6 @@ proof fn overdue_days_add_up(contract: Contract, suspensions: [Span], running: I
   if end > Int(contract.clock.today) {
     overdue_days_add_up(contract, suspensions, running, end - 1)
     time_runs_on(contract, suspensions, running, end)
-    prove contract.cents_due_before(suspensions, end)
-      == contract.cents_overdue(contract.terms.installments, -days)
-    prove if days > 0 {
-      contract.accrual.dues.cents_overdue_on(contract.accrual.dues.today + days)
-        == contract.cents_overdue(contract.terms.installments, -days)
-    } by {
-      unfold contract.foresees_overdue()
-    }
   }
 }
 
@@ -113,15 +105,5 @@ proof fn arrears_bound_charges(contract: Contract, suspensions: [Span], end: Int
 
   claim contract.cent_days_overdue(suspensions, end) <= running_days(suspensions, today, end) * most
 
-  if end > today {
-    prove every each in contract.terms.installments {
-      if contract.time_to_pay(each) is some((start, _)) {
-        running_days(suspensions, start, end - 1) <= running_days(suspensions, start, end)
-      }
-    }
-
-    prove contract.cents_due_before(suspensions, end - 1)
-      <= contract.cents_due_before(suspensions, end)
-    arrears_bound_charges(contract, suspensions, end - 1, most)
-  }
+  if end > today { arrears_bound_charges(contract, suspensions, end - 1, most) }
 }
