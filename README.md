@@ -9,8 +9,8 @@ resold, canceled or handed over, and what each side would keep on cancellation.
     stet build
     tmp/main examples/12b.json --on 2027-01-08
 
-The report begins as below, and goes on to the milestones, installments, payments, resales, open
-actions and settlements.
+The report begins as below, and goes on to the milestones, installments, any interest, payments,
+resales, open actions and settlements.
 
     Unit          Harbor Tower 12B
     Buyer         Ben Okafor
@@ -28,8 +28,8 @@ couldn't have happened, with 2 if the options or the input can't be read, and wi
 can't be written. If a pipe's reader has gone, it exits with 141, as other commands do.
 
 ## The input
-[examples/12b.json](examples/12b.json) has every term, and all of them are required. Amounts and
-percentages have up to two decimal places.
+[examples/12b.json](examples/12b.json) has every term but `interest`, which is the only optional one.
+Amounts and percentages have up to two decimal places.
 
 | Term | Meaning |
 |-|-|
@@ -40,6 +40,7 @@ percentages have up to two decimal places.
 | `buyer_default`, `developer_default` | A side that's more than `grace_days` late is in default, and can be given notice. Once `cure_days` have passed after that, the other side may cancel. |
 | `forfeit_percent` | The share of the price that the developer retains on canceling, as far as it was paid. A buyer who cancels gets everything back. |
 | `resale_percent` | The share of the price that has to be paid before a resale. |
+| `interest` | Two yearly rates from 0 to 100, as in `{"buyer_percent": 12, "developer_percent": 3}`. See [Interest](#interest). |
 
 A unit that's sold in a tower that's already late needs the revised dates in its terms. Lateness from
 before the signing counts, so with the original dates the developer may be in default from the start.
@@ -51,12 +52,13 @@ order, but those of one day happen as they're listed. Events after the report's 
 |-|-|
 | `{"certificate": "roof"}` | once for each milestone |
 | `{"payment_notice": "roof"}` | once, after the certificate, if the milestone has installments |
-| `{"payment": {"receipt": "R-1", "amount": 500}}` | once for each receipt, even after a cancellation or a handover |
+| `{"payment": {"receipt": "R-1", "amount": 500}}` | once for each receipt, even after a cancellation or a handover. It may name a part for `interest`, up to its amount |
 | `{"agreed_delay": {"milestone": "roof", "days": 30}}` | once for each date, milestone and number of days, and moves that milestone and the later ones |
 | `{"default_notice_by": "buyer"}`, or `"developer"` | when the other side is in default, and not yet under notice |
 | `{"cancellation_by": "buyer"}`, or `"developer"` | when the other side's time to cure is over, and it hasn't cured |
-| `{"resale_to": "Ben"}` | when enough is paid, and nothing is overdue |
-| `"handover"` | when every milestone is certified, and the price is paid |
+| `{"resale_to": "Ben"}` | when enough is paid, nothing is overdue, and no interest is owed |
+| `"handover"` | when every milestone is certified, the price is paid, and no interest is owed |
+| `"interest_waiver"` | when the buyer owes interest, and waives all of it |
 
 A developer can't give notice of default or cancel during a suspension, or while in default itself.
 
@@ -66,6 +68,38 @@ real, equal delays on one day as one, for their sum.
 A payment after a cancellation or a handover, even later on the same day, counts in "Paid" and
 "Overpaid", and the report sums such payments in a row, "Paid since". It cures nothing. After a
 cancellation all of it is refunded, even if the developer retained less than the forfeit.
+
+### Interest
+If the terms have `interest`, each day after the signing counts, through the day of any ending. A day
+is judged as it begins, so paying one day late costs one day, even within the grace period.
+
+- On a day that isn't suspended, the buyer is *charged* the buyer's rate on what's unpaid of the
+  installments that were due before it.
+- On a day when any uncertified milestone is past its promised date, suspended or not, the buyer is
+  *credited* the developer's rate on what's paid toward the price, up to the price. Several late
+  milestones count once, and an agreed delay takes nothing back.
+
+Interest is simple, and a year has 365 days. Each total is summed exactly, and then rounded down to a
+cent. The *balance* is what's charged, less what's credited, waived and paid. If it's above zero, the
+buyer owes interest, which bars a resale or a handover, even in a suspension. It's never in "Due now"
+or in a notice, and credit never pays an installment. The account goes on unchanged after a resale.
+
+Of the payment `{"receipt": "R-9", "amount": 500, "interest": 40}`, 40 goes to interest, as far as any
+is owed, and the rest goes toward the price. After an ending, none goes to interest. "Paid" is all the
+money, but only what went toward the price counts for installments, a cure, the resale share, the
+handover and "Overpaid".
+
+| Ending | The developer retains | Compensation, on top of any refund |
+|-|-|-|
+| The developer cancels | Its claim, as far as anything was paid before the ending. That's the forfeit, plus what's charged, less what's waived and credited. | What that claim is below zero |
+| The buyer cancels | Nothing | The whole credit |
+| Handover | | What the balance is below zero |
+
+### Limits on amounts
+No amount, nor the sum of the payments, can be more than 92,233,720,368,547,758.07. With interest, the
+same goes for the price plus the most that it could bear: the higher rate on all of it, from the
+signing through 9999-12-31. Terms that go over that are refused. A price of up to 9,000,000,000,000
+never does, whatever the rates and dates.
 
 [NOTES.md](NOTES.md) has the finer rules.
 
@@ -92,12 +126,18 @@ A `Contract` moves on by `advance_to(day)` and `record(action)`. Ask it for `due
 say why an action isn't open, or return none if it is. `offplan.lines(contract)` lists the
 installments. `settlement(side)` is always a projection, and what was really settled is in `ending`.
 
+`interest()` gives what's charged, credited, waived and paid, and their `balance()`. The amounts are
+the same however you step through the days. There are also `interest_owed()`, `waiver_refusal()` and,
+once the contract has ended, `compensation()`. `ledger.total` is all the money, and
+`ledger.toward_price` leaves out what went to interest.
+
 Once a contract has ended, `today()` stays on its last day. To record a later payment, call
 `advance_to` with its date as usual, which moves only `calendar_day`. The payment is added to
 `paid_since_end`, and to the refund in `ending` and in `settlement(side)`.
 
 ## What's proved
 These hold for all terms and histories that are accepted. A *running day* is one that isn't suspended.
+An installment, a notice's demand or the price is *paid* only by money that went toward the price.
 
 **Installments**
 - A milestone installment has no due date until the history has its certificate and then its notice,
@@ -112,18 +152,31 @@ These hold for all terms and histories that are accepted. A *running day* is one
   installments that tie is only tested.
 
 **Payments, resales and refunds**
-- A payment is accepted exactly when its receipt is new and the total doesn't overflow, even before
-  the signing or after an ending.
+- A payment is accepted exactly when its receipt is new, its interest isn't more than its amount and
+  the total doesn't overflow, even before the signing or after an ending.
 - After `Sale.replay`, the payments listed are just those in the history up to that day, with their
   dates, receipts and amounts, whatever resales came between them. No receipt is listed twice, and the
   amount paid is their sum.
 - On cancellation, actual or projected, the refund and the retained amount add up to that sum. A
-  developer who cancels retains just the forfeit, as far as it was paid before the ending. A buyer
-  gets everything back.
+  developer who cancels retains just its claim, as far as anything was paid before the ending.
+  Without interest, that's the forfeit. A buyer gets everything back.
 - Only a payment changes the payment history, by adding itself to the end, in the buyer's name.
 - Only a resale changes the buyer. It adds its day, seller and buyer to the end of the list of resales,
   and changes nothing else. That list is one chain from the buyer who signed to the present one.
   A replay lists every resale up to its day, and none that isn't in the history.
+
+**Interest**
+- Each `advance_to`, however far it goes, adds just what its days would one by one, with nothing
+  rounded. A running day adds what's unpaid of the installments due before it, and a day of late
+  building adds what's paid of the price. No day up to the signing or after an ending adds anything,
+  and no action does. What's charged and credited are those two sums at their rates, rounded down.
+- A buyer is never charged for a suspended day, or on more than what's overdue and unpaid.
+- Whatever interest is owed, a buyer is on time exactly when no installment is overdue and no notice
+  stands, until the contract ends.
+- Of a payment, just the part that it names goes to interest, as far as any is owed. None is owed after
+  an ending. A waiver clears just what's owed, and changes nothing else. No more is ever paid and waived
+  than was charged.
+- The compensation for each ending, actual or projected, is as in the table above.
 
 **Delays and suspensions**
 - The promised dates start as the terms give them. Only an agreed delay moves any: that of its
@@ -147,8 +200,10 @@ These hold for all terms and histories that are accepted. A *running day* is one
 
 Each of these is accepted, and its `…_refusal` is none, exactly when the contract is signed, hasn't
 ended, and:
-- for a resale, enough is paid and nothing is overdue. It also has to be to someone else.
-- for a handover, every milestone is certified and the price is paid.
+- for a resale, enough is paid, nothing is overdue and no interest is owed. It also has to be to
+  someone else.
+- for a handover, every milestone is certified, the price is paid and no interest is owed.
+- for a waiver, interest is owed.
 - for a notice of default, the other side is past its grace period and isn't under notice.
 - for a cancellation, the other side is under notice and its time to cure is over.
 
@@ -166,20 +221,22 @@ The developer's notice and cancellation also need a running day, and the develop
 - A refused action changes nothing.
 - A contract that has ended refuses every action but a payment. That adds to the payment history, to
   `paid_since_end` and to any refund, and changes nothing else: not how or when the contract ended,
-  nor what the developer retains.
+  nor what the developer retains or owes.
 
 The proofs begin at a `Sale`, and stop at a `Contract` and its schedule. They don't cover the JSON that
 comes before, or the report that comes after.
 
 ## What's only tested
 A separate day-by-day model checks the following, as do examples. It's compared with `Contract` on
-1,500 random histories, and with `Sale.replay` on 500 shuffled ones, on each of 80 days. About half of
-the histories begin before the signing.
+1,500 random histories, and with `Sale.replay` on 500 shuffled ones, on each of 80 days. That's done once
+with interest and once without. About half of the histories begin before the signing.
 
 - That a fair certificate or payment notice is accepted.
 - The days late, and whether a side that isn't under notice is shown as on time, in grace or in default.
 - That a replay carries out each event once, in its turn. The sorting is proved, but not that a replay
-  loses no notice of default, or puts each payment on the right side of a resale or an ending.
+  loses no notice of default or waiver, or puts each payment on the right side of a resale or an ending.
+- The interest over a whole history. What each step adds is proved, but not a replay's total, nor what
+  `Contract.new` charges for the days from the signing to a later start.
 - That a replay stops at an event that couldn't have happened, and says which one.
 - That a new buyer never inherits a notice of default.
 
@@ -187,11 +244,14 @@ Only examples check these.
 
 - Which terms are refused, though it's proved that accepted ones have distinct milestones, and
   installments that add up to the price.
+- That the limit on the price leaves room for all its interest.
 - The reason that's given for a refusal, reading JSON, and the printed report.
 - That another project can add the library, and run the example above.
-- Size: a sale with 1,000 milestones, as many suspensions and 105,000 events takes a few seconds.
-  If every milestone brings a suspension and a resale, twice as many take eight times as long.
+- Size: a sale with 1,000 milestones, as many suspensions and 105,000 events takes a few seconds,
+  with or without interest. If every milestone brings a suspension and a resale, twice as many take
+  eight times as long. Interest on 100,000 installments through the year 9999 takes under a second.
 
 Overflow in the arithmetic, a call of `advance_to` with a day before `today()`, and a name or an amount
 that doesn't fit its type are checked at run time, and panic. So check what people type with `Name.of` or
-`PositiveMoney.of`, as the example does. Reading JSON checks it for you.
+`PositiveMoney.of`, as the example does. Reading JSON checks it for you. The limit on the
+price leaves no room for interest after 9999-12-31, so a caller who goes further may overflow it.
