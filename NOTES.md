@@ -1,24 +1,35 @@
 # Notes
 
 ## Open questions
-- Rule 4 says that a buyer owes nothing in a suspension, yet interest from before it bars a resale
-  even then. That's read as "nothing is due or charged", just as earlier arrears outlast a suspension.
-  Is that what's meant?
+- What should happen when the bank returns money that an ending rests on? The ticket allows a return
+  after an ending, but two kinds would break a rule below, so they're refused for now, and the report
+  goes on counting that money. Money that came after the ending doesn't stand in for it.
+  - After a cancellation, one that leaves less than the developer retained. Either that amount would
+    fall (rule 7), or it and the refund would be more than was paid (rule 3). Should it fall, or
+    should the buyer owe the difference?
+  - After a handover, one that leaves the price unpaid (rule 6). Should the handover stand, with a
+    debt? Today nothing is due once a contract has ended.
+- If a payment from before a notice of default is returned, the notice asks for no more than it did,
+  since the buyer had no notice of that money and no time to cure it (rule 5). The developer needs a
+  new notice for it. Is that what you want?
 
 ## Rules that must always hold
 1. I'm never asked for a milestone installment before the work is certified and I've had notice.
 2. A resale carries over the payment history exactly.
 3. After a cancellation, the refund and the retained amount add up to all that was paid, whenever it
-   was paid, interest included.
-4. While building is too far behind after the signing day, I owe nothing, and the developer can't
-   move against me.
+   was paid, interest included. A payment that was returned wasn't paid.
+4. While building is too far behind after the signing day, nothing is due or charged, and the
+   developer can't move against me. Earlier arrears and interest stay owed.
 5. Nobody cancels on me unless I was given notice, had my full time to cure, and didn't.
 6. The keys are handed over only when all the work is certified and the whole price is paid.
 7. An entry that's refused changes nothing, and a contract that has ended stays as it ended. It
-   still takes payments, but none changes how or when it ended, or what the developer retains.
+   still takes payments and returns, but none changes how or when it ended, or what the developer
+   retains.
 8. The same agreed delay never moves a promised date twice.
 9. I'm never charged interest for a suspended day, or on money that isn't overdue.
 10. Unpaid interest alone never puts me in default.
+11. "Paid" is all the payments, less those that were returned.
+12. A payment is returned once at most, and never drops out of the history.
 
 ## Other rules
 - Interest and compensation arise only where the terms have `interest`. A late buyer is charged, a
@@ -32,6 +43,10 @@
 - An interest part above the amount is refused even after an ending, and ahead of a repeated receipt.
 - A resale to the current buyer is refused for that reason, even if interest is owed.
 - No payment after an ending changes the interest or the compensation.
+- A return moves no other payment between interest and the price, and undoes no waiver.
+- Interest that's returned after a handover comes off any compensation. Any more is shown as charged
+  and not paid, but isn't asked for.
+- A return gives no new grace period, so it can put the buyer in default at once.
 - When both sides are in default, the buyer prevails. A developer in default can't cancel, while a
   buyer in default can still cancel for the developer's default, and gets everything back.
 - A suspension moves every later dated installment too, by the suspension's length.
@@ -58,16 +73,18 @@
   notice, which can be given once the first has lapsed.
 - A notice lapses when all that it covered is paid, certified, or brought back within its grace period
   by an agreed delay. That's so even after the time to cure, until the other side cancels.
+- A notice to the buyer is cured by paying, after it, as much as was unpaid when it was given. It
+  makes no difference if that money is meant to replace a payment that was returned.
 - A resale to the current buyer is refused. After a resale, payments keep their payer's name, a notice
   to the developer still stands, and any refund goes to the new buyer.
 - Receipts, and buyers' names, are the same if they differ only in case, in spaces at either end, or
   in how an accent is encoded. A milestone has to be named exactly as in the terms.
 - A handover needs the whole price, even if an installment is dated later.
-- Only certificates and payments may be dated before the signing.
-- Every event after a cancellation or a handover is refused, except a payment.
+- Only certificates, payments and returns may be dated before the signing.
+- Every event after a cancellation or a handover is refused, except a payment or a return.
 - Once a contract has ended, nothing is due or in arrears, each side's standing is `ended`, and an
   installment that wasn't paid in full by then is `canceled`, whatever is paid later.
 - A contract that has ended can be advanced to any day from its last one on, even an earlier one than
-  before. Its payments are listed in the order in which they were recorded.
+  before. Its payments and returns are listed in the order in which they were recorded.
 - One refused event stops the replay, with no report. A payment notice before its certificate is one.
 - A deadline past the calendar's end is shown as "a day after 9999-12-31".
