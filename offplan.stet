@@ -45,6 +45,7 @@ pub type BuyerClock = calendar.BuyerClock
 pub type Span = calendar.Span
 pub type Ledger = ledger.Ledger
 pub type Entry = ledger.Entry
+pub type Return = ledger.Return
 pub type Line = schedule.Line
 pub type Status = schedule.Status
 

@@ -1,5 +1,5 @@
 // One contract, as it stands today. `record` is the only way to act on it.
-part defaults, interest, transfers, proofs/contract, proofs/interest
+part defaults, interest, returns, transfers, proofs/contract, proofs/interest
 
 import unicode { name_key }
 import ./building { Building }
@@ -277,7 +277,7 @@ pub fn Contract.record(edit self, action: Action) fails Refusal {
     :handover => succeeds == (old self).may_hand_over()
     :interest_waiver => succeeds == (old self).may_waive()
     :agreed_delay(delay) => succeeds == (old self).may_agree_to(delay)
-    :certificate(_) | :payment_notice(_) | :payment(_) => true
+    :certificate(_) | :payment_notice(_) | :payment(_) | :returned_payment(_) => true
   }
 
   // Money that has arrived is never turned away for the state that the contract is in.
@@ -427,7 +427,9 @@ pub fn Contract.record(edit self, action: Action) fails Refusal {
 
   // Money may arrive at any time, and work may be certified before the buyer signs.
   if @closed_refusal() is some(refusal) and action is not :payment(_) {
-    if not (refusal is :not_signed and action is :certificate(_)) { fail refusal }
+    if not (refusal is :not_signed and action is :certificate(_) | :returned_payment(_)) {
+      fail refusal
+    }
   }
 
   today = @today()
@@ -454,6 +456,7 @@ pub fn Contract.record(edit self, action: Action) fails Refusal {
     :resale_to(buyer) => @resell(buyer)
     :handover => @hand_over()
     :interest_waiver => @waive_interest()
+    :returned_payment(receipt) => @return_payment(receipt)
   }
 }
 
@@ -466,7 +469,8 @@ pub spec fn Contract.shows(self, action: Action, day: Day) -> Bool {
     :agreed_delay(delay) => @delays.has((day, delay))
     :cancellation_by(side) => @ending is some(:canceled(on, by, _)) and on == day and by == side
     :handover => @ending is some(:handed_over(on)) and on == day
-    :payment(_) | :default_notice_by(_) | :resale_to(_) | :interest_waiver => true
+    :payment(_) | :returned_payment(_) | :default_notice_by(_) | :resale_to(_) | :interest_waiver =>
+      true
   }
 }
 

@@ -73,7 +73,7 @@ test "a receipt is known however it's typed" {
   contract.record(:payment(Payment { receipt: "R11", amount: 100 }))
 }
 
-test "only certificates and payments may come before the signing" {
+test "a certificate or a payment may come before the signing, but not a payment notice" {
   var contract = Contract.new(sample_terms(), -20)
   contract.record(:certificate("foundation"))
   pay(edit contract, -5, 30)

@@ -15,7 +15,8 @@ pub type Action =
   | cancellation_by(Side)
   | resale_to(buyer: Name)
   | handover
-  | interest_waiver  // The developer waives all the interest that's owed.
+  | interest_waiver                  // The developer waives all the interest that's owed.
+  | returned_payment(receipt: Name)  // The bank didn't honor this payment.
 
 pub type Side = buyer | developer
 
@@ -40,6 +41,8 @@ pub table Refusal      | message: Str {
   already_called       | "notice was already given for the milestone"
   nothing_to_call      | "no installment is tied to the milestone"
   repeated_receipt     | "a payment with that receipt is already recorded"
+  unknown_receipt      | "no payment has that receipt"
+  already_returned     | "that payment was already returned"
   repeated_delay       | "that delay is already recorded"
   total_too_large      | "the payments add up to more than can be counted"
   interest_over_amount | "the interest is more than the payment"

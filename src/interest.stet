@@ -125,7 +125,7 @@ spec fn Contract.cents_of_balance(self) -> Int {
 pub fn Contract.interest(self) -> Interest {
   claim result.charged.units == @cents_charged() and result.credited.units == @cents_credited()
   claim result.waived == @waived
-  claim result.paid.units == @ledger.entries.sum(entry => entry.interest.units)
+  claim result.paid.units == @ledger.entries.sum(entry => entry.cents_to_interest())
 
   rates = @terms.interest else return Interest {}
   Interest {

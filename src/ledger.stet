@@ -1,27 +1,36 @@
-// The payment history. It belongs to the contract and not to a buyer, and is only ever added to.
+// The payment history. It belongs to the contract and not to a buyer, and nothing ever leaves it.
 import unicode { name_key }
 import ./calendar { Day }
 import ./events { Refusal }
 import ./money { Money, PositiveMoney }
 
 // `interest` is how much of the amount went to interest.
-pub data Entry { on: Day, payer: Text, receipt: Text, amount: PositiveMoney, interest: Money = 0 }
+pub data Entry {
+  on: Day,
+  payer: Text,
+  receipt: Text,
+  amount: PositiveMoney,
+  interest: Money = 0,
+  is_returned: Bool = false,
+}
+
+// A payment that the bank returned on this day. The receipt is as it was first entered.
+pub data Return { on: Day, receipt: Text, amount: PositiveMoney }
 
 pub type Ledger {
   pub readonly entries: List<Entry> = [],
-  pub readonly total: Money = 0,
+  pub readonly returns: List<Return> = [],
+  pub readonly total: Money = 0,         // Of the payments that weren't returned.
   pub readonly toward_price: Money = 0,  // The rest of the total went to interest.
-  receipts: Set<Text> = Set(),           // The `name_key` of each.
+  places: Map<Text, Size> = Map(),       // Where each entry is, by the `name_key` of its receipt.
 }
-  claim @total.units == @entries.sum(entry => entry.amount.units)
-  claim @total.units - @toward_price.units == @entries.sum(entry => entry.interest.units)
+  claim @total.units == @entries.sum(entry => entry.cents())
+  claim @total.units - @toward_price.units == @entries.sum(entry => entry.cents_to_interest())
   claim @toward_price <= @total
 
-  // `receipts` has just those of the entries.
-  claim every entry in @entries { @receipts.has(name_key(entry.receipt)) }
-  claim every key in @receipts {
-    any entry in @entries { name_key(entry.receipt) == key }
-  }
+  // `places` has just those of the entries.
+  claim every at, entry in @entries { @places.get(name_key(entry.receipt)) == at }
+  claim every key, at in @places { at < @entries.size and name_key(@entries[at].receipt) == key }
 
   // No receipt is entered twice, however it's typed.
   claim every later in 0..@entries.size {
@@ -29,6 +38,15 @@ pub type Ledger {
       name_key(@entries[earlier].receipt) != name_key(@entries[later].receipt)
     }
   }
+
+// What a payment counts for, in all and as interest.
+pub spec fn Entry.cents(self) -> Int {
+  if @is_returned { 0 } else { @amount.units }
+}
+
+pub spec fn Entry.cents_to_interest(self) -> Int {
+  if @is_returned { 0 } else { @interest.units }
+}
 
 // The receipt is new, and the total can still be counted.
 pub spec fn Ledger.has_room_for(self, receipt: Str, amount: PositiveMoney) -> Bool {
@@ -39,16 +57,35 @@ pub spec fn Ledger.has_room_for(self, receipt: Str, amount: PositiveMoney) -> Bo
 internal fn Ledger.new() -> Ledger { Ledger {} }
 
 internal fn Ledger.add(edit self, take entry: Entry) {
-  require entry.interest <= entry.amount
+  require entry.interest <= entry.amount and not entry.is_returned
 
   claim if succeeds { @entries == old @entries + [old entry] } else { identical(self, old self) }
 
   // A payment that was entered twice would also be refunded twice.
   receipt = name_key(entry.receipt)
-  if @receipts.has(receipt) { fail Refusal.repeated_receipt }
+  if @places.has(receipt) { fail Refusal.repeated_receipt }
   total = @total.checked_add(entry.amount) else fail Refusal.total_too_large
   @total = total
   @toward_price += entry.amount - entry.interest
-  @receipts.add(receipt)
+  @places[receipt] = @entries.size
   @entries.push(entry)
+}
+
+// Returns the place among the entries of the payment with this receipt, if it can still be
+// returned.
+internal fn Ledger.find_returnable(self, receipt: Str) -> Size {
+  at = @places.get(name_key(receipt)) else fail Refusal.unknown_receipt
+  if @entries[at].is_returned { fail Refusal.already_returned }
+  at
+}
+
+// Stops counting the payment at this place. It stays listed, and its receipt stays taken.
+internal fn Ledger.mark_returned(edit self, at: Size, on: Day) {
+  require at < @entries.size and not @entries[at].is_returned
+
+  edit entry = @entries[at]
+  entry.is_returned = true
+  @total -= entry.amount
+  @toward_price -= entry.amount - entry.interest
+  @returns.push(Return { on, receipt: entry.receipt, amount: entry.amount })
 }

@@ -159,6 +159,7 @@ fn Model.allows(self, action: Action) -> Bool {
       buyer != @buyer and @unpaid(1) == 0 and @paid * 10_000 >= price * @terms.resale_percent.units
     :handover => @paid >= price and @jobs.all(job => job.is_certified)
     :interest_waiver => @balance() > 0
+    :returned_payment(_) => panic("the model has no returns yet")
   }
 }
 
@@ -216,6 +217,7 @@ fn Model.apply(edit self, action: Action) {
     :cancellation_by(side) => @ending = :canceled(today, side, @settlement(side))
     :handover => @ending = :handed_over(today)
     :interest_waiver => @waived += @balance()
+    :returned_payment(_) => panic("the model has no returns yet")
   }
 
   for at in 0..@jobs.size {
