@@ -11,7 +11,12 @@ pub type Standing =
 
 // A notice is about what was past its grace period on the day that it was given, and lapses once
 // that's put right. So nobody is canceled on for something that they weren't warned about.
-pub data NoticeToBuyer { on: Day, total_demanded: Money }
+pub data NoticeToBuyer {
+  on: Day,
+  total_demanded: Money,      // It lapses when this much has gone toward the price, in all.
+  payments_before: Size = 0,  // How many were recorded when it was given.
+}
+
 pub data NoticeToDeveloper { on: Day, milestones: List<Text> }
 
 spec fn Contract.notice_covers(self, milestone: Str) -> Bool {
@@ -184,6 +189,7 @@ fn Contract.give_default_notice(edit self, by: Side) {
     :developer => @notice_to_buyer = NoticeToBuyer {
       on: @today(),
       total_demanded: @fallen_due_over(@terms.buyer_default.grace_days),
+      payments_before: @ledger.entries.size,
     }
   }
 }

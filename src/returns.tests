@@ -83,3 +83,38 @@ test "a returned payment doesn't count toward the handover" {
   bounce(edit contract, 0, "R1")
   expect contract.record(:handover) fails Refusal.not_paid_in_full
 }
+
+test "a payment since a notice cures nothing once it's returned" {
+  var contract = buyer_under_notice()
+  pay(edit contract, 125, 200)
+  bounce(edit contract, 130, "R2")
+  pay(edit contract, 140, 299.99)
+  contract.advance_to(146)
+  expect contract.cancellation_refusal(:developer) is none
+}
+
+test "paying what a notice asked cures it, even if an earlier payment was returned since" {
+  var contract = foundation_called()
+  pay(edit contract, 125, 120)
+  contract.record(:default_notice_by(:developer))
+  bounce(edit contract, 145, each("R1", "R2"))
+  pay(edit contract, 145, 179.99)
+  expect contract.standing(:buyer) == :under_notice(145)
+  pay(edit contract, 145, 0.01)
+  expect act(edit contract, 146, :cancellation_by(:developer)) fails Refusal.no_notice
+
+  // The returned money gets a notice of its own, with the full time to cure.
+  contract.record(:default_notice_by(:developer))
+  expect contract.standing(:buyer) == :under_notice(166)
+}
+
+test "returned interest makes a notice no easier to cure" {
+  var contract = interest_contract()
+  pay(edit contract, 20, 42, interest: 2)
+  contract.record(:default_notice_by(:developer))
+  bounce(edit contract, 21, "R1")
+  pay(edit contract, 21, 59.99)
+  expect contract.standing(:buyer) == :under_notice(40)
+  pay(edit contract, 21, 0.01)
+  expect contract.standing(:buyer) == :in_default
+}
