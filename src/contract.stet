@@ -168,7 +168,7 @@ pub spec fn Contract.cents_toward_price(self) -> Int {
 }
 
 // Lets time pass, with nothing done by either side. A contract that has ended stays on its last
-// day, and `day` only dates the payments that are recorded next.
+// day, and `day` only dates the payments and returns that are recorded next.
 pub fn Contract.advance_to(edit self, day: Day) {
   require day >= @today()
 
@@ -260,7 +260,7 @@ fn Contract.first_day_too_late(self) -> Day? {
   max(promised.plus(@terms.suspend_after_days), @terms.signed).plus(1)
 }
 
-// Records something that was done today. After an ending, that can only be a payment.
+// Records something that was done today. After an ending, that can only be a payment or a return.
 pub fn Contract.record(edit self, action: Action) fails Refusal {
   claim if fails { identical(self, old self) }
   claim if old @ending is not none and action is not :payment(_) { fails }
@@ -425,11 +425,9 @@ pub fn Contract.record(edit self, action: Action) fails Refusal {
     }
   }
 
-  // Money may arrive at any time, and work may be certified before the buyer signs.
-  if @closed_refusal() is some(refusal) and action is not :payment(_) {
-    if not (refusal is :not_signed and action is :certificate(_) | :returned_payment(_)) {
-      fail refusal
-    }
+  // Money may come or go at any time, and work may be certified before the buyer signs.
+  if @closed_refusal() is some(refusal) and action is not :payment(_) | :returned_payment(_) {
+    if not (refusal is :not_signed and action is :certificate(_)) { fail refusal }
   }
 
   today = @today()
@@ -537,6 +535,7 @@ fn Contract.take_payment(edit self, payment: Payment) {
     receipt: payment.receipt,
     amount: payment.amount,
     interest,
+    is_after_end: @ending is not none,
   })
 
   if @ending is not none {

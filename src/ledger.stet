@@ -11,6 +11,7 @@ pub data Entry {
   receipt: Text,
   amount: PositiveMoney,
   interest: Money = 0,
+  is_after_end: Bool = false,  // It came after a cancellation or a handover.
   is_returned: Bool = false,
 }
 

@@ -195,6 +195,7 @@ fn Model.apply(edit self, action: Action) {
         receipt: payment.receipt,
         amount: payment.amount,
         interest: Cash.units(interest),
+        is_after_end: @ending is not none,
       })
     }
     :agreed_delay(delay) => {

@@ -2,8 +2,10 @@ import ./calendar { Day }
 import ./contract { Contract, Interest }
 import ./events { Payment, Refusal }
 import ./ledger { Return }
+import ./money { Settlement }
 import ./samples {
-  act, buyer_under_notice, foundation_called, interest_contract, pay, sample_contract,
+  developer_under_notice, act, buyer_under_notice, foundation_called, interest_contract, pay,
+  sample_contract,
 }
 import ./schedule
 
@@ -117,4 +119,67 @@ test "returned interest makes a notice no easier to cure" {
   expect contract.standing(:buyer) == :under_notice(40)
   pay(edit contract, 21, 0.01)
   expect contract.standing(:buyer) == :in_default
+}
+
+test "after a cancellation a return comes off the refund, but never off what's retained" {
+  var contract = buyer_under_notice()
+  pay(edit contract, 130, 50)
+  pay(edit contract, 130, 0.01)
+  pay(edit contract, 146, 70)
+  contract.record(:cancellation_by(:developer))
+  pay(edit contract, 146, 500)
+  for receipt in ["R4", "R3"] { bounce(edit contract, 150, receipt) }
+  expect contract.ending == :canceled(146, :developer, Settlement { refund: 500, retained: 150 })
+  expect contract.paid_since_end == 500
+
+  // The money that came since is the buyer's, and doesn't stand in for what's retained.
+  expect bounce(edit contract, 151, "R2") fails Refusal.already_retained
+  bounce(edit contract, 152, "R5")
+  expect contract.ending == :canceled(146, :developer, Settlement { refund: 0, retained: 150 })
+  expect contract.paid_since_end == 0 and contract.ledger.total == 150
+  expect contract.ledger.returns.map(each => Int(each.on)) == [150, 150, 152]
+}
+
+test "not even a cent of what's retained is returned" {
+  var contract = buyer_under_notice()
+  pay(edit contract, 130, 49.99)
+  pay(edit contract, 130, 0.01)
+  act(edit contract, 146, :cancellation_by(:developer))
+  expect contract.record(:returned_payment("R3")) fails Refusal.already_retained
+}
+
+test "any payment can be returned after the buyer cancels" {
+  var contract = developer_under_notice()
+  act(edit contract, 202, :cancellation_by(:buyer))
+  bounce(edit contract, 300, "R1")
+  expect contract.ending == :canceled(202, :buyer, Settlement { refund: 0, retained: 0 })
+}
+
+test "after a handover, only money that the price didn't need can be returned" {
+  var contract = sample_contract()
+  pay(edit contract, 0, 999.99)
+  for _ in 0..2 { pay(edit contract, 0, 0.01) }
+  for milestone in ["foundation", "roof"] { contract.record(:certificate(milestone)) }
+  contract.record(:handover)
+  pay(edit contract, 0, 2000)
+  bounce(edit contract, 5, "R2")
+  expect bounce(edit contract, 5, each("R1", "R3")) fails Refusal.already_handed_over
+  bounce(edit contract, 5, "R4")
+  expect contract.ledger.total == 1000 and contract.paid_since_end == 0
+  expect contract.ending == :handed_over(0)
+}
+
+test "interest that's returned after a handover comes off the compensation" {
+  var contract = interest_contract()
+  pay(edit contract, 30, 1000)
+  pay(edit contract, 30, 0.50, interest: 0.50)
+  pay(edit contract, 30, 2.50, interest: 2.50)
+  act(edit contract, 101, :certificate("foundation"))
+  contract.record(:certificate("roof"))
+  contract.record(:handover)
+  bounce(edit contract, 110, "R2")
+  expect contract.compensation() == 1.50
+  bounce(edit contract, 110, "R3")
+  expect contract.compensation() == 0 and contract.interest_owed() == 0
+  expect contract.interest() == Interest { charged: 3, credited: 2 }
 }
