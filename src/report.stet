@@ -11,7 +11,13 @@ pub fn report(contract: Contract) -> Text {
   sections: List<Text> = if contract.ending is some(ending) {
     var rows = ending_rows(ending, contract.paid_since_end)
     if has_interest(contract) { rows.push(["Compensation", amount(contract.compensation())]) }
-    [summary(contract, rows), interest(contract), payments(contract), resales(contract)]
+    [
+      summary(contract, rows),
+      interest(contract),
+      payments(contract),
+      returns(contract),
+      resales(contract),
+    ]
   } else {
     [
       summary(contract, position_rows(contract)),
@@ -19,6 +25,7 @@ pub fn report(contract: Contract) -> Text {
       installments(contract),
       interest(contract),
       payments(contract),
+      returns(contract),
       resales(contract),
       actions(contract),
       settlements(contract),
@@ -171,6 +178,15 @@ fn payments(contract: Contract) -> Text {
   } else {
     section(["Receipt", "Date", "Amount", "Payer"], rows, [:left, :left, :right])
   }
+}
+
+fn returns(contract: Contract) -> Text {
+  var rows = List<Row>()
+  for returned in contract.ledger.returns {
+    rows.push([returned.receipt, "{returned.on}", amount(returned.amount)])
+  }
+
+  section(["Returned", "Date", "Amount"], rows, [:left, :left, :right])
 }
 
 fn resales(contract: Contract) -> Text {
