@@ -4,7 +4,7 @@ import random
 import ./calendar { Day }
 import ./contract { Contract, Ending, Interest, Resale, Standing }
 import ./events { Action, Delay, Event, Payment, Side }
-import ./ledger { Entry }
+import ./ledger { Entry, Return }
 import ./money { Cash, Hundredths, Settlement }
 import ./sale { RefusedEvent, Sale }
 import ./schedule { Line, Status }
@@ -34,10 +34,12 @@ data Model {
   is_suspended: Bool = false,
   suspended_days: List<Int> = [],
   entries: List<Entry> = [],
+  returns: List<Return> = [],
   resales: List<Resale> = [],
   delays_today: List<Delay> = [],
   ending: Ending? = none,
-  demanded: Int = 0,  // What's still unpaid of the notice to the buyer.
+  demanded: Int = 0,                // What's still unpaid of the notice to the buyer.
+  paid_on_notice: List<Text> = [],  // The receipts of the payments since that notice.
   buyer_cure_left: Int = 0,
   buyer_cure_by: Int = 0,
   developer_cure_left: Int = 0,
@@ -139,9 +141,35 @@ fn Model.may_enforce(self, by: Side, trouble: Int) -> Bool {
   @trouble(:buyer) == trouble and not @is_suspended and @trouble(:developer) < 2
 }
 
+// An ending has to stay as it was, on the money that came before it.
+fn Model.may_return(self, receipt: Str) -> Bool {
+  entry = @entries.first_where(each => each.receipt == receipt) else return false
+  if @returns.any(each => each.receipt == receipt) { return false }
+  var after = copy self
+  after.take_back(entry)
+  match @ending {
+    none => true
+    some(:canceled(_, by, settlement)) => after.settlement(by).retained == settlement.retained
+    some(:handed_over(_)) => after.paid >= @terms.price.units
+  }
+}
+
+fn Model.take_back(edit self, entry: Entry) {
+  if entry.is_after_end {
+    @paid_since_end -= entry.amount.units
+    return
+  }
+
+  cents = entry.amount.units - entry.interest.units
+  @paid -= cents
+  @interest_paid -= entry.interest.units
+  if @demanded > 0 and @paid_on_notice.has(entry.receipt) { @demanded += cents }
+}
+
 fn Model.allows(self, action: Action) -> Bool {
-  if @ending is not none and action is not :payment(_) { return false }
-  if @today < Int(@terms.signed) and action is not :certificate(_) | :payment(_) { return false }
+  is_money = action is :payment(_) | :returned_payment(_)
+  if @ending is not none and not is_money { return false }
+  if @today < Int(@terms.signed) and not is_money and action is not :certificate(_) { return false }
   if @balance() > 0 and action is :resale_to(_) | :handover { return false }
   price = @terms.price.units
   match action {
@@ -159,7 +187,7 @@ fn Model.allows(self, action: Action) -> Bool {
       buyer != @buyer and @unpaid(1) == 0 and @paid * 10_000 >= price * @terms.resale_percent.units
     :handover => @paid >= price and @jobs.all(job => job.is_certified)
     :interest_waiver => @balance() > 0
-    :returned_payment(_) => panic("the model has no returns yet")
+    :returned_payment(receipt) => @may_return(receipt)
   }
 }
 
@@ -184,6 +212,7 @@ fn Model.apply(edit self, action: Action) {
         @interest_paid += interest
         @paid += payment.amount.units - interest
         @demanded -= payment.amount.units - interest
+        @paid_on_notice.push(payment.receipt)
       } else {
         @paid_since_end += payment.amount.units
       }
@@ -204,6 +233,7 @@ fn Model.apply(edit self, action: Action) {
     }
     :default_notice_by(:developer) => {
       @demanded = @unpaid(@terms.buyer_default.grace_days + 1)
+      @paid_on_notice.clear()
       @buyer_cure_left = @terms.buyer_default.cure_days
       @buyer_cure_by = @today + @buyer_cure_left
     }
@@ -218,7 +248,13 @@ fn Model.apply(edit self, action: Action) {
     :cancellation_by(side) => @ending = :canceled(today, side, @settlement(side))
     :handover => @ending = :handed_over(today)
     :interest_waiver => @waived += @balance()
-    :returned_payment(_) => panic("the model has no returns yet")
+    :returned_payment(receipt) => {
+      at = @entries.find_where(entry => entry.receipt == receipt) else panic("it was allowed")
+      @take_back(@entries[at])
+      @entries[at].is_returned = true
+      @returns.push(Return { on: today, receipt, amount: @entries[at].amount })
+      if @ending is some(:canceled(day, by, _)) { @ending = :canceled(day, by, @settlement(by)) }
+    }
   }
 
   for at in 0..@jobs.size {
@@ -300,6 +336,7 @@ fn expect_same(contract: Contract, model: Model) {
   expect contract.ledger.toward_price.units == model.paid + model.paid_since_end
   expect contract.paid_since_end.units == model.paid_since_end
   expect contract.ledger.entries == model.entries and contract.resales == model.resales
+  expect contract.ledger.returns == model.returns
   expect contract.ending == model.ending and contract.compensation().units == model.compensation()
   expect contract.building.stages.map((_, stage) => Int(stage.promised))
     == model.jobs.map(job => job.promised)
@@ -418,22 +455,53 @@ fn random_action(edit rng: random.Rng, terms: Terms, step: Int) -> Action {
   }
 }
 
+// With returns there are more payments too, so that sales still get as far as a handover.
+fn random_attempt(edit rng: random.Rng, model: Model, step: Int, has_returns: Bool) -> Action {
+  if not has_returns or rng.below(5) > 0 { return random_action(edit rng, model.terms, step) }
+  if rng.below(3) == 0 {
+    return :payment(random_payment(edit rng, "{step}", model.terms.interest is not none))
+  }
+
+  entry = model.entries.get(rng.below(model.entries.size + 1))
+  :returned_payment(if entry is some(known) { known.receipt } else { "unknown" })
+}
+
+// Says what kind of return this would be, so that a test can tell that it has tried each.
+fn Model.kind_of_return(self, receipt: Str) -> Text {
+  entry = @entries.first_where(each => each.receipt == receipt) else return "unknown"
+  if entry.is_returned { return "repeated" }
+  if entry.is_after_end { return "paid after the end" }
+  if @ending is some(ending) {
+    how = if ending is :handed_over(_) { "handover" } else { "cancellation" }
+    return if @may_return(receipt) { "after a {how}" } else { "undoing a {how}" }
+  }
+
+  if @today < Int(@terms.signed) { return "before the signing" }
+  if @demanded <= 0 { return "plain" }
+  if @paid_on_notice.has(receipt) { "paid after a notice" } else { "paid before a notice" }
+}
+
 test "a contract agrees with the model, whatever is tried" {
   has_interest = each(false, true)
+  has_returns = each(false, true)
+
+  // Returns take extra steps, which leaves as many days, and as many of the other actions on each.
+  steps = if has_returns { 100 } else { 80 }
   var accepted = List<Action>(), before_signing = List<Action>(), paid_after = List<Ending>()
-  var repeated_delays = 0
+  var repeated_delays = 0, returns = Map<Text, Int>()
   for seed in 0..1500 {
     var rng = random.new(u64(seed))
     var model = random_start(edit rng, has_interest)
     var contract = Contract.new(model.terms, Day(model.today))
-    for step in 0..80 {
-      if rng.below(2) == 0 {
+    for step in 0..steps {
+      if rng.below(2) == 0 and (not has_returns or rng.below(5) > 0) {
         for _ in 0..=rng.below(4) { model.next_day() }
         contract.advance_to(model.date())
         expect_same(contract, model)
       }
 
-      action = random_action(edit rng, model.terms, step)
+      action = random_attempt(edit rng, model, step, has_returns)
+      if action is :returned_payment(receipt) { returns.increment(model.kind_of_return(receipt)) }
       if model.allows(action) {
         if model.ending is some(ending) { paid_after.push(ending) }
         contract.record(action)
@@ -471,6 +539,10 @@ test "a contract agrees with the model, whatever is tried" {
     expect accepted.count(action => action is :interest_waiver) >= 50
   }
 
+  if has_returns {
+    expect returns.size == 11 and returns.all((_, count) => count >= 30)
+  }
+
   // Money comes after each kind of ending too.
   expect paid_after.count(ending => ending is :handed_over(_)) >= 50
   for side in Side.all {
@@ -481,14 +553,14 @@ test "a contract agrees with the model, whatever is tried" {
 // A history that the model allows, and the model at the end of each of its days.
 data Life { terms: Terms, events: List<Event>, evenings: List<(Day, Model)> }
 
-fn random_life(edit rng: random.Rng, has_interest: Bool) -> Life {
+fn random_life(edit rng: random.Rng, has_interest: Bool, has_returns: Bool) -> Life {
   var model = random_start(edit rng, has_interest)
   var events = List<Event>()
   var evenings = List<(Day, Model)>()
   first = model.today
   for day in first..first + 80 {
     for _ in 0..rng.below(4) {
-      action = random_action(edit rng, model.terms, events.size)
+      action = random_attempt(edit rng, model, events.size, has_returns)
       if model.allows(action) {
         model.apply(action)
         events.push(Event { on: Day(day), action })
@@ -515,10 +587,11 @@ fn shuffled(edit rng: random.Rng, events: [Event]) -> List<Event> {
 
 test "a shuffled history is replayed as the model lived it, up to any day" {
   has_interest = each(false, true)
+  has_returns = each(false, true)
   var endings = List<Ending>()
   for seed in 0..500 {
     var rng = random.new(u64(seed))
-    life = random_life(edit rng, has_interest)
+    life = random_life(edit rng, has_interest, has_returns)
     sale = Sale { terms: life.terms, history: shuffled(edit rng, life.events) }
     for (day, model) in life.evenings { expect_same(sale.replay(day), model) }
     if life.evenings.last() is some((_, model)) and model.ending is some(ending) {
@@ -534,13 +607,18 @@ test "a shuffled history is replayed as the model lived it, up to any day" {
 
 test "an event that the model forbids stops the replay from its day on, and is named" {
   has_interest = each(false, true)
+  has_returns = each(false, true)
   var refused = 0
   for seed in 0..500 {
     var rng = random.new(u64(seed))
-    life = random_life(edit rng, has_interest)
+    life = random_life(edit rng, has_interest, has_returns)
     evening = 1 + rng.below(life.evenings.size - 1)
     (day, model) = life.evenings[evening]
-    wrong = Event { on: day, action: random_action(edit rng, life.terms, life.events.size) }
+    wrong = Event {
+      on: day,
+      action: random_attempt(edit rng, model, life.events.size, has_returns),
+    }
+
     if model.allows(wrong.action) { continue }
 
     sale = Sale { terms: life.terms, history: shuffled(edit rng, life.events + [wrong]) }
