@@ -1,5 +1,5 @@
 #!/usr/bin/env python3
-# Replays the example with far more agreed delays, and payments after its end, than any real sale.
+# Replays the example with far more agreed delays, late payments and returns than any real sale.
 import datetime
 import json
 import os
@@ -18,15 +18,37 @@ sale["history"] += [
     {"on": str(canceled + datetime.timedelta(day)), "action": action} for day, action in actions
 ]
 
-report = subprocess.run(
-    [os.environ["PROGRAM"], "--on", "9999-12-31"],
-    input=json.dumps(sale),
-    stdout=subprocess.PIPE,
-    text=True,
-    check=True,
-).stdout
-rows = [" ".join(line.split()) for line in report.splitlines()]
 
+def report():
+    text = subprocess.run(
+        [os.environ["PROGRAM"], "--on", "9999-12-31"],
+        input=json.dumps(sale),
+        stdout=subprocess.PIPE,
+        text=True,
+        check=True,
+    ).stdout
+    return [" ".join(line.split()) for line in text.splitlines()]
+
+
+rows = report()
 for row in ["Paid 255,000.50", "Paid since 100,000.00", "Refund 215,000.50", "Retained 40,000.00"]:
     assert row in rows, row
 assert sum(row.startswith("late ") for row in rows) == COUNT
+
+# All but the first of those payments are returned, newest first. So are as many from before the
+# developer's notice, while it stands.
+late = [f"late {n}" for n in reversed(range(1, COUNT))]
+early = [f"early {n}" for n in range(COUNT)]
+sale["history"] += [
+    *[{"on": "9000-01-01", "action": {"returned_payment": each.upper()}} for each in late],
+    *[{"on": "2027-01-03", "action": {"payment": {"receipt": each, "amount": 0.01}}} for each in early],
+    *[{"on": "2027-01-05", "action": {"returned_payment": each}} for each in early],
+]
+rows = report()
+for row in ["Paid 155,001.50", "Paid since 1.00", "Refund 115,001.50", "Retained 40,000.00"]:
+    assert row in rows, row
+first = rows.index("Returned Date Amount") + 1
+assert rows[first : rows.index("", first)] == [
+    *[f"{each} 2027-01-05 0.01" for each in early],
+    *[f"{each} 9000-01-01 1.00" for each in late],
+]

@@ -44,6 +44,14 @@ test "a caller can record money that comes after a cancellation" {
     == :canceled(day, :developer, offplan.Settlement { refund: 180_000, retained: 40_000 })
 }
 
+test "a caller can record and list returns" {
+  day = Day.read("2027-01-08") else panic("that's a date")
+  var contract = json.decode_strict<Sale>(sale).replay(day)
+  contract.record(:returned_payment("r-342"))
+  expect contract.ledger.returns == [offplan.Return { on: day, receipt: "R-342", amount: 35_000.50 }]
+  expect contract.ledger.entries[2].is_returned and contract.ledger.total == 120_000
+}
+
 test "a caller gets the same interest, however it steps through the days" {
   day = Day.read("2027-01-08") else panic("that's a date")
   var with_interest = json.decode_strict<Sale>(sale)
