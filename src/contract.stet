@@ -32,6 +32,13 @@ pub type Contract {
   claim @paid_since_end <= @ledger.toward_price
   claim if @ending is none { @paid_since_end == 0 and @calendar_day == @clock.today }
 
+  // What's paid since an ending is the payments that came after it, less those that were returned.
+  claim @paid_since_end.units
+    == @ledger.entries.sum(entry => if entry.is_after_end { entry.cents() } else { 0 })
+  claim every entry in @ledger.entries {
+    if entry.is_after_end { @ending is not none and entry.interest == 0 }
+  }
+
   // A payment notice is never older than its certificate.
   claim every name: Text {
     match @building.work(name) {
@@ -62,6 +69,7 @@ pub type Contract {
 
   // A notice of default never outlives the failing that it's about.
   claim if @notice_to_buyer is some(notice) { @cents_toward_price() < notice.total_demanded.units }
+  claim if @notice_to_buyer is some(notice) { notice.payments_before <= @ledger.entries.size }
   claim if @notice_to_developer is some(notice) {
     notice.milestones.size > 0 and every name in notice.milestones {
       @building.stages.get(name) is some(stage)
@@ -90,9 +98,11 @@ pub type Contract {
     }
   }
 
+  // After a handover, no interest is unpaid but what the bank has returned.
   claim if @ending is some(:handed_over(_)) {
     @cents_toward_price() >= @terms.price.units
-      and @cents_of_balance() <= 0
+      and @cents_of_balance()
+        <= @ledger.entries.sum(entry => entry.interest.units - entry.cents_to_interest())
       and every _, stage in @building.stages { stage.work is not :awaited }
   }
 
@@ -263,7 +273,7 @@ fn Contract.first_day_too_late(self) -> Day? {
 // Records something that was done today. After an ending, that can only be a payment or a return.
 pub fn Contract.record(edit self, action: Action) fails Refusal {
   claim if fails { identical(self, old self) }
-  claim if old @ending is not none and action is not :payment(_) { fails }
+  claim if old @ending is not none and action is not :payment(_) | :returned_payment(_) { fails }
   claim identical(@terms, old @terms)
     and @clock == old @clock
     and @calendar_day == old @calendar_day
@@ -277,7 +287,8 @@ pub fn Contract.record(edit self, action: Action) fails Refusal {
     :handover => succeeds == (old self).may_hand_over()
     :interest_waiver => succeeds == (old self).may_waive()
     :agreed_delay(delay) => succeeds == (old self).may_agree_to(delay)
-    :certificate(_) | :payment_notice(_) | :payment(_) | :returned_payment(_) => true
+    :returned_payment(receipt) => succeeds == (old self).may_return(receipt)
+    :certificate(_) | :payment_notice(_) | :payment(_) => true
   }
 
   // Money that has arrived is never turned away for the state that the contract is in.
@@ -287,7 +298,7 @@ pub fn Contract.record(edit self, action: Action) fails Refusal {
         and (old @ledger).has_room_for(payment.receipt, payment.amount))
   }
 
-  // Nothing changes how or when a contract ended, or what the developer retains or owes.
+  // Nothing changes how or when a contract ended, or what a developer retains or owes on canceling.
   claim if old @ending is some(ending) {
     match ending {
       :canceled(day, by, settlement) => @ending is some(:canceled(day_now, by_now, settlement_now))
@@ -308,9 +319,12 @@ pub fn Contract.record(edit self, action: Action) fails Refusal {
         paid_since_end: @paid_since_end,
         ending: @ending,
       })
-  } else {
+  } else if fails or action is not :returned_payment(_) {
     @paid_since_end == old @paid_since_end
   }
+
+  // A return takes its payment out of the sums, and works nothing backward.
+  claim if succeeds and action is :returned_payment(receipt) { @has_returned(old self, receipt) }
 
   // Only time charges or credits interest. A waiver clears just what's owed, and a payment no more.
   claim @accrual.overdue == old @accrual.overdue
@@ -349,8 +363,10 @@ pub fn Contract.record(edit self, action: Action) fails Refusal {
         or (succeeds and action == :agreed_delay(delay) and day == @today()))
   }
 
-  // Only a payment changes the payment history, and a resale changes nothing but the buyer.
-  claim if action is not :payment(_) { identical(@ledger, old @ledger) }
+  // Only a payment or a return changes the payment history, and a resale changes nothing but the
+  // buyer.
+  claim if action is not :payment(_) | :returned_payment(_) { identical(@ledger, old @ledger) }
+  claim if action is not :returned_payment(_) { @ledger.returns == old @ledger.returns }
   claim if succeeds and action is :payment(payment) {
     @ledger.entries
       == old @ledger.entries + [
@@ -360,8 +376,13 @@ pub fn Contract.record(edit self, action: Action) fails Refusal {
           receipt: payment.receipt,
           amount: payment.amount,
           interest: min(payment.interest, (old self).interest_owed()),
+          is_after_end: @ending is not none,
         },
       ]
+  }
+
+  claim if succeeds and action is :payment(payment) {
+    @ledger.total.units == old @ledger.total.units + payment.amount.units
   }
 
   claim if succeeds and action is :resale_to(buyer) {
@@ -382,7 +403,9 @@ pub fn Contract.record(edit self, action: Action) fails Refusal {
   }
 
   // A side's time to cure starts on the day that the other gives it notice, and at no other time.
-  claim if @notice_to_buyer is some(notice) and @notice_to_buyer != old @notice_to_buyer {
+  claim if @notice_to_buyer is some(notice)
+      and @notice_to_buyer != old @notice_to_buyer
+      and action is not :returned_payment(_) {
     action == :default_notice_by(:developer)
       and notice.on == @today()
       and notice.total_demanded.units <= @demandable_cents(@terms.installments)
@@ -406,14 +429,21 @@ pub fn Contract.record(edit self, action: Action) fails Refusal {
   claim if succeeds and action == :default_notice_by(:developer) {
     @notice_to_buyer is some(notice)
       and notice.on == @today()
+      and notice.payments_before == @ledger.entries.size
       and notice.total_demanded.units
         == (old self).cents_overdue(@terms.installments, @terms.buyer_default.grace_days)
   }
 
   // A notice to the buyer stands, as it was given, until what it demanded is paid.
-  claim if old @notice_to_buyer is some(notice) and @ledger.toward_price < notice.total_demanded {
+  claim if old @notice_to_buyer is some(notice)
+      and @ledger.toward_price < notice.total_demanded
+      and action is not :returned_payment(_) {
     @notice_to_buyer == notice
   }
+
+  // Until an ending, nothing changes the day of a notice or how much has to be paid after it, and a
+  // buyer who has paid that much is no longer under it.
+  claim if old @ending is none { @keeps_to_notice_of(old self) }
 
   // Nobody is canceled on until that time is over.
   claim if old @ending is none and @ending is some(:canceled(day, by, _)) {
@@ -526,6 +556,14 @@ fn Contract.take_payment(edit self, payment: Payment) {
   claim succeeds
     == (payment.interest <= payment.amount
       and (old @ledger).has_room_for(payment.receipt, payment.amount))
+  claim if old @ending is none { @keeps_to_notice_of(old self) }
+  claim identical(self, Contract {
+    ..old self,
+    ledger: @ledger,
+    paid_since_end: @paid_since_end,
+    notice_to_buyer: @notice_to_buyer,
+    ending: @ending,
+  })
 
   if payment.interest > payment.amount { fail Refusal.interest_over_amount }
   interest = min(payment.interest, @interest_owed())

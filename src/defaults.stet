@@ -19,6 +19,28 @@ pub data NoticeToBuyer {
 
 pub data NoticeToDeveloper { on: Day, milestones: List<Text> }
 
+// What went toward the price from the payments since a notice.
+spec fn Contract.cents_paid_after(self, notice: NoticeToBuyer) -> Int {
+  since = @ledger.entries[min(notice.payments_before, @ledger.entries.size)..]
+  since.sum(entry => entry.cents() - entry.cents_to_interest())
+}
+
+// What those have to come to.
+spec fn Contract.cents_asked_by(self, notice: NoticeToBuyer) -> Int {
+  notice.total_demanded.units - (@ledger.toward_price.units - @cents_paid_after(notice))
+}
+
+// A notice that stood `before` has the same day and asks for as much, or has lapsed as that's paid.
+spec fn Contract.keeps_to_notice_of(self, before: Contract) -> Bool {
+  given = before.notice_to_buyer else return true
+  asked = before.cents_asked_by(given)
+  notice = @notice_to_buyer else return @cents_paid_after(given) >= asked
+  notice.on == given.on
+    and notice.payments_before == given.payments_before
+    and @cents_asked_by(notice) == asked
+    and @cents_paid_after(given) < asked
+}
+
 spec fn Contract.notice_covers(self, milestone: Str) -> Bool {
   @notice_to_developer is some(notice) and any name in notice.milestones { name == milestone }
 }
@@ -178,6 +200,11 @@ pub fn Contract.default_notice_refusal(self, by: Side) -> Refusal? {
 fn Contract.give_default_notice(edit self, by: Side) {
   claim succeeds == (old self).may_give_notice(by)
   claim if fails { identical(self, old self) }
+  claim identical(self, Contract {
+    ..old self,
+    notice_to_buyer: @notice_to_buyer,
+    notice_to_developer: @notice_to_developer,
+  })
 
   if @default_notice_refusal(by) is some(refusal) { fail refusal }
   match by {

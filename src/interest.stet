@@ -172,7 +172,7 @@ pub fn Contract.compensation(self) -> Money {
   claim result.units == match @ending {
     none => 0
     some(:canceled(_, by, _)) => max(0, -@cents_claimed(by))
-    some(:handed_over(_)) => -@cents_of_balance()
+    some(:handed_over(_)) => max(0, -@cents_of_balance())
   }
 
   ending = @ending else return 0

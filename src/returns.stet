@@ -1,7 +1,41 @@
 // Payments that the bank returns. One counts for nothing from then on, but the past isn't redone.
 part of contract
 
+// The payment still counts, and any ending can do without it.
+spec fn Contract.may_return(self, receipt: Str) -> Bool {
+  at = @ledger.place_of(receipt) else return false
+  entry = @ledger.entries[at]
+  if entry.is_returned { return false }
+  entry.is_after_end or match @ending {
+    none => true
+    some(:canceled(_, _, settlement)) =>
+      @ledger.total.units - @paid_since_end.units - entry.amount.units >= settlement.retained.units
+    some(:handed_over(_)) =>
+      @cents_toward_price() - (entry.amount.units - entry.interest.units) >= @terms.price.units
+  }
+}
+
+// This is `before` with that payment returned. Nothing has begun, ended or been undone.
+pub spec fn Contract.has_returned(self, before: Contract, receipt: Str) -> Bool {
+  before.ledger.place_of(receipt) is some(at)
+    and @ledger.is_after_return(before.ledger, at, @calendar_day)
+    and (@ending is none) == (before.ending is none)
+    and @notice_to_buyer?.on == before.notice_to_buyer?.on
+    and (@ending is none or @notice_to_buyer == before.notice_to_buyer)
+    and identical(self, Contract {
+      ..before,
+      ledger: @ledger,
+      paid_since_end: @paid_since_end,
+      notice_to_buyer: @notice_to_buyer,
+      ending: @ending,
+    })
+}
+
 fn Contract.return_payment(edit self, receipt: Str) {
+  claim succeeds == (old self).may_return(receipt)
+  claim if succeeds { @has_returned(old self, receipt) } else { identical(self, old self) }
+  claim if old @ending is none { @keeps_to_notice_of(old self) }
+
   at = @ledger.find_returnable(receipt)
   if @undoing_refusal(@ledger.entries[at]) is some(refusal) { fail refusal }
   Entry { amount, interest, is_after_end, .. } = @ledger.entries[at]

@@ -1,9 +1,10 @@
 // The library's entry point: replays the history of a sale, to get its contract on a given day.
 import json { Json }
+import unicode { name_key }
 import ./calendar { Day }
 import ./contract { Contract }
 import ./events { Action, Event, Refusal }
-import ./ledger { Entry }
+import ./ledger { Entry, Return }
 import ./terms { Flaw, Terms }
 
 // The history may be in any order, except that one day's events happen as they're listed.
@@ -25,10 +26,15 @@ pub fn Sale.replay(self, day: Day) -> Contract fails Flaw | RefusedEvent {
   claim if succeeds { result.calendar_day == day }
   claim if succeeds { @vouches_for(result) }
 
-  // What was paid is the sum of the history's payments, whatever resales came between them.
-  claim if succeeds { result.ledger.total.units == @cents_paid_by(day) }
+  // What was paid is the sum of the history's payments, less those that were returned, whatever
+  // resales came between them.
+  claim if succeeds {
+    result.ledger.total.units == @cents_paid_by(day) - result.ledger.cents_returned()
+  }
+
   claim if succeeds and result.ending is some(:canceled(_, _, settlement)) {
-    settlement.refund.units + settlement.retained.units == @cents_paid_by(day)
+    settlement.refund.units + settlement.retained.units
+      == @cents_paid_by(day) - result.ledger.cents_returned()
   }
 
   // Each of those payments is listed with its day, receipt and amount, and nothing else is.
@@ -45,6 +51,15 @@ pub fn Sale.replay(self, day: Day) -> Contract fails Flaw | RefusedEvent {
       any event in @history { event.on <= day and is_entry_for(entry, event) }
     }
   }
+
+  // So is each return.
+  claim if succeeds {
+    every event in @history {
+      event.on > day or lists_if_return(result.ledger.returns, event)
+    }
+  }
+
+  claim if succeeds { @vouches_for_returns(result.ledger.returns, day) }
 
   claim if succeeds { @vouches_for_resales(result) and @vouches_for_ending(result) }
   claim if succeeds {
@@ -81,7 +96,13 @@ pub fn Sale.replay(self, day: Day) -> Contract fails Flaw | RefusedEvent {
       }
     }
 
-    invariant contract.ledger.total.units == order[..done].sum(place => @cents_at(place))
+    invariant @vouches_for_returns(contract.ledger.returns, day)
+    invariant every place in order[..done] {
+      lists_if_return(contract.ledger.returns, @history[place])
+    }
+
+    invariant contract.ledger.total.units + contract.ledger.cents_returned()
+      == order[..done].sum(place => @cents_at(place))
     invariant every place in order[..done] {
       if @history[place].action is :payment(_) {
         any entry in contract.ledger.entries { is_entry_for(entry, @history[place]) }
@@ -99,11 +120,18 @@ pub fn Sale.replay(self, day: Day) -> Contract fails Flaw | RefusedEvent {
       fail RefusedEvent { number: at + 1, on: event.on, refusal }
     }
 
-    // After an ending, the event can only be a payment, which leaves the rest as it was.
+    // After an ending, the event can only be a payment or a return, which leaves the rest as it
+    // was.
     prove before.ending is none
-      or (event.action is :payment(_)
+      or (event.action is :payment(_) | :returned_payment(_)
         and identical(contract.building, before.building)
         and contract.resales == before.resales)
+    prove if event.action is :returned_payment(_) {
+      contract.ledger.returns.last() is some(returned)
+        and contract.ledger.returns == before.ledger.returns + [returned]
+        and is_return_for(returned, event)
+    }
+
     prove @vouches_for(contract)
     prove @vouches_for_ending(contract)
   }
@@ -163,6 +191,23 @@ spec fn is_entry_for(entry: Entry, event: Event) -> Bool {
     and entry.receipt == payment.receipt
     and entry.amount == payment.amount
     and entry.interest <= payment.interest
+}
+
+spec fn is_return_for(returned: Return, event: Event) -> Bool {
+  event.action is :returned_payment(receipt)
+    and returned.on == event.on
+    and name_key(returned.receipt) == name_key(receipt)
+}
+
+spec fn lists_if_return(listed: [Return], event: Event) -> Bool {
+  event.action is not :returned_payment(_)
+    or any returned in listed { is_return_for(returned, event) }
+}
+
+spec fn Sale.vouches_for_returns(self, listed: [Return], day: Day) -> Bool {
+  every returned in listed {
+    any event in @history { event.on <= day and is_return_for(returned, event) }
+  }
 }
 
 // Every certificate and payment notice that the contract relies on is in the history.
