@@ -10,7 +10,7 @@ resold, canceled or handed over, and what each side would keep on cancellation.
     tmp/main examples/12b.json --on 2027-01-08
 
 The report begins as below, and goes on to the milestones, installments, any interest, payments,
-resales, open actions and settlements.
+returns, resales, open actions and settlements.
 
     Unit          Harbor Tower 12B
     Buyer         Ben Okafor
@@ -53,6 +53,7 @@ order, but those of one day happen as they're listed. Events after the report's 
 | `{"certificate": "roof"}` | once for each milestone |
 | `{"payment_notice": "roof"}` | once, after the certificate, if the milestone has installments |
 | `{"payment": {"receipt": "R-1", "amount": 500}}` | once for each receipt, even after a cancellation or a handover. It may name a part for `interest`, up to its amount |
+| `{"returned_payment": "R-1"}` | once for each payment that's already recorded, even before the signing or after an ending. See [Returned payments](#returned-payments) |
 | `{"agreed_delay": {"milestone": "roof", "days": 30}}` | once for each date, milestone and number of days, and moves that milestone and the later ones |
 | `{"default_notice_by": "buyer"}`, or `"developer"` | when the other side is in default, and not yet under notice |
 | `{"cancellation_by": "buyer"}`, or `"developer"` | when the other side's time to cure is over, and it hasn't cured |
@@ -68,6 +69,19 @@ real, equal delays on one day as one, for their sum.
 A payment after a cancellation or a handover, even later on the same day, counts in "Paid" and
 "Overpaid", and the report sums such payments in a row, "Paid since". It cures nothing. After a
 cancellation all of it is refunded, even if the developer retained less than the forfeit.
+
+### Returned payments
+From the moment that the bank returns a payment, all of it counts for nothing. Its installments are
+unpaid again, with the due dates that they had, and what went to interest comes off the interest paid.
+It keeps its row in the report, and a table "Returned" follows the payments. Its receipt stays taken,
+so a check that's presented again needs a new one.
+
+Nothing is worked backward. What was charged and credited through that day stays, a notice that has
+lapsed stays lapsed, and a resale stands. A notice that stands asks for no more than it did: if the
+payment came before it, that money needs a new notice.
+
+A contract that has ended stays as it ended. So a return is refused if what's left of the payments
+from before the ending wouldn't cover what the developer retained or, after a handover, the price.
 
 ### Interest
 If the terms have `interest`, each day after the signing counts, through the day of any ending. A day
@@ -96,8 +110,8 @@ handover and "Overpaid".
 | Handover | | What the balance is below zero |
 
 ### Limits on amounts
-No amount, nor the sum of the payments, can be more than 92,233,720,368,547,758.07. With interest, the
-same goes for the price plus the most that it could bear: the higher rate on all of it, from the
+No amount, nor "Paid", can be more than 92,233,720,368,547,758.07. With interest, the same goes for
+the price plus the most that it could bear: the higher rate on all of it, from the
 signing through 9999-12-31. Terms that go over that are refused. A price of up to 9,000,000,000,000
 never does, whatever the rates and dates.
 
@@ -128,16 +142,20 @@ installments. `settlement(side)` is always a projection, and what was really set
 
 `interest()` gives what's charged, credited, waived and paid, and their `balance()`. The amounts are
 the same however you step through the days. There are also `interest_owed()`, `waiver_refusal()` and,
-once the contract has ended, `compensation()`. `ledger.total` is all the money, and
+once the contract has ended, `compensation()`. `ledger.total` is all the money that wasn't returned, and
 `ledger.toward_price` leaves out what went to interest.
 
-Once a contract has ended, `today()` stays on its last day. To record a later payment, call
-`advance_to` with its date as usual, which moves only `calendar_day`. The payment is added to
+Record a return with `record(:returned_payment(receipt))`. `ledger.returns` lists them, and the payment
+stays in `ledger.entries` with `is_returned` set.
+
+Once a contract has ended, `today()` stays on its last day. To record a later payment or return, call
+`advance_to` with its date as usual, which moves only `calendar_day`. A payment is added to
 `paid_since_end`, and to the refund in `ending` and in `settlement(side)`.
 
 ## What's proved
 These hold for all terms and histories that are accepted. A *running day* is one that isn't suspended.
-An installment, a notice's demand or the price is *paid* only by money that went toward the price.
+An installment, a notice's demand or the price is *paid* only by money that went toward the price,
+and wasn't returned.
 
 **Installments**
 - A milestone installment has no due date until the history has its certificate and then its notice,
@@ -156,11 +174,17 @@ An installment, a notice's demand or the price is *paid* only by money that went
   the total doesn't overflow, even before the signing or after an ending.
 - After `Sale.replay`, the payments listed are just those in the history up to that day, with their
   dates, receipts and amounts, whatever resales came between them. No receipt is listed twice, and the
-  amount paid is their sum.
-- On cancellation, actual or projected, the refund and the retained amount add up to that sum. A
+  amount paid is their sum, less those that were returned.
+- On cancellation, actual or projected, the refund and the retained amount add up to that amount. A
   developer who cancels retains just its claim, as far as anything was paid before the ending.
   Without interest, that's the forfeit. A buyer gets everything back.
-- Only a payment changes the payment history, by adding itself to the end, in the buyer's name.
+- Only a payment or a return changes the payment history. A payment adds itself to the end, in the
+  buyer's name, and a return marks its payment and joins the end of the returns. No payment drops out.
+- A return is accepted exactly when its payment is recorded and isn't returned yet, and any ending can
+  do without it, as [above](#returned-payments). So no payment is returned twice. A replay lists every
+  return up to its day, with its date, and none that isn't in the history.
+- A return takes the whole payment out of what's paid, what's paid since an ending, the interest paid
+  and any refund. It changes no due date, charge, credit, waiver or resale, and brings back no notice.
 - Only a resale changes the buyer. It adds its day, seller and buyer to the end of the list of resales,
   and changes nothing else. That list is one chain from the buyer who signed to the present one.
   A replay lists every resale up to its day, and none that isn't in the history.
@@ -193,8 +217,9 @@ An installment, a notice's demand or the price is *paid* only by money that went
   added to it later, and work leaves it only when it's certified or back within its grace period.
 - Until the contract ends, the arrears are exactly what's unpaid of the installments that are at least
   one running day late.
-- A notice to the buyer demands just the installments that are past their grace period, and stands
-  unchanged until those are paid.
+- A notice to the buyer asks for just what's unpaid of the installments that are past their grace
+  period. Neither its day nor that amount changes before an ending, whatever is returned. It lapses
+  exactly when that much has been paid since it was given.
 
 **Open actions**
 
@@ -219,22 +244,24 @@ The developer's notice and cancellation also need a running day, and the develop
   No certificate, payment notice, delay, cancellation or handover up to its day is lost.
 - A contract that has ended has no arrears, no installment that's due or coming, and no side behind.
 - A refused action changes nothing.
-- A contract that has ended refuses every action but a payment. That adds to the payment history, to
-  `paid_since_end` and to any refund, and changes nothing else: not how or when the contract ended,
-  nor what the developer retains or owes.
+- A contract that has ended refuses every action but a payment or a return. Those change the payment
+  history, `paid_since_end` and any refund, but not how or when the contract ended, nor what the
+  developer retains. Nor do they change what it owes, except that returned interest comes off the
+  compensation for a handover.
 
 The proofs begin at a `Sale`, and stop at a `Contract` and its schedule. They don't cover the JSON that
 comes before, or the report that comes after.
 
 ## What's only tested
 A separate day-by-day model checks the following, as do examples. It's compared with `Contract` on
-1,500 random histories, and with `Sale.replay` on 500 shuffled ones, on each of 80 days. That's done once
-with interest and once without. About half of the histories begin before the signing.
+1,500 random histories, and with `Sale.replay` on 500 shuffled ones, on each of 80 days. That's done with
+and without interest, and with and without returns. About half of the histories begin before the signing.
 
 - That a fair certificate or payment notice is accepted.
 - The days late, and whether a side that isn't under notice is shown as on time, in grace or in default.
 - That a replay carries out each event once, in its turn. The sorting is proved, but not that a replay
-  loses no notice of default or waiver, or puts each payment on the right side of a resale or an ending.
+  loses no notice of default or waiver, or puts each payment or return on the right side of a notice, a
+  resale or an ending.
 - The interest over a whole history. What each step adds is proved, but not a replay's total, nor what
   `Contract.new` charges for the days from the signing to a later start.
 - That a replay stops at an event that couldn't have happened, and says which one.
@@ -249,7 +276,8 @@ Only examples check these.
 - That another project can add the library, and run the example above.
 - Size: a sale with 1,000 milestones, as many suspensions and 105,000 events takes a few seconds,
   with or without interest. If every milestone brings a suspension and a resale, twice as many take
-  eight times as long. Interest on 100,000 installments through the year 9999 takes under a second.
+  eight times as long. Interest on 100,000 installments through the year 9999 takes under a second,
+  and 200,000 payments with as many returns take about two.
 
 Overflow in the arithmetic, a call of `advance_to` with a day before `today()`, and a name or an amount
 that doesn't fit its type are checked at run time, and panic. So check what people type with `Name.of` or
