@@ -154,8 +154,12 @@ Once a contract has ended, `today()` stays on its last day. To record a later pa
 
 ## What's proved
 These hold for all terms and histories that are accepted. A *running day* is one that isn't suspended.
-An installment, a notice's demand or the price is *paid* only by money that went toward the price,
-and wasn't returned.
+An installment, a notice's demand or the price is *paid* only by money that went toward the price.
+A payment counts until its return is recorded.
+
+The rules for endings hold partly because [some returns are refused](#returned-payments). A check that
+bounces after an ending may then go on counting, in what's paid, overpaid and refunded. So they don't
+prove that the money is in the bank.
 
 **Installments**
 - A milestone installment has no due date until the history has its certificate and then its notice,
@@ -171,18 +175,20 @@ and wasn't returned.
 
 **Payments, resales and refunds**
 - A payment is accepted exactly when its receipt is new, its interest isn't more than its amount and
-  the total doesn't overflow, even before the signing or after an ending.
+  the total doesn't overflow, even before the signing or after an ending. A receipt that differs from
+  another only by an invisible character, such as a zero-width space, counts as new.
 - After `Sale.replay`, the payments listed are just those in the history up to that day, with their
   dates, receipts and amounts, whatever resales came between them. No receipt is listed twice, and the
   amount paid is their sum, less those that were returned.
 - On cancellation, actual or projected, the refund and the retained amount add up to that amount. A
-  developer who cancels retains just its claim, as far as anything was paid before the ending.
+  developer who cancels retains just [its claim](#interest), up to what was paid before the ending.
   Without interest, that's the forfeit. A buyer gets everything back.
 - Only a payment or a return changes the payment history. A payment adds itself to the end, in the
   buyer's name, and a return marks its payment and joins the end of the returns. No payment drops out.
-- A return is accepted exactly when its payment is recorded and isn't returned yet, and any ending can
-  do without it, as [above](#returned-payments). So no payment is returned twice. A replay lists every
-  return up to its day, with its date, and none that isn't in the history.
+- A return is accepted exactly when its payment is recorded and isn't returned yet, so none is returned
+  twice. After an ending, what's left of the payments from before it also has to cover what the
+  developer retained or, after a handover, the price.
+- A replay lists every return up to its day, with its date, and none that isn't in the history.
 - A return takes the whole payment out of what's paid, what's paid since an ending, the interest paid
   and any refund. It changes no due date, charge, credit, waiver or resale, and brings back no notice.
 - Only a resale changes the buyer. It adds its day, seller and buyer to the end of the list of resales,
@@ -190,10 +196,11 @@ and wasn't returned.
   A replay lists every resale up to its day, and none that isn't in the history.
 
 **Interest**
-- Each `advance_to`, however far it goes, adds just what its days would one by one, with nothing
-  rounded. A running day adds what's unpaid of the installments due before it, and a day of late
-  building adds what's paid of the price. No day up to the signing or after an ending adds anything,
-  and no action does. What's charged and credited are those two sums at their rates, rounded down.
+- Each running day charges the buyer on what's unpaid of the installments due before it. Each day of
+  late building credits the buyer on what's paid of the price. No action charges or credits anything,
+  and nor does a day up to the signing or after an ending.
+- One `advance_to` across many days gives the same interest as those days one by one. Only the two
+  totals are rounded, down to a cent.
 - A buyer is never charged for a suspended day, or on more than what's overdue and unpaid.
 - Whatever interest is owed, a buyer is on time exactly when no installment is overdue and no notice
   stands, until the contract ends.
@@ -246,8 +253,8 @@ The developer's notice and cancellation also need a running day, and the develop
 - A refused action changes nothing.
 - A contract that has ended refuses every action but a payment or a return. Those change the payment
   history, `paid_since_end` and any refund, but not how or when the contract ended, nor what the
-  developer retains. Nor do they change what it owes, except that returned interest comes off the
-  compensation for a handover.
+  developer retains. The compensation stays too, except that returned interest comes off it after a
+  handover.
 
 The proofs begin at a `Sale`, and stop at a `Contract` and its schedule. They don't cover the JSON that
 comes before, or the report that comes after.
@@ -258,13 +265,15 @@ A separate day-by-day model checks the following, as do examples. It's compared 
 and without interest, and with and without returns. About half of the histories begin before the signing.
 
 - That a fair certificate or payment notice is accepted.
-- The days late, and whether a side that isn't under notice is shown as on time, in grace or in default.
+- The days late, the day that the developer is told to cure by, and whether a side that isn't under
+  notice is shown as on time, in grace or in default.
 - That a replay carries out each event once, in its turn. The sorting is proved, but not that a replay
   loses no notice of default or waiver, or puts each payment or return on the right side of a notice, a
   resale or an ending.
 - The interest over a whole history. What each step adds is proved, but not a replay's total, nor what
   `Contract.new` charges for the days from the signing to a later start.
-- That a replay stops at an event that couldn't have happened, and says which one.
+- That a replay accepts every history that could have happened, and otherwise stops and says which
+  event couldn't have.
 - That a new buyer never inherits a notice of default.
 
 Only examples check these.
