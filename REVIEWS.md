@@ -1,5 +1,67 @@
 # Reviews
 
+## 2027-01-09, a second look (35fef51)
+**One small bug**, which needs a Turkish letter in a receipt or a name. All inputs below start from
+examples/12b.json. "With interest" means 12% for the buyer and 3% for the developer.
+
+### Bug: a Turkish receipt that's entered again in capitals is counted twice
+- **Input.** Add these to the history, and report on 2027-01-08.
+
+      {"on": "2027-01-05", "action": {"payment": {"receipt": "Yapı-7", "amount": 35000}}},
+      {"on": "2027-01-05", "action": {"payment": {"receipt": "YAPI-7", "amount": 35000}}}
+
+- **Right answer.** Exit 1, with "a payment with that receipt is already recorded", as for "Yapi-7" and
+  "YAPI-7". NOTES.md says that receipts, and buyers' names, are the same if they differ only in case,
+  and "YAPI-7" is just "Yapı-7" in capitals. Entered once, it leaves 29,999.50 due, under notice.
+- **What it did.** Exit 0, "Paid 225,000.50", "Due now 0.00" and "Buyer is on time". The notice has
+  lapsed on 35,000 that never came. The same happens with "fiş-7" and "FİŞ-7".
+- **Also seen.** With only the first payment, the return of "YAPI-7" is refused with "no payment has
+  that receipt". And if the buyer who signed is "Ayşe Işık", the resale of 2026-06-02 to "AYŞE IŞIK" is
+  accepted, though a resale to the current buyer should be refused.
+
+### What was tried
+- The 40 given cases, from examples.jsonl and the last three tickets. All match.
+- The builds from before returns and before interest, against today's, on 21,465 and 9,540 random
+  inputs that they can read. Reports and refusals are identical, and 300,000 payments are as fast.
+- 4,000 reports from 1,000 random histories, checked against each other and not against a model. None
+  changes if the days are shuffled, later events are dropped, or all dates move by thousands of years.
+  No amount changes if the resales are dropped, or a payment is made and returned at once.
+- Doing what those reports say. Each of 19,818 rows on a resale, handover, notice of default or
+  cancellation was accepted, or refused for the reason shown. 666 cancellations settled as projected,
+  and paying "Due now" put the buyer on time in all 898 cases.
+- Receipts in German, Greek and Turkish, or with 400,000 accents. Files with a BOM, CRLF, UTF-16,
+  Latin-1, two actions in an event, or one sale inside another. Odd options, and a full or closed output.
+- The library from another project: a `Sale` saved as JSON and read back, a copy of a `Contract` as a
+  trial, and `Contract.new` on each of 800 days against stepping there.
+
+### More gaps for the owner to decide
+Each was seen, and follows from README.md or NOTES.md. The eight in the review below still stand.
+
+1. **A mistyped year hides a payment, and opens a cancellation.** Add 64,999.50, which cures the notice,
+   dated 2072-01-08 for 2027-01-08. The report on 2027-02-04 says "cancellation by the developer: yes",
+   with no hint that an event was left out. Should it say how many are dated later?
+2. **A new buyer can be in default at once for the seller's bad check.** Keep the history through the
+   resale of 2026-06-02, and return Ana's R-188 on 06-03. Ben, one day in, is "51 days late, in default".
+   The developer can give notice that day, cancel on 07-04 and retain 40,000. If Ana replaces the check,
+   it's listed as Ben's payment. Should he get a grace period?
+3. **Paying all that a notice asks may not cure it.** With interest, pay 64,999.50 on 2027-01-08, naming
+   the 55.89 of interest that's owed. That leaves 55.89 due, and on 02-04 the developer can cancel and
+   retain 40,122.14. The same money with no part named cures the notice. The ticket on interest does say
+   so, but NOTES.md says that a notice is cured by paying "as much as was unpaid".
+4. **One closing check for the price and the interest can bar the handover.** With interest, add
+   84,999.50 on 2027-01-08, the last certificate on 06-01, and 160,055.89 on 06-02 with no part named.
+   The report says both "Overpaid 55.89" and "owed by the buyer 55.89", and refuses the handover. Staff
+   have to edit the payment or waive the interest, or the buyer pays it twice.
+5. **Interest that bounces after a handover, and is replaced, is shown as overpaid.** As in 4, but pay
+   160,000 and the 55.89 of interest separately, and hand over. Return the 55.89 on 06-05, and pay it
+   again on 06-06. The report says "Overpaid 55.89", though the buyer paid just what was owed.
+6. **A look-alike character makes a new receipt.** "R-7" with an en dash or a non-breaking hyphen, or
+   "R 7" with a no-break space or two spaces, is counted beside the plain one. Pasted text often has
+   these. README.md warns only of invisible characters.
+7. **A delay on finished work is accepted, and moves the rest.** Add a delay of 90 days to the
+   foundation on 2026-11-26, eight months after its certificate, as by picking the wrong milestone.
+   Completion moves from 2027-07-01 to 09-29, with no warning. Should that be refused?
+
 ## 2027-01-09, after returned payments (5bbbc11)
 **No bug found.** The gaps below are for the owner, and the first two can cost real money.
 
