@@ -937,3 +937,71 @@ test "money that an ending rests on isn't returned" with scenarios {
     )
   })
 }
+
+// Runs the example's terms with another history.
+fn run_history(events: Str, day: Str) -> CommandResult {
+  text = example.utf8_lossy()
+  (terms, _) = text.cut_text(`"history"`)
+  run_command("--on {day}", input: "{terms}\"history\": [{events}]}")
+}
+
+// The developer retains 40,000 of the 80,000 that seems to be paid.
+const canceled_on_a_check = `
+  {"on": "2026-01-15", "action": {"payment": {"receipt": "R-1", "amount": 30000}}},
+  {"on": "2026-03-28", "action": {"certificate": "foundation"}},
+  {"on": "2026-03-30", "action": {"payment_notice": "foundation"}},
+  {"on": "2026-04-24", "action": {"default_notice_by": "developer"}},
+  {"on": "2026-05-22", "action": {"payment": {"receipt": "R-2", "amount": 50000}}},
+  {"on": "2026-05-25", "action": {"cancellation_by": "developer"}},
+  `
+
+test "a check that bounces after a cancellation is neither refunded nor retained" with scenarios {
+  returned = `{"on": "2026-05-28", "action": {"returned_payment": "R-2"}}`
+  with_tool(() => {
+    expect run_history(canceled_on_a_check + returned, "2026-06-01") == printed("""
+      Unit      Harbor Tower 12B
+      Buyer     Ana Reyes
+      Price     400,000.00
+      Paid      30,000.00
+      Canceled  2026-05-25, by the developer
+      Refund    0.00
+      Retained  30,000.00
+
+      Receipt  Date           Amount  Payer
+      R-1      2026-01-15  30,000.00  Ana Reyes
+      R-2      2026-05-22  50,000.00  Ana Reyes
+
+      Returned  Date           Amount
+      R-2       2026-05-28  50,000.00
+
+      """)
+  })
+}
+
+test "money since a cancellation is refunded in full, though it replaces a check" with scenarios {
+  events = `
+    {"on": "2026-05-27", "action": {"payment": {"receipt": "R-3", "amount": 50000}}},
+    {"on": "2026-05-28", "action": {"returned_payment": "R-2"}}
+    `
+  with_tool(() => {
+    expect run_history(canceled_on_a_check + events, "2026-06-10") == printed("""
+      Unit        Harbor Tower 12B
+      Buyer       Ana Reyes
+      Price       400,000.00
+      Paid        80,000.00
+      Canceled    2026-05-25, by the developer
+      Paid since  50,000.00
+      Refund      50,000.00
+      Retained    30,000.00
+
+      Receipt  Date           Amount  Payer
+      R-1      2026-01-15  30,000.00  Ana Reyes
+      R-2      2026-05-22  50,000.00  Ana Reyes
+      R-3      2026-05-27  50,000.00  Ana Reyes
+
+      Returned  Date           Amount
+      R-2       2026-05-28  50,000.00
+
+      """)
+  })
+}
