@@ -298,13 +298,15 @@ pub fn Contract.record(edit self, action: Action) fails Refusal {
         and (old @ledger).has_room_for(payment.receipt, payment.amount))
   }
 
-  // Nothing changes how or when a contract ended, or what a developer retains or owes on canceling.
+  // Nothing changes how or when a contract ended, or what a developer owes on canceling. What it
+  // retains never rises, and falls only as far as the money from before the cancellation is gone.
   claim if old @ending is some(ending) {
     match ending {
       :canceled(day, by, settlement) => @ending is some(:canceled(day_now, by_now, settlement_now))
         and day_now == day
         and by_now == by
-        and settlement_now.retained == settlement.retained
+        and settlement_now.retained.units
+          == min(settlement.retained.units, @ledger.total.units - @paid_since_end.units)
         and settlement_now.compensation == settlement.compensation
       :handed_over(_) => @ending == ending
     }

@@ -141,16 +141,20 @@ fn Model.may_enforce(self, by: Side, trouble: Int) -> Bool {
   @trouble(:buyer) == trouble and not @is_suspended and @trouble(:developer) < 2
 }
 
-// An ending has to stay as it was, on the money that came before it.
 fn Model.may_return(self, receipt: Str) -> Bool {
   entry = @entries.first_where(each => each.receipt == receipt) else return false
   if @returns.any(each => each.receipt == receipt) { return false }
+  @ending is not some(:handed_over(_)) or not @ending_rests_on(entry)
+}
+
+// Without this payment, the developer would retain less, or the price wouldn't have been paid.
+fn Model.ending_rests_on(self, entry: Entry) -> Bool {
   var after = copy self
   after.take_back(entry)
   match @ending {
-    none => true
-    some(:canceled(_, by, settlement)) => after.settlement(by).retained == settlement.retained
-    some(:handed_over(_)) => after.paid >= @terms.price.units
+    none => false
+    some(:canceled(_, by, settlement)) => after.settlement(by).retained < settlement.retained
+    some(:handed_over(_)) => after.paid < @terms.price.units
   }
 }
 
@@ -473,7 +477,7 @@ fn Model.kind_of_return(self, receipt: Str) -> Text {
   if entry.is_after_end { return "paid after the end" }
   if @ending is some(ending) {
     how = if ending is :handed_over(_) { "handover" } else { "cancellation" }
-    return if @may_return(receipt) { "after a {how}" } else { "undoing a {how}" }
+    return if @ending_rests_on(entry) { "needed for a {how}" } else { "after a {how}" }
   }
 
   if @today < Int(@terms.signed) { return "before the signing" }

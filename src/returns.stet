@@ -1,15 +1,13 @@
 // Payments that the bank returns. One counts for nothing from then on, but the past isn't redone.
 part of contract
 
-// The payment still counts, and any ending can do without it.
+// The payment still counts, and any handover can do without it.
 spec fn Contract.may_return(self, receipt: Str) -> Bool {
   at = @ledger.place_of(receipt) else return false
   entry = @ledger.entries[at]
   if entry.is_returned { return false }
   entry.is_after_end or match @ending {
-    none => true
-    some(:canceled(_, _, settlement)) =>
-      @ledger.total.units - @paid_since_end.units - entry.amount.units >= settlement.retained.units
+    none | some(:canceled(_, _, _)) => true
     some(:handed_over(_)) =>
       @cents_toward_price() - (entry.amount.units - entry.interest.units) >= @terms.price.units
   }
