@@ -1,30 +1,20 @@
 # Notes
 
 ## Open questions
-- What should happen when the bank returns money that an ending rests on? The ticket allows a return
-  after an ending, but two kinds would break a rule below, so they're refused for now, and the report
-  goes on counting that money. Money that came after the ending doesn't stand in for it.
-  - After a cancellation, one that leaves less than the developer retained. Either that amount would
-    fall (rule 7), or it and the refund would be more than was paid (rule 3). Should it fall, or
-    should the buyer owe the difference?
-  - After a handover, one that leaves the price unpaid (rule 6). Should the handover stand, with a
-    debt? Today nothing is due once a contract has ended.
-- If a payment from before a notice of default is returned, the notice asks for no more than it did,
-  since the buyer had no notice of that money and no time to cure it (rule 5). The developer needs a
-  new notice for it. Is that what you want?
+- What should happen when the bank returns money that a handover rests on? For now that's refused.
 
 ## Rules that must always hold
 1. I'm never asked for a milestone installment before the work is certified and I've had notice.
 2. A resale carries over the payment history exactly.
 3. After a cancellation, the refund and the retained amount add up to all that was paid, whenever it
-   was paid, interest included. A payment that was returned wasn't paid.
+   was paid, interest included. A payment that was returned wasn't paid. The retained amount never
+   rises.
 4. While building is too far behind after the signing day, nothing is due or charged, and the
    developer can't move against me. Earlier arrears and interest stay owed.
 5. Nobody cancels on me unless I was given notice, had my full time to cure, and didn't.
 6. The keys are handed over only when all the work is certified and the whole price is paid.
 7. An entry that's refused changes nothing, and a contract that has ended stays as it ended. It
-   still takes payments and returns, but none changes how or when it ended, or what the developer
-   retains.
+   still takes payments and returns, but none changes how or when it ended.
 8. The same agreed delay never moves a promised date twice.
 9. I'm never charged interest for a suspended day, or on money that isn't overdue.
 10. Unpaid interest alone never puts me in default.
@@ -74,7 +64,8 @@
 - A notice lapses when all that it covered is paid, certified, or brought back within its grace period
   by an agreed delay. That's so even after the time to cure, until the other side cancels.
 - A notice to the buyer is cured by paying, after it, as much as was unpaid when it was given. It
-  makes no difference if that money is meant to replace a payment that was returned.
+  makes no difference if that money is meant to replace a payment that was returned. Returned money
+  from before the notice needs a new one.
 - A resale to the current buyer is refused. After a resale, payments keep their payer's name, a notice
   to the developer still stands, and any refund goes to the new buyer.
 - Receipts, and buyers' names, are the same if they differ only in case, in spaces at either end, or

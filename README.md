@@ -80,8 +80,9 @@ Nothing is worked backward. What was charged and credited through that day stays
 lapsed stays lapsed, and a resale stands. A notice that stands asks for no more than it did: if the
 payment came before it, that money needs a new notice.
 
-A contract that has ended stays as it ended. So a return is refused if what's left of the payments
-from before the ending wouldn't cover what the developer retained or, after a handover, the price.
+A contract that has ended stays as it ended. After a cancellation, the developer retains what it did,
+but no more than what's left of the payments from before it. Later money is still refunded in full,
+and the compensation stays. After a handover, a return is refused if it would leave the price unpaid.
 
 ### Interest
 If the terms have `interest`, each day after the signing counts, through the day of any ending. A day
@@ -186,11 +187,10 @@ prove that the money is in the bank.
 - Only a payment or a return changes the payment history. A payment adds itself to the end, in the
   buyer's name, and a return marks its payment and joins the end of the returns. No payment drops out.
 - A return is accepted exactly when its payment is recorded and isn't returned yet, so none is returned
-  twice. After an ending, what's left of the payments from before it also has to cover what the
-  developer retained or, after a handover, the price.
+  twice. After a handover, what's left of the payments from before it also has to cover the price.
 - A replay lists every return up to its day, with its date, and none that isn't in the history.
-- A return takes the whole payment out of what's paid, what's paid since an ending, the interest paid
-  and any refund. It changes no due date, charge, credit, waiver or resale, and brings back no notice.
+- A return takes the whole payment out of what's paid, what's paid since an ending and the interest
+  paid. It changes no due date, charge, credit, waiver or resale, and brings back no notice.
 - Only a resale changes the buyer. It adds its day, seller and buyer to the end of the list of resales,
   and changes nothing else. That list is one chain from the buyer who signed to the present one.
   A replay lists every resale up to its day, and none that isn't in the history.
@@ -252,9 +252,9 @@ The developer's notice and cancellation also need a running day, and the develop
 - A contract that has ended has no arrears, no installment that's due or coming, and no side behind.
 - A refused action changes nothing.
 - A contract that has ended refuses every action but a payment or a return. Those change the payment
-  history, `paid_since_end` and any refund, but not how or when the contract ended, nor what the
-  developer retains. The compensation stays too, except that returned interest comes off it after a
-  handover.
+  history, `paid_since_end` and any refund, but not how or when the contract ended. What the developer
+  retains never rises, and falls only to what's left of the payments from before the cancellation.
+  The compensation stays, except that returned interest comes off it after a handover.
 
 The proofs begin at a `Sale`, and stop at a `Contract` and its schedule. They don't cover the JSON that
 comes before, or the report that comes after.

@@ -917,7 +917,7 @@ test "a return needs a payment that still counts, and doesn't free its receipt" 
   })
 }
 
-test "money that an ending rests on isn't returned" with scenarios {
+test "money that a cancellation rests on is returned, but not a handover's" with scenarios {
   handed_over = `
     {"on": "2026-01-01", "action": {"payment": {"receipt": "R-1", "amount": 1000}}},
     {"on": "2026-01-02", "action": {"certificate": "roof"}},
@@ -926,11 +926,8 @@ test "money that an ending rests on isn't returned" with scenarios {
     `
   returned = `, {"on": "2026-02-02", "action": {"returned_payment": "R-1"}}`
   with_tool(() => {
-    expect run_small(paid_too_late + returned, "2026-02-02") == refusal(
-      1,
-      "event 6, on 2026-02-02, is refused: "
-        + "less would have been paid than the developer retained on canceling",
-    )
+    expect run_small(paid_too_late + returned, "2026-02-02").stdout
+      .contains("Paid since  165.25\nRefund      165.25\nRetained    0.00\n")
     expect run_small(handed_over + returned, "2026-02-02") == refusal(
       1,
       "event 5, on 2026-02-02, is refused: the price wouldn't have been paid in full at the handover",

@@ -41,7 +41,11 @@ fn Contract.return_payment(edit self, receipt: Str) {
 
   if @ending is not none {
     if is_after_end { @paid_since_end -= amount }
-    if edit @ending is some(:canceled(_, _, settlement)) { settlement.refund -= amount }
+    if edit @ending is some(:canceled(_, _, settlement)) {
+      // Money that came since is the buyer's, and doesn't stand in for what was retained.
+      settlement.retained = min(settlement.retained, @ledger.total - @paid_since_end)
+      settlement.refund = @ledger.total - settlement.retained
+    }
   } else if edit @notice_to_buyer is some(notice) and at < notice.payments_before {
     // A notice didn't ask for money that counted as paid when it was given, so the buyer can't be
     // canceled on for that money without a new one.
@@ -54,10 +58,7 @@ fn Contract.return_payment(edit self, receipt: Str) {
 fn Contract.undoing_refusal(self, entry: Entry) -> Refusal? {
   if entry.is_after_end { return none }
   match try @ending {
-    :canceled(_, _, settlement) => {
-      spare = settlement.refund - @paid_since_end
-      if entry.amount > spare { :already_retained } else { none }
-    }
+    :canceled(_, _, _) => none
     :handed_over(_) => {
       spare = @price_paid() - @terms.price
       if entry.amount - entry.interest > spare { :already_handed_over } else { none }

@@ -121,7 +121,7 @@ test "returned interest makes a notice no easier to cure" {
   expect contract.standing(:buyer) == :in_default
 }
 
-test "after a cancellation a return comes off the refund, but never off what's retained" {
+test "after a cancellation a return comes off the refund, and then off what's retained" {
   var contract = buyer_under_notice()
   pay(edit contract, 130, 50)
   pay(edit contract, 130, 0.01)
@@ -133,19 +133,33 @@ test "after a cancellation a return comes off the refund, but never off what's r
   expect contract.paid_since_end == 500
 
   // The money that came since is the buyer's, and doesn't stand in for what's retained.
-  expect bounce(edit contract, 151, "R2") fails Refusal.already_retained
+  bounce(edit contract, 151, "R2")
+  expect contract.ending == :canceled(146, :developer, Settlement { refund: 500, retained: 100 })
   bounce(edit contract, 152, "R5")
-  expect contract.ending == :canceled(146, :developer, Settlement { refund: 0, retained: 150 })
-  expect contract.paid_since_end == 0 and contract.ledger.total == 150
-  expect contract.ledger.returns.map(each => Int(each.on)) == [150, 150, 152]
+  expect contract.ending == :canceled(146, :developer, Settlement { refund: 0, retained: 100 })
+  expect contract.paid_since_end == 0 and contract.ledger.total == 100
+  expect contract.ledger.returns.map(each => Int(each.on)) == [150, 150, 151, 152]
 }
 
-test "not even a cent of what's retained is returned" {
+test "not even a cent that was returned is retained, and replacing it changes only the refund" {
   var contract = buyer_under_notice()
   pay(edit contract, 130, 49.99)
   pay(edit contract, 130, 0.01)
   act(edit contract, 146, :cancellation_by(:developer))
-  expect contract.record(:returned_payment("R3")) fails Refusal.already_retained
+  contract.record(:returned_payment("R3"))
+  pay(edit contract, 147, 0.01)
+  expect contract.ending
+    == :canceled(146, :developer, Settlement { refund: 0.01, retained: 149.99 })
+}
+
+test "the compensation for a cancellation stays when every payment is returned" {
+  var contract = interest_contract()
+  pay(edit contract, 0, 100)
+  act(edit contract, 161, :default_notice_by(:buyer))
+  act(edit contract, 202, :cancellation_by(:buyer))
+  bounce(edit contract, 300, "R1")
+  expect contract.ending
+    == :canceled(202, :buyer, Settlement { refund: 0, retained: 0, compensation: 20.40 })
 }
 
 test "any payment can be returned after the buyer cancels" {
