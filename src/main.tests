@@ -1002,3 +1002,131 @@ test "money since a cancellation is refunded in full, though it replaces a check
       """)
   })
 }
+
+// The example goes on until only the last 160,000 is left to pay, with any interest.
+const ready_to_close = `
+  {"on": "2027-01-08", "action": {"payment": {"receipt": "R-400", "amount": 84999.5}}},
+  {"on": "2027-06-01", "action": {"certificate": "completion"}},
+  `
+
+test "a closing check that bounces and is replaced is counted once" with scenarios {
+  events = `
+    {"on": "2027-06-02", "action": {"payment": {"receipt": "R-500", "amount": 160000}}},
+    {"on": "2027-06-02", "action": "handover"},
+    {"on": "2027-06-06", "action": {"payment": {"receipt": "R-501", "amount": 160000}}},
+    {"on": "2027-06-07", "action": {"returned_payment": "R-500"}}
+    `
+  with_tool(() => {
+    expect run_with_more(ready_to_close + events, "2027-06-08") == printed("""
+      Unit         Harbor Tower 12B
+      Buyer        Ben Okafor
+      Price        400,000.00
+      Paid         400,000.00
+      Handed over  2027-06-02
+      Paid since   160,000.00
+
+      Receipt  Date            Amount  Payer
+      R-101    2026-01-15   40,000.00  Ana Reyes
+      R-188    2026-04-10   80,000.00  Ana Reyes
+      R-342    2026-12-11   35,000.50  Ben Okafor
+      R-400    2027-01-08   84,999.50  Ben Okafor
+      R-500    2027-06-02  160,000.00  Ben Okafor
+      R-501    2027-06-06  160,000.00  Ben Okafor
+
+      Returned  Date            Amount
+      R-500     2027-06-07  160,000.00
+
+      Resold      From       To
+      2026-06-02  Ana Reyes  Ben Okafor
+
+      """)
+  })
+}
+
+test "what isn't replaced of a closing check is still owed, with its interest" with scenarios {
+  events = `
+    {"on": "2027-06-02",
+      "action": {"payment": {"receipt": "R-500", "amount": 160055.89, "interest": 55.89}}},
+    {"on": "2027-06-02", "action": "handover"},
+    {"on": "2027-06-05", "action": {"returned_payment": "R-500"}},
+    {"on": "2027-06-20", "action": {"payment": {"receipt": "R-501", "amount": 100000}}}
+    `
+  with_tool(() => {
+    expect run_with_interest(ready_to_close + events, "2027-07-30") == printed("""
+      Unit          Harbor Tower 12B
+      Buyer         Ben Okafor
+      Price         400,000.00
+      Paid          340,000.00
+      Still owed    60,055.89
+      Handed over   2027-06-02
+      Paid since    100,000.00
+      Compensation  0.00
+
+      Interest  Amount
+      charged   598.35
+      credited  542.46
+      waived      0.00
+      paid        0.00
+
+      Receipt  Date            Amount  Interest  Payer
+      R-101    2026-01-15   40,000.00      0.00  Ana Reyes
+      R-188    2026-04-10   80,000.00      0.00  Ana Reyes
+      R-342    2026-12-11   35,000.50      0.00  Ben Okafor
+      R-400    2027-01-08   84,999.50      0.00  Ben Okafor
+      R-500    2027-06-02  160,055.89     55.89  Ben Okafor
+      R-501    2027-06-20  100,000.00      0.00  Ben Okafor
+
+      Returned  Date            Amount
+      R-500     2027-06-05  160,055.89
+
+      Resold      From       To
+      2026-06-02  Ana Reyes  Ben Okafor
+
+      """)
+  })
+}
+
+test "interest that bounces after a handover and is replaced isn't overpaid" with scenarios {
+  events = `
+    {"on": "2027-06-02", "action": {"payment": {"receipt": "R-500", "amount": 160000}}},
+    {"on": "2027-06-02",
+      "action": {"payment": {"receipt": "R-501", "amount": 55.89, "interest": 55.89}}},
+    {"on": "2027-06-02", "action": "handover"},
+    {"on": "2027-06-05", "action": {"returned_payment": "R-501"}},
+    {"on": "2027-06-06",
+      "action": {"payment": {"receipt": "R-502", "amount": 55.89, "interest": 55.89}}}
+    `
+  with_tool(() => {
+    expect run_with_interest(ready_to_close + events, "2027-06-07") == printed("""
+      Unit          Harbor Tower 12B
+      Buyer         Ben Okafor
+      Price         400,000.00
+      Paid          400,055.89
+      Handed over   2027-06-02
+      Paid since    55.89
+      Compensation  0.00
+
+      Interest  Amount
+      charged   598.35
+      credited  542.46
+      waived      0.00
+      paid        0.00
+
+      Receipt  Date            Amount  Interest  Payer
+      R-101    2026-01-15   40,000.00      0.00  Ana Reyes
+      R-188    2026-04-10   80,000.00      0.00  Ana Reyes
+      R-342    2026-12-11   35,000.50      0.00  Ben Okafor
+      R-400    2027-01-08   84,999.50      0.00  Ben Okafor
+      R-500    2027-06-02  160,000.00      0.00  Ben Okafor
+      R-501    2027-06-02       55.89     55.89  Ben Okafor
+      R-502    2027-06-06       55.89      0.00  Ben Okafor
+
+      Returned  Date        Amount
+      R-501     2027-06-05   55.89
+
+      Resold      From       To
+      2026-06-02  Ana Reyes  Ben Okafor
+
+      """)
+  })
+}
