@@ -142,9 +142,8 @@ fn Model.may_enforce(self, by: Side, trouble: Int) -> Bool {
 }
 
 fn Model.may_return(self, receipt: Str) -> Bool {
-  entry = @entries.first_where(each => each.receipt == receipt) else return false
-  if @returns.any(each => each.receipt == receipt) { return false }
-  @ending is not some(:handed_over(_)) or not @ending_rests_on(entry)
+  @entries.any(each => each.receipt == receipt)
+    and not @returns.any(each => each.receipt == receipt)
 }
 
 // Without this payment, the developer would retain less, or the price wouldn't have been paid.
@@ -302,6 +301,13 @@ fn Model.compensation(self) -> Int {
   if @ending is some(:handed_over(_)) and @balance() < 0 { -@balance() } else { 0 }
 }
 
+// It's below zero if there's a shortfall.
+fn Model.excess(self) -> Int {
+  var owed = @terms.price.units
+  if @ending is some(:handed_over(_)) and @balance() > 0 { owed += @balance() }
+  @paid + @paid_since_end - owed
+}
+
 fn Model.unpaid_status(self, debt: Debt) -> Status {
   if @ending is not none { return :canceled }
   left = debt.days_left else {
@@ -341,6 +347,7 @@ fn expect_same(contract: Contract, model: Model) {
   expect contract.paid_since_end.units == model.paid_since_end
   expect contract.ledger.entries == model.entries and contract.resales == model.resales
   expect contract.ledger.returns == model.returns
+  expect contract.overpaid().units == max(0, model.excess())
   expect contract.ending == model.ending and contract.compensation().units == model.compensation()
   expect contract.building.stages.map((_, stage) => Int(stage.promised))
     == model.jobs.map(job => job.promised)

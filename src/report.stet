@@ -2,7 +2,7 @@
 import unicode
 import ./contract { Contract, Ending }
 import ./events { Refusal, Side }
-import ./money { Money, Settlement, shortfall }
+import ./money { Money, Settlement }
 import ./schedule
 
 type Row = List<Text>
@@ -43,7 +43,7 @@ fn summary(contract: Contract, more_rows: [Row]) -> Text {
     ["Paid", amount(contract.ledger.total)],
   ]
 
-  overpaid = shortfall(contract.ledger.toward_price, contract.terms.price)
+  overpaid = contract.overpaid()
   if overpaid > 0 { rows.push(["Overpaid", amount(overpaid)]) }
   rows.extend(more_rows)
   unicode.format_table(rows, [])

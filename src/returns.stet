@@ -1,16 +1,9 @@
 // Payments that the bank returns. One counts for nothing from then on, but the past isn't redone.
 part of contract
 
-// The payment still counts, and any handover can do without it.
+// The payment is recorded and still counts. Nothing about the contract stands in the bank's way.
 spec fn Contract.may_return(self, receipt: Str) -> Bool {
-  at = @ledger.place_of(receipt) else return false
-  entry = @ledger.entries[at]
-  if entry.is_returned { return false }
-  entry.is_after_end or match @ending {
-    none | some(:canceled(_, _, _)) => true
-    some(:handed_over(_)) =>
-      @cents_toward_price() - (entry.amount.units - entry.interest.units) >= @terms.price.units
-  }
+  @ledger.place_of(receipt) is some(at) and not @ledger.entries[at].is_returned
 }
 
 // This is `before` with that payment returned. Nothing has begun, ended or been undone.

@@ -74,3 +74,27 @@ fn Contract.hand_over(edit self) {
   if @handover_refusal() is some(refusal) { fail refusal }
   @ending = :handed_over(@today())
 }
+
+// How far the money toward the price is above what it has to cover. From a handover on, that
+// includes any interest that's unpaid.
+spec fn Contract.cents_in_excess(self) -> Int {
+  interest = if @ending is some(:handed_over(_)) { max(0, @cents_of_balance()) } else { 0 }
+  @ledger.toward_price.units - @terms.price.units - interest
+}
+
+// What the unit costs the buyer in all.
+spec fn Contract.cents_of_cost(self) -> Int {
+  @terms.price.units + @cents_charged() - @cents_credited() - @waived.units
+}
+
+// Returns what was paid beyond the price and, after a handover, beyond any unpaid interest.
+pub fn Contract.overpaid(self) -> Money {
+  claim result.units == max(0, @cents_in_excess())
+
+  // A buyer who has the keys, and gets this back with the compensation, has paid just the cost.
+  claim if @ending is some(:handed_over(_)) and result > 0 {
+    @ledger.total.units - result.units - @compensation().units == @cents_of_cost()
+  }
+
+  shortfall(@ledger.toward_price, @terms.price)
+}
