@@ -1,7 +1,7 @@
 # Notes
 
 ## Open questions
-- What should happen when the bank returns money that a handover rests on? For now that's refused.
+None.
 
 ## Rules that must always hold
 1. I'm never asked for a milestone installment before the work is certified and I've had notice.
@@ -12,14 +12,15 @@
 4. While building is too far behind after the signing day, nothing is due or charged, and the
    developer can't move against me. Earlier arrears and interest stay owed.
 5. Nobody cancels on me unless I was given notice, had my full time to cure, and didn't.
-6. The keys are handed over only when all the work is certified and the whole price is paid.
+6. The keys are handed over only when all the work is certified and the whole price is paid at that
+   moment.
 7. An entry that's refused changes nothing, and a contract that has ended stays as it ended. It
    still takes payments and returns, but none changes how or when it ended.
 8. The same agreed delay never moves a promised date twice.
 9. I'm never charged interest for a suspended day, or on money that isn't overdue.
 10. Unpaid interest alone never puts me in default.
 11. "Paid" is all the payments, less those that were returned.
-12. A payment is returned once at most, and never drops out of the history.
+12. Any recorded payment can be returned, but only once, and it never drops out of the history.
 
 ## Other rules
 - Interest and compensation arise only where the terms have `interest`. A late buyer is charged, a
@@ -34,8 +35,9 @@
 - A resale to the current buyer is refused for that reason, even if interest is owed.
 - No payment after an ending changes the interest or the compensation.
 - A return moves no other payment between interest and the price, and undoes no waiver.
-- Interest that's returned after a handover comes off any compensation. Any more is shown as charged
-  and not paid, but isn't asked for.
+- Interest that's returned after a handover comes off any compensation. Any more has to be made
+  up with the price, but money that replaces it adds nothing to the interest paid.
+- What's still owed after a handover isn't set against the compensation, so a report may show both.
 - A return gives no new grace period, so it can put the buyer in default at once.
 - When both sides are in default, the buyer prevails. A developer in default can't cancel, while a
   buyer in default can still cancel for the developer's default, and gets everything back.
@@ -73,8 +75,9 @@
 - A handover needs the whole price, even if an installment is dated later.
 - Only certificates, payments and returns may be dated before the signing.
 - Every event after a cancellation or a handover is refused, except a payment or a return.
-- Once a contract has ended, nothing is due or in arrears, each side's standing is `ended`, and an
-  installment that wasn't paid in full by then is `canceled`, whatever is paid later.
+- Once a contract has ended, nothing is due or in arrears, and each side's standing is `ended`. After a
+  cancellation, an installment that isn't paid in full is `canceled`, whatever is paid later. After a
+  handover, one that a return leaves unpaid is `still_owed`, until later money covers it.
 - A contract that has ended can be advanced to any day from its last one on, even an earlier one than
   before. Its payments and returns are listed in the order in which they were recorded.
 - One refused event stops the replay, with no report. A payment notice before its certificate is one.

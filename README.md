@@ -82,7 +82,11 @@ payment came before it, that money needs a new notice.
 
 A contract that has ended stays as it ended. After a cancellation, the developer retains what it did,
 but no more than what's left of the payments from before it. Later money is still refunded in full,
-and the compensation stays. After a handover, a return is refused if it would leave the price unpaid.
+and the compensation stays.
+
+After a handover, the money toward the price, later payments included, is compared with the price plus
+any interest balance above zero. An excess is "Overpaid", and a shortfall is "Still owed", which bears
+no interest and isn't "Due now".
 
 ### Interest
 If the terms have `interest`, each day after the signing counts, through the day of any ending. A day
@@ -147,7 +151,8 @@ once the contract has ended, `compensation()`. `ledger.total` is all the money t
 `ledger.toward_price` leaves out what went to interest.
 
 Record a return with `record(:returned_payment(receipt))`. `ledger.returns` lists them, and the payment
-stays in `ledger.entries` with `is_returned` set.
+stays in `ledger.entries` with `is_returned` set. `overpaid()` and `still_owed()` give the report's rows
+of those names, or zero.
 
 Once a contract has ended, `today()` stays on its last day. To record a later payment or return, call
 `advance_to` with its date as usual, which moves only `calendar_day`. A payment is added to
@@ -158,10 +163,6 @@ These hold for all terms and histories that are accepted. A *running day* is one
 An installment, a notice's demand or the price is *paid* only by money that went toward the price.
 A payment counts until its return is recorded.
 
-The rules for endings hold partly because [some returns are refused](#returned-payments). A check that
-bounces after an ending may then go on counting, in what's paid, overpaid and refunded. So they don't
-prove that the money is in the bank.
-
 **Installments**
 - A milestone installment has no due date until the history has its certificate and then its notice,
   and that date is at least `days_to_pay` after the notice. The amount due, the arrears and a notice
@@ -170,7 +171,7 @@ prove that the money is in the bank.
   from its notice, or from the signing if it's dated. The amount due is exactly what has fallen due
   and isn't paid, or nothing during a suspension or after the contract has ended.
 - `lines` lists every installment, with a status and a date that are true of it. It shares out what
-  was paid before any ending, up to the price, filling the installments in the order in which they
+  was paid before any cancellation, up to the price, filling the installments in the order in which they
   fall due. What's unpaid of those that are due today or overdue is the amount due. The order of
   installments that tie is only tested.
 
@@ -187,7 +188,7 @@ prove that the money is in the bank.
 - Only a payment or a return changes the payment history. A payment adds itself to the end, in the
   buyer's name, and a return marks its payment and joins the end of the returns. No payment drops out.
 - A return is accepted exactly when its payment is recorded and isn't returned yet, so none is returned
-  twice. After a handover, what's left of the payments from before it also has to cover the price.
+  twice. No ending stands in its way.
 - A replay lists every return up to its day, with its date, and none that isn't in the history.
 - A return takes the whole payment out of what's paid, what's paid since an ending and the interest
   paid. It changes no due date, charge, credit, waiver or resale, and brings back no notice.
@@ -246,7 +247,11 @@ The developer's notice and cancellation also need a running day, and the develop
   buyer unless they gave notice more than `cure_days` calendar days before. Some of the money or work
   that the notice was about is then still outstanding. The day that a buyer is told to cure by is the
   last of their `cure_days` running days.
-- A unit that's handed over has all its milestones certified and its price paid.
+- A unit is handed over only when all its milestones are certified and its price is paid at that moment.
+- What's overpaid or still owed after a handover is [as above](#returned-payments). Once that and the
+  compensation are settled, the buyer has paid just the price and the charges, less what was credited
+  and waived. No more is ever still owed than the bank has returned. With no handover nothing is, and
+  what's overpaid is the money toward the price that's beyond it.
 - After a replay, any notice of default, cancellation or handover is in the history, with that date.
   No certificate, payment notice, delay, cancellation or handover up to its day is lost.
 - A contract that has ended has no arrears, no installment that's due or coming, and no side behind.

@@ -98,9 +98,10 @@ pub type Contract {
     }
   }
 
-  // After a handover, no interest is unpaid but what the bank has returned.
+  // After a handover, none of the price or the interest is unpaid but what the bank has returned.
   claim if @ending is some(:handed_over(_)) {
-    @cents_toward_price() >= @terms.price.units
+    @cents_toward_price() + @ledger.cents_returned()
+        >= @terms.price.units + max(0, @cents_of_balance())
       and @cents_of_balance()
         <= @ledger.entries.sum(entry => entry.interest.units - entry.cents_to_interest())
       and every _, stage in @building.stages { stage.work is not :awaited }
@@ -170,9 +171,16 @@ pub fn Contract.new(take terms: Terms, today: Day) -> Contract fails Flaw {
 
 pub fn Contract.today(self) -> Day { @clock.today }
 
-// Returns what was paid toward the price. Money that comes after an ending doesn't count.
-internal fn Contract.price_paid(self) -> Money { @ledger.toward_price - @paid_since_end }
+// Returns what covers the installments. Money that comes after a cancellation doesn't.
+internal fn Contract.price_paid(self) -> Money {
+  @ledger.toward_price - if @ending is some(:canceled(_, _, _)) { @paid_since_end } else { 0 }
+}
 
+pub spec fn Contract.cents_for_installments(self) -> Int {
+  if @ending is some(:handed_over(_)) { @ledger.toward_price.units } else { @cents_toward_price() }
+}
+
+// What went toward the price before any ending.
 pub spec fn Contract.cents_toward_price(self) -> Int {
   @ledger.toward_price.units - @paid_since_end.units
 }
@@ -446,6 +454,11 @@ pub fn Contract.record(edit self, action: Action) fails Refusal {
   // Until an ending, nothing changes the day of a notice or how much has to be paid after it, and a
   // buyer who has paid that much is no longer under it.
   claim if old @ending is none { @keeps_to_notice_of(old self) }
+
+  // The keys are handed over only when the whole price is paid at that moment.
+  claim if old @ending is none and @ending is some(:handed_over(_)) {
+    @ledger.toward_price >= @terms.price
+  }
 
   // Nobody is canceled on until that time is over.
   claim if old @ending is none and @ending is some(:canceled(day, by, _)) {

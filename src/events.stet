@@ -43,7 +43,6 @@ pub table Refusal      | message: Str {
   repeated_receipt     | "a payment with that receipt is already recorded"
   unknown_receipt      | "no payment has that receipt"
   already_returned     | "that payment was already returned"
-  already_handed_over  | "the price wouldn't have been paid in full at the handover"
   repeated_delay       | "that delay is already recorded"
   total_too_large      | "the payments add up to more than can be counted"
   interest_over_amount | "the interest is more than the payment"

@@ -917,7 +917,7 @@ test "a return needs a payment that still counts, and doesn't free its receipt" 
   })
 }
 
-test "money that a cancellation rests on is returned, but not a handover's" with scenarios {
+test "even the only payment from before an ending can be returned" with scenarios {
   handed_over = `
     {"on": "2026-01-01", "action": {"payment": {"receipt": "R-1", "amount": 1000}}},
     {"on": "2026-01-02", "action": {"certificate": "roof"}},
@@ -928,10 +928,8 @@ test "money that a cancellation rests on is returned, but not a handover's" with
   with_tool(() => {
     expect run_small(paid_too_late + returned, "2026-02-02").stdout
       .contains("Paid since  165.25\nRefund      165.25\nRetained    0.00\n")
-    expect run_small(handed_over + returned, "2026-02-02") == refusal(
-      1,
-      "event 5, on 2026-02-02, is refused: the price wouldn't have been paid in full at the handover",
-    )
+    expect run_small(handed_over + returned, "2026-02-02").stdout
+      .contains("Paid         0.00\nStill owed   1,000.00\nHanded over  2026-01-02\n")
   })
 }
 

@@ -309,7 +309,10 @@ fn Model.excess(self) -> Int {
 }
 
 fn Model.unpaid_status(self, debt: Debt) -> Status {
-  if @ending is not none { return :canceled }
+  if @ending is some(ending) {
+    return if ending is :handed_over(_) { :still_owed } else { :canceled }
+  }
+
   left = debt.days_left else {
     job = debt.job else panic("a dated debt is always triggered")
     return if @jobs[job].is_certified { :awaiting_notice } else { :awaiting_certificate }
@@ -323,6 +326,7 @@ fn Model.unpaid_status(self, debt: Debt) -> Status {
 // Pays the most pressing debt that's left, again and again.
 fn Model.lines(self) -> List<Line> {
   var lines = List<Line>(), waiting = List.filled_by(@debts.size, at => at), unspent = @paid
+  if @ending is some(:handed_over(_)) { unspent += @paid_since_end }
   while waiting.find_min_by(at => @debts[at].days_left else Int.max_value()) is some(place) {
     at = waiting.remove(place)
     debt = @debts[at]
@@ -348,6 +352,8 @@ fn expect_same(contract: Contract, model: Model) {
   expect contract.ledger.entries == model.entries and contract.resales == model.resales
   expect contract.ledger.returns == model.returns
   expect contract.overpaid().units == max(0, model.excess())
+  expect contract.still_owed().units
+    == if model.ending is some(:handed_over(_)) { max(0, -model.excess()) } else { 0 }
   expect contract.ending == model.ending and contract.compensation().units == model.compensation()
   expect contract.building.stages.map((_, stage) => Int(stage.promised))
     == model.jobs.map(job => job.promised)

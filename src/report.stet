@@ -45,6 +45,8 @@ fn summary(contract: Contract, more_rows: [Row]) -> Text {
 
   overpaid = contract.overpaid()
   if overpaid > 0 { rows.push(["Overpaid", amount(overpaid)]) }
+  still_owed = contract.still_owed()
+  if still_owed > 0 { rows.push(["Still owed", amount(still_owed)]) }
   rows.extend(more_rows)
   unicode.format_table(rows, [])
 }
@@ -132,6 +134,7 @@ fn installment_row(line: schedule.Line) -> Row {
     :due_today => "due today"
     :overdue(day) => "overdue, was due {day}"
     :canceled => "canceled"
+    :still_owed => "still owed"
   }
 
   [line.name, amount(line.amount), amount(line.paid), status]

@@ -28,7 +28,6 @@ fn Contract.return_payment(edit self, receipt: Str) {
   claim if old @ending is none { @keeps_to_notice_of(old self) }
 
   at = @ledger.find_returnable(receipt)
-  if @undoing_refusal(@ledger.entries[at]) is some(refusal) { fail refusal }
   Entry { amount, interest, is_after_end, .. } = @ledger.entries[at]
   @ledger.mark_returned(at, @calendar_day)
 
@@ -43,18 +42,5 @@ fn Contract.return_payment(edit self, receipt: Str) {
     // A notice didn't ask for money that counted as paid when it was given, so the buyer can't be
     // canceled on for that money without a new one.
     notice.total_demanded -= amount - interest
-  }
-}
-
-// Returns why the contract couldn't stay as it ended without this payment, or none if it could.
-// Money that came after the ending doesn't stand in for it.
-fn Contract.undoing_refusal(self, entry: Entry) -> Refusal? {
-  if entry.is_after_end { return none }
-  match try @ending {
-    :canceled(_, _, _) => none
-    :handed_over(_) => {
-      spare = @price_paid() - @terms.price
-      if entry.amount - entry.interest > spare { :already_handed_over } else { none }
-    }
   }
 }

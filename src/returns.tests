@@ -169,21 +169,39 @@ test "any payment can be returned after the buyer cancels" {
   expect contract.ending == :canceled(202, :buyer, Settlement { refund: 0, retained: 0 })
 }
 
-test "after a handover, only money that the price didn't need can be returned" {
+test "after a handover, what's returned is made up by any money, earlier or later" {
   var contract = sample_contract()
   pay(edit contract, 0, 999.99)
   for _ in 0..2 { pay(edit contract, 0, 0.01) }
   for milestone in ["foundation", "roof"] { contract.record(:certificate(milestone)) }
   contract.record(:handover)
-  pay(edit contract, 0, 2000)
   bounce(edit contract, 5, "R2")
-  expect bounce(edit contract, 5, each("R1", "R3")) fails Refusal.already_handed_over
+  expect contract.overpaid() == 0 and contract.still_owed() == 0
+  pay(edit contract, 5, 2000)
+  bounce(edit contract, 5, "R3")
+  expect contract.overpaid() == 1999.99 and contract.still_owed() == 0
+  expect schedule.lines(contract).all(line => line.status is :paid)
+
   bounce(edit contract, 5, "R4")
-  expect contract.ledger.total == 1000 and contract.paid_since_end == 0
+  expect contract.overpaid() == 0 and contract.still_owed() == 0.01
+  expect schedule.lines(contract).map(line => line.status) == [:paid, :paid, :paid, :still_owed]
+  expect contract.ledger.total == 999.99 and contract.paid_since_end == 0
   expect contract.ending == :handed_over(0)
 }
 
-test "interest that's returned after a handover comes off the compensation" {
+test "what's still owed isn't due, bears no interest, and isn't set against the compensation" {
+  var contract = interest_contract()
+  pay(edit contract, 0, 1000)
+  act(edit contract, 101, :certificate("foundation"))
+  contract.record(:certificate("roof"))
+  contract.record(:handover)
+  bounce(edit contract, 110, "R1")
+  contract.advance_to(5000)
+  expect contract.still_owed() == 1000 and contract.compensation() == 2
+  expect contract.due_now() == 0 and contract.interest() == Interest { credited: 2 }
+}
+
+test "interest that's returned after a handover comes off the compensation, and the rest is owed" {
   var contract = interest_contract()
   pay(edit contract, 30, 1000)
   pay(edit contract, 30, 0.50, interest: 0.50)
@@ -192,8 +210,9 @@ test "interest that's returned after a handover comes off the compensation" {
   contract.record(:certificate("roof"))
   contract.record(:handover)
   bounce(edit contract, 110, "R2")
-  expect contract.compensation() == 1.50
+  expect contract.compensation() == 1.50 and contract.still_owed() == 0
   bounce(edit contract, 110, "R3")
   expect contract.compensation() == 0 and contract.interest_owed() == 0
   expect contract.interest() == Interest { charged: 3, credited: 2 }
+  expect contract.still_owed() == 1
 }

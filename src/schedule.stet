@@ -14,7 +14,8 @@ pub type Status =
   | suspended(due: Day)  // It has fallen due, but the buyer needn't pay it today.
   | due_today
   | overdue(due: Day)
-  | canceled  // The contract was canceled before this was paid in full.
+  | canceled    // The contract was canceled before this was paid in full.
+  | still_owed  // The unit was handed over, and then a payment was returned.
 
 pub data Line { name: Text, amount: Money, paid: Money, status: Status }
 
@@ -36,10 +37,10 @@ pub fn lines(contract: Contract) -> List<Line> {
   // They're in the order of their due days.
   claim every at, line in result { line.name == by_due_day(contract)[at].1.name }
 
-  // The lines share out what went toward the price before any ending, and none gets any until those
-  // above it are paid in full.
+  // The lines share out what went toward the price before any cancellation, and none gets any until
+  // those above it are paid in full.
   claim result.sum(line => line.paid.units)
-    == min(contract.cents_toward_price(), contract.terms.price.units)
+    == min(contract.cents_for_installments(), contract.terms.price.units)
   claim is_paid_from_top(result)
 
   // Those that are due today or overdue ask for just what's due now.
@@ -47,9 +48,9 @@ pub fn lines(contract: Contract) -> List<Line> {
     result.sum(line => cents_asked(line)) == due_now.units
   }
 
-  // A contract that has ended asks for nothing, now or later.
+  // Once a contract has ended, nothing is due, now or later.
   claim if contract.ending is not none {
-    every line in result { line.status is :paid | :canceled }
+    every line in result { line.status is :paid | :canceled | :still_owed }
   }
 
   dated = by_due_day(contract)
@@ -104,7 +105,7 @@ fn by_due_day(contract: Contract) -> List<(Day?, Installment)> {
 }
 
 fn unpaid_status(contract: Contract, installment: Installment, due: Day?) -> Status {
-  // A handover needs the whole price, so only a cancellation leaves anything unpaid.
+  if contract.ending is some(:handed_over(_)) { return :still_owed }
   if contract.ending is not none { return :canceled }
   day = due else {
     is_certified =
@@ -143,12 +144,13 @@ spec fn describes(line: Line, contract: Contract, installment: Installment) -> B
     :due_today => contract.falls_due_on(installment, today) and not is_suspended
     :overdue(due) => contract.falls_due_on(installment, due) and due < today and not is_suspended
     :canceled => contract.ending is some(:canceled(_, _, _))
+    :still_owed => contract.ending is some(:handed_over(_))
   }
 
   line.name == installment.name
     and line.amount == installment.amount
     and (line.status is :paid or line.paid < line.amount)
-    and (contract.ending is none or line.status is :paid | :canceled)
+    and (contract.ending is none or line.status is :paid | :canceled | :still_owed)
     and is_status_true
 }
 

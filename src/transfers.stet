@@ -96,5 +96,26 @@ pub fn Contract.overpaid(self) -> Money {
     @ledger.total.units - result.units - @compensation().units == @cents_of_cost()
   }
 
-  shortfall(@ledger.toward_price, @terms.price)
+  max(0, @excess())
+}
+
+// Returns what's missing of the price and the interest after a handover, since a payment was
+// returned. It bears no interest, and isn't in `due_now`.
+pub fn Contract.still_owed(self) -> Money {
+  claim result.units
+    == if @ending is some(:handed_over(_)) { max(0, -@cents_in_excess()) } else { 0 }
+
+  // A buyer who has the keys is asked for no more than the bank took back, and for just what makes
+  // up the cost.
+  claim result.units <= @ledger.cents_returned()
+  claim if @ending is some(:handed_over(_)) and @cents_in_excess() <= 0 {
+    @ledger.total.units + result.units - @compensation().units == @cents_of_cost()
+  }
+
+  if @ending is some(:handed_over(_)) { max(0, -@excess()) } else { 0 }
+}
+
+fn Contract.excess(self) -> Cash {
+  interest: Money = if @ending is some(:handed_over(_)) { max(0, @interest().balance()) } else { 0 }
+  @ledger.toward_price - @terms.price - interest
 }

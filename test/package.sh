@@ -52,6 +52,17 @@ test "a caller can record and list returns" {
   expect contract.ledger.entries[2].is_returned and contract.ledger.total == 120_000
 }
 
+test "a caller can ask what's still owed after a handover" {
+  day = Day.read("2027-06-01") else panic("that's a date")
+  var contract = json.decode_strict<Sale>(sale).replay(day)
+  contract.record(:certificate("completion"))
+  contract.record(:payment(offplan.Payment { receipt: "R-400", amount: 245_000 }))
+  contract.record(:handover)
+  expect contract.overpaid() == 0.50 and contract.still_owed() == 0
+  contract.record(:returned_payment("R-342"))
+  expect contract.overpaid() == 0 and contract.still_owed() == 35_000
+}
+
 test "a caller gets the same interest, however it steps through the days" {
   day = Day.read("2027-01-08") else panic("that's a date")
   var with_interest = json.decode_strict<Sale>(sale)
