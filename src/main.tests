@@ -160,6 +160,7 @@ test "a buyer who canceled gets back what's paid since, up to the report's date"
       Paid since  50.00
       Refund      250.00
       Retained    0.00
+      Left out    1 later event, through 2026-06-01
 
       Receipt  Date        Amount  Payer
       R-1      2026-01-01  200.00  Ana
@@ -1124,6 +1125,58 @@ test "interest that bounces after a handover and is replaced isn't overpaid" wit
 
       Resold      From       To
       2026-06-02  Ana Reyes  Ben Okafor
+
+      """)
+  })
+}
+
+test "a cure with a mistyped year is said to be left out" with scenarios {
+  cure = `{"on": "2072-01-08", "action": {"payment": {"receipt": "R-400", "amount": 64999.5}}}`
+  with_tool(() => {
+    expect run_with_more(cure, "2027-02-04") == printed("""
+      Unit          Harbor Tower 12B
+      Buyer         Ben Okafor
+      Price         400,000.00
+      Paid          155,000.50
+      Due now       84,999.50
+      As of         2027-02-04
+      Behind        the buyer
+      Buyer is      55 days late, and didn't cure by 2027-02-03
+      Developer is  on time
+      Suspended     the buyer's duties, from 2026-11-16 through 2026-11-25
+      Left out      1 later event, through 2072-01-08
+
+      Milestone   Promised    Status
+      foundation  2026-04-01  certified 2026-03-28, notice given 2026-03-30
+      roof        2026-10-01  certified 2026-11-25, notice given 2026-11-27
+      completion  2027-07-01  awaited
+
+      Installment       Amount       Paid  Status
+      deposit        40,000.00  40,000.00  paid
+      first stage    80,000.00  80,000.00  paid
+      second stage  100,000.00  35,000.50  overdue, was due 2026-12-11
+      anniversary    20,000.00       0.00  overdue, was due 2027-01-25
+      balance       160,000.00       0.00  awaits the certificate
+
+      Receipt  Date           Amount  Payer
+      R-101    2026-01-15  40,000.00  Ana Reyes
+      R-188    2026-04-10  80,000.00  Ana Reyes
+      R-342    2026-12-11  35,000.50  Ben Okafor
+
+      Resold      From       To
+      2026-06-02  Ana Reyes  Ben Okafor
+
+      Action                           Open
+      resale                           no: the buyer has overdue installments
+      handover                         no: not all of the work is certified
+      default notice by the buyer      no: the other side isn't in default
+      cancellation by the buyer        no: the other side isn't in default
+      default notice by the developer  no: the other side is already under notice
+      cancellation by the developer    yes
+
+      If canceled           Refund   Retained
+      by the buyer      155,000.50       0.00
+      by the developer  115,000.50  40,000.00
 
       """)
   })
