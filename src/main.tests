@@ -1,5 +1,6 @@
 // These tests run the real main on a simulated machine.
 import server/scenarios { CommandResult, run_command }
+import ./calendar { Day }
 
 const example: [u8] = embed "../examples/12b.json"
 
@@ -1179,5 +1180,56 @@ test "a cure with a mistyped year is said to be left out" with scenarios {
       by the developer  115,000.50  40,000.00
 
       """)
+  })
+}
+
+// Some of these would be refused, if they were judged.
+const later_actions = [
+  `{"payment": {"receipt": "R-1", "amount": 5}}`,
+  `{"returned_payment": "R-1"}`,
+  `{"certificate": "pool"}`,
+  `{"payment_notice": "roof"}`,
+  `{"agreed_delay": {"milestone": "roof", "days": 5}}`,
+  `{"default_notice_by": "buyer"}`,
+  `{"cancellation_by": "developer"}`,
+  `{"resale_to": "Ben"}`,
+  `"handover"`,
+  `"interest_waiver"`,
+]
+
+type DaysLater = Int where 1 <= it <= 2_912_411  // From 2026-02-01 to the end of the calendar.
+
+data LaterEvent { days_later: DaysLater, action: u8, is_listed_first: Bool }
+
+test "later events of any kind, in any order, add one row to the report and change nothing else" (
+  later: List<LaterEvent>,
+) with scenarios {
+  in_force = `{"on": "2026-02-01", "action": {"payment": {"receipt": "R-1", "amount": 60}}}`
+  handed_over = `
+    {"on": "2026-01-01", "action": {"payment": {"receipt": "R-1", "amount": 1000}}},
+    {"on": "2026-01-02", "action": {"certificate": "roof"}},
+    {"on": "2026-01-02", "action": {"certificate": "completion"}},
+    {"on": "2026-01-02", "action": "handover"}
+    `
+  day = Day.read("2026-02-01") else panic("that's a date")
+  with_tool(() => {
+    for history in [in_force, paid_too_late, handed_over] {
+      plain = run_small(history, "{day}").stdout
+      expect not plain.contains("Left out")
+      most = later.map(event => event.days_later).max() else continue
+
+      var events: Text = history
+      for event in later {
+        action = later_actions[Int(event.action) % later_actions.size]
+        text = "\{\"on\": \"{day.plus(event.days_later)}\", \"action\": {action}}"
+        events = if event.is_listed_first { "{text}, {events}" } else { "{events}, {text}" }
+      }
+
+      (summary, some(rest)) = plain.cut_text("\n\n") else panic("a report has several tables")
+      label = "Left out".pad_end(summary.find_bytes("3A") else panic("it names the unit"))
+      count = if later.size == 1 { "1 later event" } else { "{later.size} later events" }
+      expect run_small(events, "{day}")
+        == printed("{summary}\n{label}{count}, through {day.plus(most)}\n\n{rest}")
+    }
   })
 }
