@@ -46,7 +46,9 @@ A unit that's sold in a tower that's already late needs the revised dates in its
 before the signing counts, so with the original dates the developer may be in default from the start.
 
 Each event in the `history` has a date, `on`, and one of these as its `action`. Events may be in any
-order, but those of one day happen as they're listed. Events after the report's date are left out.
+order, but those of one day happen as they're listed. Events after the report's date count for nothing,
+and aren't judged. If there are any, the first table ends with a row such as "Left out  2 later events,
+through 2072-01-08", so look there for a mistyped year.
 
 | Action | It's accepted |
 |-|-|
@@ -280,6 +282,8 @@ and without interest, and with and without returns. About half of the histories 
 - That a replay accepts every history that could have happened, and otherwise stops and says which
   event couldn't have.
 - That a new buyer never inherits a notice of default.
+
+The row "Left out" is tested on random later events, before an ending and after each kind.
 
 Only examples check these.
 

@@ -20,7 +20,8 @@ Options is cli.Cli { file as "FILE", on as "--on DATE" }
 
 fn run(options: Options) -> Text {
   input = io.reader_or_stdin(options.file?.path()).read_all()
-  report(json.decode_strict<Sale>(input).replay(options.on))
+  decoded = json.decode_strict<Sale>(input)
+  report(decoded.replay(options.on), decoded.history)
 }
 
 fn complain(exit_code: u8, message: Str) -> u8 {

@@ -698,6 +698,7 @@ test "a resale stands when a payment that it needed is returned" with scenarios 
       Behind        the buyer
       Buyer is      60 days late, in default
       Developer is  on time
+      Left out      5 later events, through 2027-01-04
 
       Milestone   Promised    Status
       foundation  2026-04-01  certified 2026-03-28, notice given 2026-03-30

@@ -1,18 +1,19 @@
 // Writes out a contract's position for the staff of a sales gallery.
 import unicode
 import ./contract { Contract, Ending }
-import ./events { Refusal, Side }
+import ./events { Event, Refusal, Side }
 import ./money { Money, Settlement }
 import ./schedule
 
 type Row = List<Text>
 
-pub fn report(contract: Contract) -> Text {
+// `history` is what the contract was replayed from, with any events that are dated after it.
+pub fn report(contract: Contract, history: [Event]) -> Text {
   sections: List<Text> = if contract.ending is some(ending) {
     var rows = ending_rows(ending, contract.paid_since_end)
     if has_interest(contract) { rows.push(["Compensation", amount(contract.compensation())]) }
     [
-      summary(contract, rows),
+      summary(contract, rows, history),
       interest(contract),
       payments(contract),
       returns(contract),
@@ -20,7 +21,7 @@ pub fn report(contract: Contract) -> Text {
     ]
   } else {
     [
-      summary(contract, position_rows(contract)),
+      summary(contract, position_rows(contract), history),
       milestones(contract),
       installments(contract),
       interest(contract),
@@ -35,7 +36,7 @@ pub fn report(contract: Contract) -> Text {
   sections.filter(section => not section.is_empty()).join("\n")
 }
 
-fn summary(contract: Contract, more_rows: [Row]) -> Text {
+fn summary(contract: Contract, more_rows: [Row], history: [Event]) -> Text {
   var rows: List<Row> = [
     ["Unit", contract.terms.unit],
     ["Buyer", contract.buyer],
@@ -48,6 +49,13 @@ fn summary(contract: Contract, more_rows: [Row]) -> Text {
   still_owed = contract.still_owed()
   if still_owed > 0 { rows.push(["Still owed", amount(still_owed)]) }
   rows.extend(more_rows)
+
+  // One of these may have a mistyped date, and belong in the report.
+  later = history.map(event => event.on).filter(day => day > contract.calendar_day)
+  if later.max() is some(last) {
+    rows.push(["Left out", "{later.size.with_noun("later event")}, through {last}"])
+  }
+
   unicode.format_table(rows, [])
 }
 
