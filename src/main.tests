@@ -979,8 +979,8 @@ test "a check that bounces after a cancellation is neither refunded nor retained
 test "money since a cancellation is refunded in full, though it replaces a check" with scenarios {
   events = `
     {"on": "2026-05-27", "action": {"payment": {"receipt": "R-3", "amount": 50000}}},
-    {"on": "2026-05-28", "action": {"returned_payment": "R-2"}}
-    `
+    {"on": "2026-05-28", "action": {"returned_payment": "RECEIPT"}}
+    `.replace("RECEIPT", each("R-2", "r\u{2013}2\u{200b}"))
   with_tool(() => {
     expect run_history(canceled_on_a_check + events, "2026-06-10") == printed("""
       Unit        Harbor Tower 12B
@@ -1232,5 +1232,17 @@ test "later events of any kind, in any order, add one row to the report and chan
       expect run_small(events, "{day}")
         == printed("{summary}\n{label}{count}, through {day.plus(most)}\n\n{rest}")
     }
+  })
+}
+
+test "a receipt that's entered again in Turkish capitals, or pasted, is refused" with scenarios {
+  (first, second) = each(("Yapı-7", "YAPI-7"), ("R-7", "R\u{2013}7"), ("R-7", "R-\u{200b}7"))
+  payment = `{"on": "2027-01-05", "action": {"payment": {"receipt": "RECEIPT", "amount": 35000}}}`
+  events = [first, second].map(receipt => payment.replace("RECEIPT", receipt)).join(", ")
+  with_tool(() => {
+    expect run_with_more(events, "2027-01-08") == refusal(
+      1,
+      "event 12, on 2027-01-05, is refused: a payment with that receipt is already recorded",
+    )
   })
 }
