@@ -70,8 +70,9 @@ None.
   from before the notice needs a new one.
 - A resale to the current buyer is refused. After a resale, payments keep their payer's name, a notice
   to the developer still stands, and any refund goes to the new buyer.
-- Receipts, and buyers' names, are the same if they differ only in case, in spaces at either end, or
-  in how an accent is encoded. A milestone has to be named exactly as in the terms.
+- In a receipt or a buyer's name, a minus sign is a dash, and a tab or a line break is a space. Other
+  control characters are ignored as invisible, and so are a soft hyphen and a zero-width space.
+- A milestone has to be named exactly as in the terms.
 - A handover needs the whole price, even if an installment is dated later.
 - Only certificates, payments and returns may be dated before the signing.
 - Every event after a cancellation or a handover is refused, except a payment or a return.

@@ -65,6 +65,12 @@ through 2072-01-08", so look there for a mistyped year.
 
 A developer can't give notice of default or cancel during a suspension, or while in default itself.
 
+Two receipts, or two buyers' names, are the same if they differ only in case, in how an accent is
+encoded, in spaces at either end or in invisible characters. The letters i, ı, I and İ count as one, as
+does every dash or hyphen, and a run of spaces of any kind is one space. "R7", "R 7" and "R-7" are
+different, and other look-alikes, such as a Cyrillic А for A, still differ too. Reports show what was
+typed.
+
 A delay that repeats another's date, milestone and days is taken for a slip, and refused. So enter two
 real, equal delays on one day as one, for their sum.
 
@@ -179,8 +185,8 @@ A payment counts until its return is recorded.
 
 **Payments, resales and refunds**
 - A payment is accepted exactly when its receipt is new, its interest isn't more than its amount and
-  the total doesn't overflow, even before the signing or after an ending. A receipt that differs from
-  another only by an invisible character, such as a zero-width space, counts as new.
+  the total doesn't overflow, even before the signing or after an ending. Which spellings count as the same
+  receipt, or the same buyer, is only tested.
 - After `Sale.replay`, the payments listed are just those in the history up to that day, with their
   dates, receipts and amounts, whatever resales came between them. No receipt is listed twice, and the
   amount paid is their sum, less those that were returned.
@@ -283,7 +289,8 @@ and without interest, and with and without returns. About half of the histories 
   event couldn't have.
 - That a new buyer never inherits a notice of default.
 
-The row "Left out" is tested on random later events, before an ending and after each kind.
+The row "Left out" is tested on random later events, before an ending and after each kind. Matching
+receipts, returns and buyers is tested on 5,000 pairs of names with random spellings.
 
 Only examples check these.
 

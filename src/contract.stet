@@ -1,7 +1,6 @@
 // One contract, as it stands today. `record` is the only way to act on it.
 part defaults, interest, returns, transfers, proofs/contract, proofs/interest
 
-import unicode { name_key }
 import ./building { Building }
 import ./calendar { BuyerClock, Day, Days, Span, covers, running_days }
 import ./dues { Dues }
@@ -10,6 +9,7 @@ import ./ledger { Entry, Ledger }
 import ./money {
   Cash, CentDays, Money, Percent, Settlement, interest_on, reaches_share, settle, shortfall,
 }
+import ./names { name_key }
 import ./terms { Flaw, Installment, Terms }
 
 pub type Contract {

@@ -1,8 +1,8 @@
 // The payment history. It belongs to the contract and not to a buyer, and nothing ever leaves it.
-import unicode { name_key }
 import ./calendar { Day }
 import ./events { Refusal }
 import ./money { Money, PositiveMoney }
+import ./names { name_key }
 
 // `interest` is how much of the amount went to interest.
 pub data Entry {

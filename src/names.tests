@@ -1,5 +1,6 @@
 // Spells random names in random ways, and checks which of them a contract takes to be the same.
 import random
+import unicode
 import ./events { Payment, Refusal }
 import ./samples { pay, sample_contract }
 
@@ -113,6 +114,18 @@ test "a receipt, a return or a buyer matches just when it's the same name, howev
       expect contract.record(:returned_payment(second)) fails Refusal.unknown_receipt
       contract.record(:payment(again))
       contract.record(:resale_to(second))
+    }
+  }
+}
+
+expect Set.of(["R7", "R 7", "R-7", "R--7", "R - 7"].map(name => name_key(name))).size == 5
+
+test "no character's case or encoding makes a new name" {
+  for code in 0..0x20000 {
+    char = Char.of(u32(code)) else continue
+    name = "i{char}7"
+    for other in [unicode.upper(name), unicode.lower(name), unicode.nfd(name), unicode.nfc(name)] {
+      expect name_key(other) == name_key(name)
     }
   }
 }

@@ -1,10 +1,10 @@
 // The library's entry point: replays the history of a sale, to get its contract on a given day.
 import json { Json }
-import unicode { name_key }
 import ./calendar { Day }
 import ./contract { Contract }
 import ./events { Action, Event, Refusal }
 import ./ledger { Entry, Return }
+import ./names { name_key }
 import ./terms { Flaw, Terms }
 
 // The history may be in any order, except that one day's events happen as they're listed.
