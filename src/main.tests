@@ -1246,3 +1246,37 @@ test "a receipt that's entered again in Turkish capitals, or pasted, is refused"
     )
   })
 }
+
+test "one closing check pays the price and the interest, with no part named" with scenarios {
+  events = `
+    {"on": "2027-06-02", "action": {"payment": {"receipt": "R-500", "amount": 160055.89}}},
+    {"on": "2027-06-02", "action": "handover"}
+    `
+  with_tool(() => {
+    expect run_with_interest(ready_to_close + events, "2027-06-02") == printed("""
+      Unit          Harbor Tower 12B
+      Buyer         Ben Okafor
+      Price         400,000.00
+      Paid          400,055.89
+      Handed over   2027-06-02
+      Compensation  0.00
+
+      Interest  Amount
+      charged   598.35
+      credited  542.46
+      waived      0.00
+      paid       55.89
+
+      Receipt  Date            Amount  Interest  Payer
+      R-101    2026-01-15   40,000.00      0.00  Ana Reyes
+      R-188    2026-04-10   80,000.00      0.00  Ana Reyes
+      R-342    2026-12-11   35,000.50      0.00  Ben Okafor
+      R-400    2027-01-08   84,999.50      0.00  Ben Okafor
+      R-500    2027-06-02  160,055.89     55.89  Ben Okafor
+
+      Resold      From       To
+      2026-06-02  Ana Reyes  Ben Okafor
+
+      """)
+  })
+}
