@@ -378,6 +378,7 @@ pub fn Contract.record(edit self, action: Action) fails Refusal {
   claim if action is not :payment(_) | :returned_payment(_) { identical(@ledger, old @ledger) }
   claim if action is not :returned_payment(_) { @ledger.returns == old @ledger.returns }
   claim if succeeds and action is :payment(payment) {
+    beyond_price = payment.amount - max(0, @terms.price - old @ledger.toward_price)
     @ledger.entries
       == old @ledger.entries + [
         Entry {
@@ -385,7 +386,7 @@ pub fn Contract.record(edit self, action: Action) fails Refusal {
           payer: @buyer,
           receipt: payment.receipt,
           amount: payment.amount,
-          interest: min(payment.interest, (old self).interest_owed()),
+          interest: min(max(payment.interest, beyond_price), (old self).interest_owed()),
           is_after_end: @ending is not none,
         },
       ]
@@ -579,6 +580,17 @@ fn Contract.take_payment(edit self, payment: Payment) {
     notice_to_buyer: @notice_to_buyer,
     ending: @ending,
   })
+
+  // No payment goes beyond the price and leaves the buyer owing interest.
+  claim if @ending is none and @ledger.toward_price > max(@terms.price, old @ledger.toward_price) {
+    @cents_of_balance() <= 0
+  }
+
+  // While any of the price is unpaid, no more of a payment goes to interest than it names.
+  claim if succeeds and @ledger.toward_price < @terms.price {
+    @ledger.toward_price.units - old @ledger.toward_price.units
+      >= payment.amount.units - payment.interest.units
+  }
 
   if payment.interest > payment.amount { fail Refusal.interest_over_amount }
   interest = min(payment.interest, @interest_owed())

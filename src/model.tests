@@ -212,6 +212,11 @@ fn Model.apply(edit self, action: Action) {
       var interest = 0
       if @ending is none {
         interest = @balance().clamp(0, payment.interest.units)
+
+        // Then whatever of the rest would go beyond the price, as far as any is still owed.
+        rest = payment.amount.units - interest
+        beyond = (@paid + rest - @terms.price.units).clamp(0, rest)
+        interest += (@balance() - interest).clamp(0, beyond)
         @interest_paid += interest
         @paid += payment.amount.units - interest
         @demanded -= payment.amount.units - interest
