@@ -30,7 +30,7 @@ None.
 - Terms with interest are refused if it could outgrow what can be counted by the end of 9999.
 - A payment's interest part is judged against what's owed at that moment, that day's interest
   included. Money that went to interest stays there, even if credit later outgrows the charges, and
-  money that went toward the price never pays interest, even if it's overpaid.
+  money that went toward the price never moves to interest, even if it's overpaid.
 - An interest part above the amount is refused even after an ending, and ahead of a repeated receipt.
 - A resale to the current buyer is refused for that reason, even if interest is owed.
 - No payment after an ending changes the interest or the compensation.

@@ -112,9 +112,10 @@ buyer owes interest, which bars a resale or a handover, even in a suspension. It
 or in a notice, and credit never pays an installment. The account goes on unchanged after a resale.
 
 Of the payment `{"receipt": "R-9", "amount": 500, "interest": 40}`, 40 goes to interest, as far as any
-is owed, and the rest goes toward the price. After an ending, none goes to interest. "Paid" is all the
-money, but only what went toward the price counts for installments, a cure, the resale share, the
-handover and "Overpaid".
+is owed, and the rest goes toward the price. Whatever would go beyond the price goes to interest too,
+named or not, as far as any is owed at that moment. Earlier payments never move, and after an ending
+none goes to interest. "Paid" is all the money, but only what went toward the price counts for
+installments, a cure, the resale share, the handover and "Overpaid".
 
 | Ending | The developer retains | Compensation, on top of any refund |
 |-|-|-|
@@ -213,9 +214,10 @@ A payment counts until its return is recorded.
 - A buyer is never charged for a suspended day, or on more than what's overdue and unpaid.
 - Whatever interest is owed, a buyer is on time exactly when no installment is overdue and no notice
   stands, until the contract ends.
-- Of a payment, just the part that it names goes to interest, as far as any is owed. None is owed after
-  an ending. A waiver clears just what's owed, and changes nothing else. No more is ever paid and waived
-  than was charged.
+- Of a payment, just the part that it names and whatever would go beyond the price go to interest, as
+  far as any is owed. So no payment goes beyond the price and leaves interest owed. None is owed in
+  this sense after an ending. A waiver clears just what's owed, and changes nothing else. No more is
+  ever paid and waived than was charged.
 - The compensation for each ending, actual or projected, is as in the table above.
 
 **Delays and suspensions**

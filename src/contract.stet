@@ -593,7 +593,8 @@ fn Contract.take_payment(edit self, payment: Payment) {
   }
 
   if payment.interest > payment.amount { fail Refusal.interest_over_amount }
-  interest = min(payment.interest, @interest_owed())
+  beyond_price = shortfall(payment.amount, shortfall(@terms.price, @ledger.toward_price))
+  interest = min(max(payment.interest, beyond_price), @interest_owed())
   @ledger.add(Entry {
     on: @calendar_day,
     payer: @buyer,

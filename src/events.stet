@@ -24,7 +24,8 @@ pub fn Side.other(self) -> Side {
   if self is :buyer { :developer } else { :buyer }
 }
 
-// `interest` is how much of the amount is meant for interest.
+// `interest` is how much of the amount is meant for interest. More may go there, once the price is
+// paid.
 pub data Payment { receipt: Name, amount: PositiveMoney, interest: Money = 0 }
 
 // Both sides agree to move this milestone, and every one after it.

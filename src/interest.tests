@@ -1,7 +1,7 @@
 import ./calendar { Day }
 import ./contract { Contract, Interest }
 import ./events { Delay, Refusal }
-import ./money { Settlement }
+import ./money { Cash, Settlement }
 import ./samples { act, interest_contract, interest_terms, pay, sample_contract }
 import ./terms { InterestRates }
 
@@ -79,6 +79,31 @@ test "a payment goes to interest as far as it's meant to, and as any is owed" {
   expect contract.ledger.total == 70 and contract.due_now() == 31
 }
 
+test "what would go beyond the price goes to interest, named or not, as far as any is owed" {
+  (amount, named, interest, overpaid) = each(
+    (100_000, 0, 0, 0),
+    (100_001, 0, 1, 0),
+    (100_060, 40, 60, 0),
+    (100_040, 60, 60, 0),
+    (100_100, 0, 100, 0),
+    (105_000, 40, 100, 4900),
+  )
+
+  var contract = interest_contract()
+  pay(edit contract, 10, Cash.units(amount), interest: Cash.units(named))
+  expect contract.interest().paid.units == interest and contract.overpaid().units == overpaid
+}
+
+test "an earlier overpayment never moves to interest, but the next payment does" {
+  var contract = interest_contract()
+  pay(edit contract, 10, 1, interest: 1)
+  pay(edit contract, 10, 1050)
+  contract.record(:returned_payment("R1"))
+  expect contract.overpaid() == 50 and contract.interest_owed() == 1
+  pay(edit contract, 10, 0.75)
+  expect contract.overpaid() == 50 and contract.interest_owed() == 0.25
+}
+
 test "the part for interest can't be more than the payment" {
   var contract = each(sample_contract(), interest_contract())
   expect pay(edit contract, 10, 50, interest: 50.01) fails Refusal.interest_over_amount
@@ -140,13 +165,13 @@ test "interest is the last reason against a resale, even in a suspension" {
   expect contract.interest() == Interest { charged: 13, waived: 0.01, paid: 12.99 }
 }
 
-test "a handover needs the price and the interest, and neither pays the other" {
+test "a handover needs the price and the interest" {
   var contract = interest_contract()
   pay(edit contract, 10, 1000, interest: 0.50)
   expect contract.record(:handover) fails Refusal.unfinished
   for milestone in ["foundation", "roof"] { contract.record(:certificate(milestone)) }
   expect contract.record(:handover) fails Refusal.not_paid_in_full
-  pay(edit contract, 10, 50)
+  pay(edit contract, 10, 0.50)
   expect contract.record(:handover) fails Refusal.owes_interest
   pay(edit contract, 10, 0.50, interest: 0.50)
   contract.record(:handover)

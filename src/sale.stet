@@ -52,7 +52,12 @@ pub fn Sale.replay(self, day: Day) -> Contract fails Flaw | RefusedEvent {
     }
   }
 
-  // So is each return.
+  // Until the payments come to more than the price, they pay only the interest that they name.
+  claim if succeeds and @cents_paid_by(day) <= @terms.price.units {
+    @names_interest_of(result.ledger.entries)
+  }
+
+  // Each return is listed too, and no other.
   claim if succeeds {
     every event in @history {
       event.on > day or lists_if_return(result.ledger.returns, event)
@@ -112,6 +117,9 @@ pub fn Sale.replay(self, day: Day) -> Contract fails Flaw | RefusedEvent {
     invariant every entry in contract.ledger.entries {
       any event in @history { event.on <= day and is_entry_for(entry, event) }
     }
+
+    invariant contract.ledger.total.units + contract.ledger.cents_returned() > @terms.price.units
+      or @names_interest_of(contract.ledger.entries)
 
     event = @history[at]
     contract.advance_to(event.on)
@@ -190,7 +198,17 @@ spec fn is_entry_for(entry: Entry, event: Event) -> Bool {
     and entry.on == event.on
     and entry.receipt == payment.receipt
     and entry.amount == payment.amount
-    and entry.interest <= payment.interest
+}
+
+// No more of any payment went to interest than it names.
+spec fn Sale.names_interest_of(self, entries: [Entry]) -> Bool {
+  every entry in entries {
+    any event in @history {
+      event.action is :payment(payment)
+        and is_entry_for(entry, event)
+        and entry.interest <= payment.interest
+    }
+  }
 }
 
 spec fn is_return_for(returned: Return, event: Event) -> Bool {
