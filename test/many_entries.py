@@ -19,9 +19,9 @@ sale["history"] += [
 ]
 
 
-def report():
+def report(day="9999-12-31"):
     text = subprocess.run(
-        [os.environ["PROGRAM"], "--on", "9999-12-31"],
+        [os.environ["PROGRAM"], "--on", day],
         input=json.dumps(sale),
         stdout=subprocess.PIPE,
         text=True,
@@ -52,3 +52,6 @@ assert rows[first : rows.index("", first)] == [
     *[f"{each} 2027-01-05 0.01" for each in early],
     *[f"{each} 9000-01-01 1.00" for each in late],
 ]
+
+# On an earlier day, the late payments after the first and all their returns are left out.
+assert "Left out 199,998 later events, through 9000-01-01" in report(str(canceled))
