@@ -72,6 +72,8 @@ None.
   to the developer still stands, and any refund goes to the new buyer.
 - In a receipt or a buyer's name, a minus sign is a dash, and a tab or a line break is a space. Other
   control characters are ignored as invisible, and so are a soft hyphen and a zero-width space.
+- A return is listed under its payment's receipt as that was typed. A report shows a control character
+  as U+FFFD, and drops the invisible marks of text direction.
 - A milestone has to be named exactly as in the terms.
 - A handover needs the whole price, even if an installment is dated later.
 - Only certificates, payments and returns may be dated before the signing.

@@ -75,8 +75,9 @@ A delay that repeats another's date, milestone and days is taken for a slip, and
 real, equal delays on one day as one, for their sum.
 
 A payment after a cancellation or a handover, even later on the same day, counts in "Paid" and
-"Overpaid", and the report sums such payments in a row, "Paid since". It cures nothing. After a
-cancellation all of it is refunded, even if the developer retained less than the forfeit.
+"Overpaid", and the report sums such payments in a row, "Paid since". After a handover it first makes
+up anything that's still owed. After a cancellation it cures nothing, and all of it is refunded, even
+if the developer retained less than the forfeit.
 
 ### Returned payments
 From the moment that the bank returns a payment, all of it counts for nothing. Its installments are
@@ -161,7 +162,8 @@ once the contract has ended, `compensation()`. `ledger.total` is all the money t
 
 Record a return with `record(:returned_payment(receipt))`. `ledger.returns` lists them, and the payment
 stays in `ledger.entries` with `is_returned` set. `overpaid()` and `still_owed()` give the report's rows
-of those names, or zero.
+of those names, or zero. After a handover, `lines` shows an installment that's left unpaid as
+`still_owed`.
 
 Once a contract has ended, `today()` stays on its last day. To record a later payment or return, call
 `advance_to` with its date as usual, which moves only `calendar_day`. A payment is added to
@@ -180,14 +182,14 @@ A payment counts until its return is recorded.
   from its notice, or from the signing if it's dated. The amount due is exactly what has fallen due
   and isn't paid, or nothing during a suspension or after the contract has ended.
 - `lines` lists every installment, with a status and a date that are true of it. It shares out what
-  was paid before any cancellation, up to the price, filling the installments in the order in which they
-  fall due. What's unpaid of those that are due today or overdue is the amount due. The order of
+  was paid before any cancellation, up to the price, filling the installments in the order in which
+  they fall due. What's unpaid of those that are due today or overdue is the amount due. The order of
   installments that tie is only tested.
 
 **Payments, resales and refunds**
 - A payment is accepted exactly when its receipt is new, its interest isn't more than its amount and
-  the total doesn't overflow, even before the signing or after an ending. Which spellings count as the same
-  receipt, or the same buyer, is only tested.
+  the total doesn't overflow, even before the signing or after an ending. Which spellings count as the
+  same receipt, or the same buyer, is only tested.
 - After `Sale.replay`, the payments listed are just those in the history up to that day, with their
   dates, receipts and amounts, whatever resales came between them. No receipt is listed twice, and the
   amount paid is their sum, less those that were returned.
@@ -214,10 +216,11 @@ A payment counts until its return is recorded.
 - A buyer is never charged for a suspended day, or on more than what's overdue and unpaid.
 - Whatever interest is owed, a buyer is on time exactly when no installment is overdue and no notice
   stands, until the contract ends.
-- Of a payment, just the part that it names and whatever would go beyond the price go to interest, as
-  far as any is owed. So no payment goes beyond the price and leaves interest owed. None is owed in
-  this sense after an ending. A waiver clears just what's owed, and changes nothing else. No more is
-  ever paid and waived than was charged.
+- Until an ending, just the part that a payment names and whatever of it would go beyond the price go
+  to interest, as far as any is owed. So none goes beyond the price and leaves interest owed. After an
+  ending, nothing goes to interest.
+- A waiver clears just what's owed, and changes nothing else. No more is ever paid and waived than was
+  charged.
 - The compensation for each ending, actual or projected, is as in the table above.
 
 **Delays and suspensions**
@@ -260,8 +263,8 @@ The developer's notice and cancellation also need a running day, and the develop
 - A unit is handed over only when all its milestones are certified and its price is paid at that moment.
 - What's overpaid or still owed after a handover is [as above](#returned-payments). Once that and the
   compensation are settled, the buyer has paid just the price and the charges, less what was credited
-  and waived. No more is ever still owed than the bank has returned. With no handover nothing is, and
-  what's overpaid is the money toward the price that's beyond it.
+  and waived. No more is ever still owed than the bank has returned.
+- Without a handover, nothing is still owed, and what's overpaid is just what went beyond the price.
 - After a replay, any notice of default, cancellation or handover is in the history, with that date.
   No certificate, payment notice, delay, cancellation or handover up to its day is lost.
 - A contract that has ended has no arrears, no installment that's due or coming, and no side behind.

@@ -24,8 +24,8 @@ pub fn Side.other(self) -> Side {
   if self is :buyer { :developer } else { :buyer }
 }
 
-// `interest` is how much of the amount is meant for interest. More may go there, once the price is
-// paid.
+// `interest` is how much of the amount is meant for interest. What would go beyond the price may go
+// there too.
 pub data Payment { receipt: Name, amount: PositiveMoney, interest: Money = 0 }
 
 // Both sides agree to move this milestone, and every one after it.

@@ -6,8 +6,8 @@ const dash_ranges: List<Int> = unicode.property_ranges("Dash") else panic("Unico
 
 const dot_above = '\u{307}'
 
-// Returns a key that's the same for every way of typing or pasting a name. It adds invisible
-// characters, dashes, runs of spaces and the Turkish i to what `unicode.name_key` allows for.
+// Returns a key to compare names by. Like `unicode.name_key`, it ignores case and outer spaces. It
+// also ignores invisible characters, and has just one dash, one space and one letter i.
 pub fn name_key(typed: Str) -> Text {
   // Invisible characters go first, since one may split a run of spaces or an accented letter.
   var visible = ""
