@@ -502,6 +502,9 @@ pub fn Contract.record(edit self, action: Action) fails Refusal {
     :interest_waiver => @waive_interest()
     :returned_payment(receipt) => @return_payment(receipt)
   }
+
+  // Each action has kept this true, and saying so saves the prover a long search.
+  prove @terms.interest is none or @foresees_overdue()
 }
 
 // If this is a certificate, a payment notice, a delay or an ending, the contract has it, dated
