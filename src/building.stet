@@ -32,6 +32,8 @@ pub spec fn Building.work(self, milestone: Str) -> Work {
 }
 
 internal fn Building.certify(edit self, milestone: Str, today: Day) {
+  claim if fails { identical(self, old self) }
+
   edit stage = @stages.get(milestone) else fail Refusal.unknown_milestone
   if stage.work is not :awaited { fail Refusal.already_certified }
   stage.work = :certified(today)
@@ -60,6 +62,7 @@ internal fn Building.call(edit self, milestone: Str, today: Day) {
 internal fn Building.postpone(edit self, milestone: Str, days: Days) {
   claim fails == not (old @stages).has(milestone)
   claim if succeeds { @is_postponed_from(old self, milestone, days) }
+  claim if fails { identical(self, old self) }
 
   if not @stages.has(milestone) { fail Refusal.unknown_milestone }
   var is_moved = false

@@ -308,17 +308,7 @@ pub fn Contract.record(edit self, action: Action) fails Refusal {
 
   // Nothing changes how or when a contract ended, or what a developer owes on canceling. What it
   // retains never rises, and falls only as far as the money from before the cancellation is gone.
-  claim if old @ending is some(ending) {
-    match ending {
-      :canceled(day, by, settlement) => @ending is some(:canceled(day_now, by_now, settlement_now))
-        and day_now == day
-        and by_now == by
-        and settlement_now.retained.units
-          == min(settlement.retained.units, @ledger.total.units - @paid_since_end.units)
-        and settlement_now.compensation == settlement.compensation
-      :handed_over(_) => @ending == ending
-    }
-  }
+  claim @keeps_ending_of(old self)
 
   // Money that comes after an ending is counted apart, and cures nothing.
   claim if succeeds and old @ending is not none and action is :payment(payment) {
@@ -503,7 +493,6 @@ pub fn Contract.record(edit self, action: Action) fails Refusal {
     :returned_payment(receipt) => @return_payment(receipt)
   }
 
-  // Each action has kept this true, and saying so saves the prover a long search.
   prove @terms.interest is none or @foresees_overdue()
 }
 
@@ -518,6 +507,21 @@ pub spec fn Contract.shows(self, action: Action, day: Day) -> Bool {
     :handover => @ending is some(:handed_over(on)) and on == day
     :payment(_) | :returned_payment(_) | :default_notice_by(_) | :resale_to(_) | :interest_waiver =>
       true
+  }
+}
+
+// Any ending that stood `before` still does, and retains what it did or all the money that's left
+// from before it.
+pub spec fn Contract.keeps_ending_of(self, before: Contract) -> Bool {
+  ending = before.ending else return true
+  match ending {
+    :canceled(day, by, settlement) => @ending is some(:canceled(day_now, by_now, settlement_now))
+      and day_now == day
+      and by_now == by
+      and settlement_now.retained.units
+        == min(settlement.retained.units, @ledger.total.units - @paid_since_end.units)
+      and settlement_now.compensation == settlement.compensation
+    :handed_over(_) => @ending == ending
   }
 }
 
@@ -576,6 +580,7 @@ fn Contract.take_payment(edit self, payment: Payment) {
     == (payment.interest <= payment.amount
       and (old @ledger).has_room_for(payment.receipt, payment.amount))
   claim if old @ending is none { @keeps_to_notice_of(old self) }
+  claim @keeps_ending_of(old self)
   claim identical(self, Contract {
     ..old self,
     ledger: @ledger,

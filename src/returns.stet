@@ -26,6 +26,7 @@ fn Contract.return_payment(edit self, receipt: Str) {
   claim succeeds == (old self).may_return(receipt)
   claim if succeeds { @has_returned(old self, receipt) } else { identical(self, old self) }
   claim if old @ending is none { @keeps_to_notice_of(old self) }
+  claim @keeps_ending_of(old self)
 
   at = @ledger.find_returnable(receipt)
   Entry { amount, interest, is_after_end, .. } = @ledger.entries[at]
