@@ -1,50 +1,10 @@
 // These tests run the real main on a simulated machine.
-import server/scenarios { CommandResult, run_command }
+import json
+import server/scenarios { run_command }
 import ./calendar { Day }
-
-const example: [u8] = embed "../examples/12b.json"
-
-fn with_tool(scene: fn()) {
-  scenarios.run(main, autostart: false, files: [("12b.json", example.utf8_lossy())], scene)
-}
-
-// Runs the example with one piece of its text replaced.
-fn run_changed(from: Str, to: Str, day: Str = "2027-01-08") -> CommandResult {
-  run_command("--on {day}", input: example.utf8_lossy().replace(from, to))
-}
-
-// Returns the example's last event, followed by these.
-fn run_with_more(events: Str, day: Str) -> CommandResult {
-  run_changed(`"developer"}}`, `"developer"}}, ` + events, day)
-}
-
-const small_terms = `
-  {
-    "unit": "3A", "buyer": "Ana", "signed": "2026-01-01", "price": 1000,
-    "milestones": [
-      {"name": "roof", "promised": "2026-03-01"},
-      {"name": "completion", "promised": "2026-06-01"}
-    ],
-    "installments": [
-      {"name": "deposit", "amount": 200, "due": {"on": "2026-01-01"}},
-      {"name": "balance", "amount": 800, "due": {"milestone": "roof"}}
-    ],
-    "days_to_pay": 10, "suspend_after_days": 20,
-    "buyer_default": {"grace_days": 5, "cure_days": 10},
-    "developer_default": {"grace_days": 30, "cure_days": 10},
-    "forfeit_percent": 10, "resale_percent": 30
-  }
-  `
-
-// Runs a sale with the small terms and these events.
-fn run_small(events: Str, day: Str) -> CommandResult {
-  run_command("--on {day}", input: "\{\"terms\": {small_terms}, \"history\": [{events}]}")
-}
-
-fn printed(stdout: Str) -> CommandResult { CommandResult { exit_code: 0, stdout } }
-
-fn refusal(exit_code: u8, message: Str) -> CommandResult {
-  CommandResult { exit_code, stderr: "offplan: {message}\n" }
+import ./command/sales {
+  SaleFile, example, example_with_interest, handed_over, paid_too_late, printed, refusal, unit_3a,
+  unit_3c, with_tool,
 }
 
 test "the example, on several days" with scenarios {
@@ -62,9 +22,12 @@ test "the example, on several days" with scenarios {
 test "a cancellation and a handover are read" with scenarios {
   with_tool(() => {
     cancel = `{"on": "2027-02-04", "action": {"cancellation_by": "developer"}}`
-    expect run_with_more(cancel, "2027-03-01").stdout
+    handover = `{"on": "2027-02-04", "action": "handover"}`
+    expect example()
+      .with_events(cancel)
+      .run("2027-03-01").stdout
       .contains("Refund    115,000.50\nRetained  40,000.00\n")
-    expect run_with_more(`{"on": "2027-02-04", "action": "handover"}`, "2027-03-01")
+    expect example().with_events(handover).run("2027-03-01")
       == refusal(1, "event 11, on 2027-02-04, is refused: not all of the work is certified")
   })
 }
@@ -75,7 +38,7 @@ test "a transfer that arrives after a cancellation is refunded" with scenarios {
     {"on": "2027-02-05", "action": {"payment": {"receipt": "R-400", "amount": 64999.50}}}
     `
   with_tool(() => {
-    expect run_with_more(events, "2027-02-10") == printed("""
+    expect example().with_events(events).run("2027-02-10") == printed("""
       Unit        Harbor Tower 12B
       Buyer       Ben Okafor
       Price       400,000.00
@@ -95,23 +58,16 @@ test "a transfer that arrives after a cancellation is refunded" with scenarios {
       2026-06-02  Ana Reyes  Ben Okafor
 
       """)
-    expect run_with_more(events, "2027-02-04").stdout
+    expect example()
+      .with_events(events)
+      .run("2027-02-04").stdout
       .contains("by the developer\nRefund    115,000.50\n")
   })
 }
 
-// The developer retains 60 of a forfeit of 100, and the first late payment would have been a cure.
-const paid_too_late = `
-  {"on": "2026-01-01", "action": {"payment": {"receipt": "R-1", "amount": 60}}},
-  {"on": "2026-01-07", "action": {"default_notice_by": "developer"}},
-  {"on": "2026-01-18", "action": {"cancellation_by": "developer"}},
-  {"on": "2026-01-18", "action": {"payment": {"receipt": "R-2", "amount": 140}}},
-  {"on": "2026-02-01", "action": {"payment": {"receipt": "R-3", "amount": 25.25}}}
-  `
-
 test "late money doesn't make up the forfeit, even on the day of canceling" with scenarios {
   with_tool(() => {
-    expect run_small(paid_too_late, "2026-02-01") == printed("""
+    expect paid_too_late().run("2026-02-01") == printed("""
       Unit        3A
       Buyer       Ana
       Price       1,000.00
@@ -131,14 +87,14 @@ test "late money doesn't make up the forfeit, even on the day of canceling" with
 }
 
 test "a repeated receipt or another event is still refused after an ending" with scenarios {
-  again = `, {"on": "2026-02-02", "action": {"payment": {"receipt": "r-2", "amount": 140}}}`
-  certificate = `, {"on": "2026-03-01", "action": {"certificate": "roof"}}`
+  again = `{"on": "2026-02-02", "action": {"payment": {"receipt": "r-2", "amount": 140}}}`
+  certificate = `{"on": "2026-03-01", "action": {"certificate": "roof"}}`
   with_tool(() => {
-    expect run_small(paid_too_late + again, "2026-02-02") == refusal(
+    expect paid_too_late().with_events(again).run("2026-02-02") == refusal(
       1,
       "event 6, on 2026-02-02, is refused: a payment with that receipt is already recorded",
     )
-    expect run_small(paid_too_late + certificate, "2026-03-01")
+    expect paid_too_late().with_events(certificate).run("2026-03-01")
       == refusal(1, "event 6, on 2026-03-01, is refused: the contract has ended")
   })
 }
@@ -152,7 +108,7 @@ test "a buyer who canceled gets back what's paid since, up to the report's date"
     {"on": "2026-06-01", "action": {"payment": {"receipt": "R-3", "amount": 50}}}
     `
   with_tool(() => {
-    expect run_small(events, "2026-05-31") == printed("""
+    expect unit_3a().with_events(events).run("2026-05-31") == printed("""
       Unit        3A
       Buyer       Ana
       Price       1,000.00
@@ -181,7 +137,7 @@ test "a payment after a handover is overpaid" with scenarios {
     {"on": "2026-07-01", "action": {"payment": {"receipt": "R-3", "amount": 50}}}
     `
   with_tool(() => {
-    expect run_small(events, "2026-07-01") == printed("""
+    expect unit_3a().with_events(events).run("2026-07-01") == printed("""
       Unit         3A
       Buyer        Ana
       Price        1,000.00
@@ -205,7 +161,7 @@ test "a delay that's entered again is refused, even with another between them" w
     {"on": "2026-08-20", "action": {"agreed_delay": {"milestone": "roof", "days": 30}}}
     `
   with_tool(() => {
-    expect run_with_more(events, "2027-01-08")
+    expect example().with_events(events).run("2027-01-08")
       == refusal(1, "event 12, on 2026-08-20, is refused: that delay is already recorded")
   })
 }
@@ -219,7 +175,7 @@ test "delays that differ in their date, milestone or days all count" with scenar
     {"on": "2026-02-02", "action": {"agreed_delay": {"milestone": "roof", "days": 10}}}
     `
   with_tool(() => {
-    result = run_small(events, "2026-02-10")
+    result = unit_3a().with_events(events).run("2026-02-10")
     expect result.exit_code == 0
     expect result.stdout.contains(
       "roof        2026-03-26  awaited\ncompletion  2026-07-06  awaited\n"
@@ -228,70 +184,38 @@ test "delays that differ in their date, milestone or days all count" with scenar
 }
 
 test "a deadline may be after the calendar's end" with scenarios {
+  delay = `{"on": "2026-08-20", "action": {"agreed_delay": {"milestone": "roof", "days": 3652424}}}`
+  sale = example().without_events_on("2026-08-20").with_events(delay)
   with_tool(() => {
-    expect run_changed(`"days": 30`, `"days": 3652424`, "9999-12-31").stdout
-      .contains("completion  a day after 9999-12-31  awaited\n")
+    expect sale.run("9999-12-31").stdout.contains("completion  a day after 9999-12-31  awaited\n")
   })
 }
 
 test "input that can't be used is refused, with the reason" with scenarios {
+  too_fine = `{"on": "2027-01-05", "action": {"payment": {"receipt": "R", "amount": 35000.505}}}`
+  negative = `{"on": "2027-01-05", "action": {"payment": {"receipt": "R", "amount": -1}}}`
+  misspelled = "\{\n\"terms\": {json.encode(unit_3a().terms)},\n\"histroy\": []\n}"
   with_tool(() => {
-    expect run_changed("400000", "400001")
+    expect example().with_term("price", "400001").run("2027-01-08")
       == refusal(1, "the terms are refused: the installments don't add up to the price")
-    expect run_changed("35000.50", "35000.505") == refusal(
+    expect example().with_events(too_fine).run("2027-01-08") == refusal(
       2,
-      `"history[8].action.payment.amount": must have at most 2 digits after the point`,
+      `"history[10].action.payment.amount": must have at most 2 digits after the point`,
     )
-    expect run_changed("35000.50", "-1")
-      == refusal(2, `"history[8].action.payment.amount": must be more than 0`)
-    expect run_changed("history", "histroy")
-      == refusal(2, "line 26: histroy isn't allowed here. Did you mean history?")
+    expect example().with_events(negative).run("2027-01-08")
+      == refusal(2, `"history[10].action.payment.amount": must be more than 0`)
+    expect run_command("--on 2027-01-08", input: misspelled)
+      == refusal(2, "line 3: histroy isn't allowed here. Did you mean history?")
     expect run_command("x --on 2027-01-08") == refusal(2, "\"x\": no such file or folder")
     expect run_command("12b.json").exit_code == 2
     expect run_command("12b.json --on 2027-02-30").exit_code == 2
   })
 }
 
-// Runs the example with interest in its terms, and these events after its own.
-fn run_with_interest(events: Str, day: Str) -> CommandResult {
-  interest = `"interest": {"buyer_percent": 12, "developer_percent": 3}, "unit"`
-  more = if events.is_empty() { "" } else { ", {events}" }
-  input = example.utf8_lossy()
-    .replace(`"unit"`, interest)
-    .replace(`"developer"}}`, `"developer"}}` + more)
-  run_command("--on {day}", input: input)
-}
-
-const terms_of_3c = `
-  {
-    "unit": "3C", "buyer": "Ana Reyes", "signed": "2027-01-01", "price": 365000,
-    "milestones": [
-      {"name": "roof", "promised": "2027-03-01"},
-      {"name": "completion", "promised": "2027-03-11"}
-    ],
-    "installments": [
-      {"name": "deposit", "amount": 73000, "due": {"on": "2027-01-01"}},
-      {"name": "second", "amount": 73000, "due": {"on": "2027-02-01"}},
-      {"name": "balance", "amount": 219000, "due": {"milestone": "completion"}}
-    ],
-    "days_to_pay": 10, "suspend_after_days": 20,
-    "buyer_default": {"grace_days": 10, "cure_days": 15},
-    "developer_default": {"grace_days": 30, "cure_days": 15},
-    "forfeit_percent": 10, "resale_percent": 30,
-    "interest": {RATES}
-  }
-  `
-
-// Runs a sale of unit 3C. `zeros` go on the end of its price and its installments.
-fn run_3c(rates: Str, events: Str, day: Str, zeros: Str = "") -> CommandResult {
-  terms = terms_of_3c.replace("RATES", rates).replace("000,", "000{zeros},")
-  run_command("--on {day}", input: "\{\"terms\": {terms}, \"history\": [{events}]}")
-}
-
 test "interest is charged and credited, and the report sets them against each other"
     with scenarios {
   with_tool(() => {
-    expect run_with_interest("", "2027-01-08") == printed("""
+    expect example_with_interest().run("2027-01-08") == printed("""
       Unit          Harbor Tower 12B
       Buyer         Ben Okafor
       Price         400,000.00
@@ -347,14 +271,14 @@ test "interest is charged and credited, and the report sets them against each ot
 }
 
 test "credit goes on through a suspension, and may outgrow the charges" with scenarios {
-  rates = `"buyer_percent": 10, "developer_percent": 30`
+  sale = unit_3c().with_interest(buyer: "10", developer: "30")
   events = `
     {"on": "2027-01-01", "action": {"payment": {"receipt": "R-1", "amount": 73000}}},
     {"on": "2027-02-02", "action": {"payment": {"receipt": "R-2", "amount": 36500}}},
     {"on": "2027-03-31", "action": {"agreed_delay": {"milestone": "roof", "days": 60}}}
     `
   with_tool(() => {
-    expect run_3c(rates, events, "2027-04-05") == printed("""
+    expect sale.with_events(events).run("2027-04-05") == printed("""
       Unit          3C
       Buyer         Ana Reyes
       Price         365,000.00
@@ -408,7 +332,7 @@ test "a buyer who has caught up can't resell while interest is owed" with scenar
     {"on": "2027-01-12", "action": {"resale_to": "Cy Tan"}}
     `
   with_tool(() => {
-    expect run_with_interest(events, "2027-01-12")
+    expect example_with_interest().with_events(events).run("2027-01-12")
       == refusal(1, "event 12, on 2027-01-12, is refused: the buyer owes interest")
   })
 }
@@ -421,7 +345,7 @@ test "a payment and a waiver clear the interest for a resale" with scenarios {
     {"on": "2027-01-12", "action": {"resale_to": "Cy Tan"}}
     `
   with_tool(() => {
-    expect run_with_interest(events, "2027-01-12") == printed("""
+    expect example_with_interest().with_events(events).run("2027-01-12") == printed("""
       Unit          Harbor Tower 12B
       Buyer         Cy Tan
       Price         400,000.00
@@ -487,7 +411,7 @@ test "a developer who cancels retains the interest, and none is paid afterward" 
       "action": {"payment": {"receipt": "R-401", "amount": 65500, "interest": 500.5}}}
     `
   with_tool(() => {
-    expect run_with_interest(events, "2027-06-01") == printed("""
+    expect example_with_interest().with_events(events).run("2027-06-01") == printed("""
       Unit          Harbor Tower 12B
       Buyer         Ben Okafor
       Price         400,000.00
@@ -519,7 +443,7 @@ test "a developer who cancels retains the interest, and none is paid afterward" 
 }
 
 test "a buyer who cancels is compensated with the whole credit" with scenarios {
-  rates = `"buyer_percent": 10, "developer_percent": 5`
+  sale = unit_3c().with_interest(buyer: "10", developer: "5")
   events = `
     {"on": "2027-01-01", "action": {"payment": {"receipt": "R-1", "amount": 73000}}},
     {"on": "2027-02-11",
@@ -528,7 +452,7 @@ test "a buyer who cancels is compensated with the whole credit" with scenarios {
     {"on": "2027-04-17", "action": {"cancellation_by": "buyer"}}
     `
   with_tool(() => {
-    expect run_3c(rates, events, "2027-12-31") == printed("""
+    expect sale.with_events(events).run("2027-12-31") == printed("""
       Unit          3C
       Buyer         Ana Reyes
       Price         365,000.00
@@ -553,7 +477,7 @@ test "a buyer who cancels is compensated with the whole credit" with scenarios {
 }
 
 test "a large sale is handed over with compensation, years late" with scenarios {
-  rates = `"buyer_percent": 18.25, "developer_percent": 7.5`
+  sale = unit_3c(scale: 100_000).with_interest(buyer: "18.25", developer: "7.5")
   events = `
     {"on": "2027-01-01", "action": {"payment": {"receipt": "R-1", "amount": 7300000000}}},
     {"on": "2027-02-11",
@@ -565,7 +489,7 @@ test "a large sale is handed over with compensation, years late" with scenarios 
     {"on": "2030-03-15", "action": "handover"}
     `
   with_tool(() => {
-    expect run_3c(rates, events, "2030-04-01", zeros: "00000") == printed("""
+    expect sale.with_events(events).run("2030-04-01") == printed("""
       Unit          3C
       Buyer         Ana Reyes
       Price         36,500,000,000.00
@@ -595,7 +519,7 @@ test "a payment can't be less than its part for interest" with scenarios {
       "action": {"payment": {"receipt": "R-400", "amount": 50, "interest": 50.01}}}
     `
   with_tool(() => {
-    expect run_with_interest(events, "2027-01-08")
+    expect example_with_interest().with_events(events).run("2027-01-08")
       == refusal(1, "event 11, on 2027-01-08, is refused: the interest is more than the payment")
   })
 }
@@ -604,17 +528,12 @@ test "interest that can't be used is refused, with the reason" with scenarios {
   negative =
     `{"on": "2027-01-08", "action": {"payment": {"receipt": "R", "amount": 5, "interest": -1}}}`
   with_tool(() => {
-    expect run_with_interest(negative, "2027-01-08")
+    expect example_with_interest().with_events(negative).run("2027-01-08")
       == refusal(2, `"history[10].action.payment.interest": must be at least 0`)
-    expect run_3c(`"buyer_percent": 100.01, "developer_percent": 0`, "", "2027-01-08")
+    expect unit_3c().with_interest(buyer: "100.01", developer: "0").run("2027-01-08")
       == refusal(2, `"terms.interest.buyer_percent": must be 0 to 100`)
-    expect run_3c(`"buyer_percent": 10`, "", "2027-01-08").exit_code == 2
-    expect run_3c(
-      `"buyer_percent": 100, "developer_percent": 0`,
-      "",
-      "2027-01-08",
-      zeros: "00000000",
-    )
+    expect unit_3c().with_term("interest", `{"buyer_percent": 10}`).run("2027-01-08").exit_code == 2
+    expect unit_3c(scale: 100_000_000).with_interest(buyer: "100", developer: "0").run("2027-01-08")
       == refusal(
         1,
         "the terms are refused: the price and its interest could come to more than can be counted",
@@ -622,17 +541,13 @@ test "interest that can't be used is refused, with the reason" with scenarios {
   })
 }
 
-// Runs the example with these events in place of its last, which is a notice of default.
-fn run_without_notice(events: Str, day: Str) -> CommandResult {
-  run_changed(`{"on": "2027-01-04", "action": {"default_notice_by": "developer"}}`, events, day)
-}
-
 test "a returned payment keeps its row, and counts for nothing" with scenarios {
+  sale = example().without_events_on("2027-01-04")
   events = `
     {"on": "2026-12-15", "action": {"returned_payment": "R-342"}}
     `
   with_tool(() => {
-    expect run_without_notice(events, "2027-01-08") == printed("""
+    expect sale.with_events(events).run("2027-01-08") == printed("""
       Unit          Harbor Tower 12B
       Buyer         Ben Okafor
       Price         400,000.00
@@ -688,7 +603,7 @@ test "a resale stands when a payment that it needed is returned" with scenarios 
     {"on": "2026-06-10", "action": {"returned_payment": " r-188"}}
     `
   with_tool(() => {
-    expect run_with_more(events, "2026-06-12") == printed("""
+    expect example().with_events(events).run("2026-06-12") == printed("""
       Unit          Harbor Tower 12B
       Buyer         Ben Okafor
       Price         400,000.00
@@ -745,7 +660,7 @@ test "a returned payment pays no interest, and its notice stays lapsed" with sce
     {"on": "2027-01-13", "action": {"returned_payment": "R-400"}}
     `
   with_tool(() => {
-    expect run_with_interest(events, "2027-01-18") == printed("""
+    expect example_with_interest().with_events(events).run("2027-01-18") == printed("""
       Unit          Harbor Tower 12B
       Buyer         Ben Okafor
       Price         400,000.00
@@ -811,7 +726,7 @@ test "a returned payment doesn't count toward a cure" with scenarios {
     {"on": "2027-01-12", "action": {"payment": {"receipt": "R-401", "amount": 34999.5}}}
     `
   with_tool(() => {
-    expect run_with_more(events, "2027-01-12") == printed("""
+    expect example().with_events(events).run("2027-01-12") == printed("""
       Unit          Harbor Tower 12B
       Buyer         Ben Okafor
       Price         400,000.00
@@ -874,7 +789,7 @@ test "returns after a cancellation come off the refund, and are listed in order"
     {"on": "2027-02-09", "action": {"returned_payment": "R-400"}}
     `
   with_tool(() => {
-    expect run_with_more(events, "2027-02-10") == printed("""
+    expect example().with_events(events).run("2027-02-10") == printed("""
       Unit        Harbor Tower 12B
       Buyer       Ben Okafor
       Price       400,000.00
@@ -904,16 +819,17 @@ test "returns after a cancellation come off the refund, and are listed in order"
 }
 
 test "a return needs a payment that still counts, and doesn't free its receipt" with scenarios {
+  sale = example().without_events_on("2027-01-04")
   early = `{"on": "2026-12-10", "action": {"returned_payment": "R-342"}}`
-  returned = `{"on": "2026-12-15", "action": {"returned_payment": "R-342"}}, `
+  returned = `{"on": "2026-12-15", "action": {"returned_payment": "R-342"}}`
   twice = `{"on": "2026-12-16", "action": {"returned_payment": "r-342"}}`
   again = `{"on": "2026-12-18", "action": {"payment": {"receipt": "R-342", "amount": 35000.5}}}`
   with_tool(() => {
-    expect run_without_notice(early, "2027-01-08")
+    expect sale.with_events(early).run("2027-01-08")
       == refusal(1, "event 10, on 2026-12-10, is refused: no payment has that receipt")
-    expect run_without_notice(returned + twice, "2027-01-08")
+    expect sale.with_events(returned).with_events(twice).run("2027-01-08")
       == refusal(1, "event 11, on 2026-12-16, is refused: that payment was already returned")
-    expect run_without_notice(returned + again, "2027-01-08") == refusal(
+    expect sale.with_events(returned).with_events(again).run("2027-01-08") == refusal(
       1,
       "event 11, on 2026-12-18, is refused: a payment with that receipt is already recorded",
     )
@@ -921,42 +837,35 @@ test "a return needs a payment that still counts, and doesn't free its receipt" 
 }
 
 test "even the only payment from before an ending can be returned" with scenarios {
-  handed_over = `
-    {"on": "2026-01-01", "action": {"payment": {"receipt": "R-1", "amount": 1000}}},
-    {"on": "2026-01-02", "action": {"certificate": "roof"}},
-    {"on": "2026-01-02", "action": {"certificate": "completion"}},
-    {"on": "2026-01-02", "action": "handover"}
-    `
-  returned = `, {"on": "2026-02-02", "action": {"returned_payment": "R-1"}}`
+  returned = `{"on": "2026-02-02", "action": {"returned_payment": "R-1"}}`
   with_tool(() => {
-    expect run_small(paid_too_late + returned, "2026-02-02").stdout
+    expect paid_too_late()
+      .with_events(returned)
+      .run("2026-02-02").stdout
       .contains("Paid since  165.25\nRefund      165.25\nRetained    0.00\n")
-    expect run_small(handed_over + returned, "2026-02-02").stdout
+    expect handed_over()
+      .with_events(returned)
+      .run("2026-02-02").stdout
       .contains("Paid         0.00\nStill owed   1,000.00\nHanded over  2026-01-02\n")
   })
 }
 
-// Runs the example's terms with another history.
-fn run_history(events: Str, day: Str) -> CommandResult {
-  text = example.utf8_lossy()
-  (terms, _) = text.cut_text(`"history"`)
-  run_command("--on {day}", input: "{terms}\"history\": [{events}]}")
-}
-
 // The developer retains 40,000 of the 80,000 that seems to be paid.
-const canceled_on_a_check = `
-  {"on": "2026-01-15", "action": {"payment": {"receipt": "R-1", "amount": 30000}}},
-  {"on": "2026-03-28", "action": {"certificate": "foundation"}},
-  {"on": "2026-03-30", "action": {"payment_notice": "foundation"}},
-  {"on": "2026-04-24", "action": {"default_notice_by": "developer"}},
-  {"on": "2026-05-22", "action": {"payment": {"receipt": "R-2", "amount": 50000}}},
-  {"on": "2026-05-25", "action": {"cancellation_by": "developer"}},
-  `
+fn canceled_on_a_check() -> SaleFile {
+  example().without_history().with_events(`
+    {"on": "2026-01-15", "action": {"payment": {"receipt": "R-1", "amount": 30000}}},
+    {"on": "2026-03-28", "action": {"certificate": "foundation"}},
+    {"on": "2026-03-30", "action": {"payment_notice": "foundation"}},
+    {"on": "2026-04-24", "action": {"default_notice_by": "developer"}},
+    {"on": "2026-05-22", "action": {"payment": {"receipt": "R-2", "amount": 50000}}},
+    {"on": "2026-05-25", "action": {"cancellation_by": "developer"}}
+    `)
+}
 
 test "a check that bounces after a cancellation is neither refunded nor retained" with scenarios {
   returned = `{"on": "2026-05-28", "action": {"returned_payment": "R-2"}}`
   with_tool(() => {
-    expect run_history(canceled_on_a_check + returned, "2026-06-01") == printed("""
+    expect canceled_on_a_check().with_events(returned).run("2026-06-01") == printed("""
       Unit      Harbor Tower 12B
       Buyer     Ana Reyes
       Price     400,000.00
@@ -977,12 +886,13 @@ test "a check that bounces after a cancellation is neither refunded nor retained
 }
 
 test "money since a cancellation is refunded in full, though it replaces a check" with scenarios {
-  events = `
-    {"on": "2026-05-27", "action": {"payment": {"receipt": "R-3", "amount": 50000}}},
-    {"on": "2026-05-28", "action": {"returned_payment": "RECEIPT"}}
-    `.replace("RECEIPT", each("R-2", "r\u{2013}2\u{200b}"))
+  receipt = each("R-2", "r\u{2013}2\u{200b}")
+  events = """
+    \{"on": "2026-05-27", "action": \{"payment": \{"receipt": "R-3", "amount": 50000}}},
+    \{"on": "2026-05-28", "action": \{"returned_payment": "{receipt}"}}
+    """
   with_tool(() => {
-    expect run_history(canceled_on_a_check + events, "2026-06-10") == printed("""
+    expect canceled_on_a_check().with_events(events).run("2026-06-10") == printed("""
       Unit        Harbor Tower 12B
       Buyer       Ana Reyes
       Price       400,000.00
@@ -1007,10 +917,11 @@ test "money since a cancellation is refunded in full, though it replaces a check
 // The example goes on until only the last 160,000 is left to pay, with any interest.
 const ready_to_close = `
   {"on": "2027-01-08", "action": {"payment": {"receipt": "R-400", "amount": 84999.5}}},
-  {"on": "2027-06-01", "action": {"certificate": "completion"}},
+  {"on": "2027-06-01", "action": {"certificate": "completion"}}
   `
 
 test "a closing check that bounces and is replaced is counted once" with scenarios {
+  sale = example().with_events(ready_to_close)
   events = `
     {"on": "2027-06-02", "action": {"payment": {"receipt": "R-500", "amount": 160000}}},
     {"on": "2027-06-02", "action": "handover"},
@@ -1018,7 +929,7 @@ test "a closing check that bounces and is replaced is counted once" with scenari
     {"on": "2027-06-07", "action": {"returned_payment": "R-500"}}
     `
   with_tool(() => {
-    expect run_with_more(ready_to_close + events, "2027-06-08") == printed("""
+    expect sale.with_events(events).run("2027-06-08") == printed("""
       Unit         Harbor Tower 12B
       Buyer        Ben Okafor
       Price        400,000.00
@@ -1045,6 +956,7 @@ test "a closing check that bounces and is replaced is counted once" with scenari
 }
 
 test "what isn't replaced of a closing check is still owed, with its interest" with scenarios {
+  sale = example_with_interest().with_events(ready_to_close)
   events = `
     {"on": "2027-06-02",
       "action": {"payment": {"receipt": "R-500", "amount": 160055.89, "interest": 55.89}}},
@@ -1053,7 +965,7 @@ test "what isn't replaced of a closing check is still owed, with its interest" w
     {"on": "2027-06-20", "action": {"payment": {"receipt": "R-501", "amount": 100000}}}
     `
   with_tool(() => {
-    expect run_with_interest(ready_to_close + events, "2027-07-30") == printed("""
+    expect sale.with_events(events).run("2027-07-30") == printed("""
       Unit          Harbor Tower 12B
       Buyer         Ben Okafor
       Price         400,000.00
@@ -1088,6 +1000,7 @@ test "what isn't replaced of a closing check is still owed, with its interest" w
 }
 
 test "interest that bounces after a handover and is replaced isn't overpaid" with scenarios {
+  sale = example_with_interest().with_events(ready_to_close)
   events = `
     {"on": "2027-06-02", "action": {"payment": {"receipt": "R-500", "amount": 160000}}},
     {"on": "2027-06-02",
@@ -1098,7 +1011,7 @@ test "interest that bounces after a handover and is replaced isn't overpaid" wit
       "action": {"payment": {"receipt": "R-502", "amount": 55.89, "interest": 55.89}}}
     `
   with_tool(() => {
-    expect run_with_interest(ready_to_close + events, "2027-06-07") == printed("""
+    expect sale.with_events(events).run("2027-06-07") == printed("""
       Unit          Harbor Tower 12B
       Buyer         Ben Okafor
       Price         400,000.00
@@ -1135,7 +1048,7 @@ test "interest that bounces after a handover and is replaced isn't overpaid" wit
 test "a cure with a mistyped year is said to be left out" with scenarios {
   cure = `{"on": "2072-01-08", "action": {"payment": {"receipt": "R-400", "amount": 64999.5}}}`
   with_tool(() => {
-    expect run_with_more(cure, "2027-02-04") == printed("""
+    expect example().with_events(cure).run("2027-02-04") == printed("""
       Unit          Harbor Tower 12B
       Buyer         Ben Okafor
       Price         400,000.00
@@ -1205,21 +1118,15 @@ data LaterEvent { days_later: DaysLater, action: u8, is_listed_first: Bool }
 test "later events of any kind, in any order, add one row to the report and change nothing else" (
   later: List<LaterEvent>,
 ) with scenarios {
-  in_force = `{"on": "2026-02-01", "action": {"payment": {"receipt": "R-1", "amount": 60}}}`
-  handed_over = `
-    {"on": "2026-01-01", "action": {"payment": {"receipt": "R-1", "amount": 1000}}},
-    {"on": "2026-01-02", "action": {"certificate": "roof"}},
-    {"on": "2026-01-02", "action": {"certificate": "completion"}},
-    {"on": "2026-01-02", "action": "handover"}
-    `
+  payment = `{"on": "2026-02-01", "action": {"payment": {"receipt": "R-1", "amount": 60}}}`
   day = Day.read("2026-02-01") else panic("that's a date")
   with_tool(() => {
-    for history in [in_force, paid_too_late, handed_over] {
-      plain = run_small(history, "{day}").stdout
+    for sale in [unit_3a().with_events(payment), paid_too_late(), handed_over()] {
+      plain = sale.run("{day}").stdout
       expect not plain.contains("Left out")
       most = later.map(event => event.days_later).max() else continue
 
-      var events: Text = history
+      var events = sale.history.map(event => event.json()).join(", ")
       for event in later {
         action = later_actions[Int(event.action) % later_actions.size]
         text = "\{\"on\": \"{day.plus(event.days_later)}\", \"action\": {action}}"
@@ -1229,7 +1136,7 @@ test "later events of any kind, in any order, add one row to the report and chan
       (summary, some(rest)) = plain.cut_text("\n\n") else panic("a report has several tables")
       label = "Left out".pad_end(summary.find_bytes("3A") else panic("it names the unit"))
       count = if later.size == 1 { "1 later event" } else { "{later.size} later events" }
-      expect run_small(events, "{day}")
+      expect sale.without_history().with_events(events).run("{day}")
         == printed("{summary}\n{label}{count}, through {day.plus(most)}\n\n{rest}")
     }
   })
@@ -1237,10 +1144,12 @@ test "later events of any kind, in any order, add one row to the report and chan
 
 test "a receipt that's entered again in Turkish capitals, or pasted, is refused" with scenarios {
   (first, second) = each(("Yapı-7", "YAPI-7"), ("R-7", "R\u{2013}7"), ("R-7", "R-\u{200b}7"))
-  payment = `{"on": "2027-01-05", "action": {"payment": {"receipt": "RECEIPT", "amount": 35000}}}`
-  events = [first, second].map(receipt => payment.replace("RECEIPT", receipt)).join(", ")
+  events = """
+    \{"on": "2027-01-05", "action": \{"payment": \{"receipt": "{first}", "amount": 35000}}},
+    \{"on": "2027-01-05", "action": \{"payment": \{"receipt": "{second}", "amount": 35000}}}
+    """
   with_tool(() => {
-    expect run_with_more(events, "2027-01-08") == refusal(
+    expect example().with_events(events).run("2027-01-08") == refusal(
       1,
       "event 12, on 2027-01-05, is refused: a payment with that receipt is already recorded",
     )
@@ -1248,12 +1157,13 @@ test "a receipt that's entered again in Turkish capitals, or pasted, is refused"
 }
 
 test "one closing check pays the price and the interest, with no part named" with scenarios {
+  sale = example_with_interest().with_events(ready_to_close)
   events = `
     {"on": "2027-06-02", "action": {"payment": {"receipt": "R-500", "amount": 160055.89}}},
     {"on": "2027-06-02", "action": "handover"}
     `
   with_tool(() => {
-    expect run_with_interest(ready_to_close + events, "2027-06-02") == printed("""
+    expect sale.with_events(events).run("2027-06-02") == printed("""
       Unit          Harbor Tower 12B
       Buyer         Ben Okafor
       Price         400,000.00
