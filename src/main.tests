@@ -2,7 +2,9 @@
 // each other subject are in command/.
 import json
 import server/scenarios { run_command }
-import ./command/sales { example, example_with_interest, refusal, unit_3a, unit_3c, with_tool }
+import ./command/sales {
+  example, example_with_interest, refusal, unit_3a, unit_3a_with_top_up, unit_3c, with_tool,
+}
 
 test "the example, on several days" with scenarios {
   with_tool(() => {
@@ -64,5 +66,28 @@ test "interest that can't be used is refused, with the reason" with scenarios {
         1,
         "the terms are refused: the price and its interest could come to more than can be counted",
       )
+  })
+}
+
+test "a price that's a cent more than its installments is refused" with scenarios {
+  sale = unit_3a_with_top_up().with_term("price", "100000.01")
+  events = `
+    {"on": "2026-01-01", "action": {"payment": {"receipt": "R-1", "amount": 20000}}}
+    `
+  with_tool(() => {
+    expect sale.with_events(events).run("2026-02-01")
+      == refusal(1, "the terms are refused: the installments don't add up to the price")
+  })
+}
+
+test "half a cent isn't an amount" with scenarios {
+  events = `
+    {"on": "2026-01-01", "action": {"payment": {"receipt": "R-1", "amount": 20000.005}}}
+    `
+  with_tool(() => {
+    expect unit_3a_with_top_up().with_events(events).run("2026-02-01") == refusal(
+      2,
+      `"history[0].action.payment.amount": must have at most 2 digits after the point`,
+    )
   })
 }

@@ -1,6 +1,8 @@
 // The command, on a handover and the money that comes or goes after it.
 import server/scenarios
-import ./sales { example, example_with_interest, printed, unit_3a, unit_3c, with_tool }
+import ./sales {
+  example, example_with_interest, printed, unit_3a, unit_3c, unit_3a_with_top_up, with_tool,
+}
 
 // The example goes on until only the last 160,000 is left to pay, with any interest.
 const ready_to_close = `
@@ -228,6 +230,51 @@ test "interest that bounces after a handover and is replaced isn't overpaid" wit
 
       Resold      From       To
       2026-06-02  Ana Reyes  Ben Okafor
+
+      """)
+  })
+}
+
+test "a report shows what's still owed beside the compensation, and then what's left out"
+    with scenarios {
+  sale = unit_3a_with_top_up().with_interest(buyer: "36.5", developer: "7.3")
+  events = `
+    {"on": "2026-01-01", "action": {"payment": {"receipt": "R-1", "amount": 20000}}},
+    {"on": "2026-03-10", "action": {"payment": {"receipt": "R-2", "amount": 10000}}},
+    {"on": "2026-03-11", "action": {"certificate": "roof"}},
+    {"on": "2026-06-01", "action": {"payment": {"receipt": "R-3", "amount": 70000}}},
+    {"on": "2026-06-01", "action": {"certificate": "completion"}},
+    {"on": "2026-06-02", "action": "handover"},
+    {"on": "2026-06-05", "action": {"returned_payment": "R-3"}},
+    {"on": "2026-06-08", "action": {"payment": {"receipt": "R-4", "amount": 30000}}},
+    {"on": "2026-07-01", "action": {"payment": {"receipt": "R-5", "amount": 40000}}}
+    `
+  with_tool(() => {
+    expect sale.with_events(events).run("2026-06-10") == printed("""
+      Unit          3A
+      Buyer         Ana
+      Price         100,000.00
+      Paid          60,000.00
+      Still owed    40,000.00
+      Handed over   2026-06-02
+      Paid since    30,000.00
+      Compensation  42.00
+      Left out      1 later event, through 2026-07-01
+
+      Interest  Amount
+      charged     0.00
+      credited   42.00
+      waived      0.00
+      paid        0.00
+
+      Receipt  Date           Amount  Interest  Payer
+      R-1      2026-01-01  20,000.00      0.00  Ana
+      R-2      2026-03-10  10,000.00      0.00  Ana
+      R-3      2026-06-01  70,000.00      0.00  Ana
+      R-4      2026-06-08  30,000.00      0.00  Ana
+
+      Returned  Date           Amount
+      R-3       2026-06-05  70,000.00
 
       """)
   })

@@ -1,6 +1,6 @@
 // The command, on interest while the contract is in force.
 import server/scenarios
-import ./sales { example_with_interest, printed, refusal, unit_3c, with_tool }
+import ./sales { example_with_interest, printed, refusal, unit_3c, unit_3a_with_top_up, with_tool }
 
 test "interest is charged and credited, and the report sets them against each other"
     with scenarios {
@@ -189,5 +189,17 @@ test "a payment and a waiver clear the interest for a resale" with scenarios {
       by the developer  180,000.00  40,055.89          0.00
 
       """)
+  })
+}
+
+test "a resale to the same buyer is refused for that, even if interest is owed" with scenarios {
+  sale = unit_3a_with_top_up().with_interest(buyer: "36.5", developer: "7.3")
+  events = `
+    {"on": "2026-01-11", "action": {"payment": {"receipt": "R-1", "amount": 30000}}},
+    {"on": "2026-01-12", "action": {"resale_to": " ANA"}}
+    `
+  with_tool(() => {
+    expect sale.with_events(events).run("2026-01-12")
+      == refusal(1, "event 2, on 2026-01-12, is refused: the contract is already that buyer's")
   })
 }

@@ -262,14 +262,12 @@ test "a return needs a payment that still counts, and doesn't free its receipt" 
 
 test "even the only payment from before an ending can be returned" with scenarios {
   returned = `{"on": "2026-02-02", "action": {"returned_payment": "R-1"}}`
+  canceled = paid_too_late().with_events(returned)
+  unpaid = handed_over().with_events(returned)
   with_tool(() => {
-    expect paid_too_late()
-      .with_events(returned)
-      .run("2026-02-02").stdout
+    expect canceled.run("2026-02-02").stdout
       .contains("Paid since  165.25\nRefund      165.25\nRetained    0.00\n")
-    expect handed_over()
-      .with_events(returned)
-      .run("2026-02-02").stdout
+    expect unpaid.run("2026-02-02").stdout
       .contains("Paid         0.00\nStill owed   1,000.00\nHanded over  2026-01-02\n")
   })
 }

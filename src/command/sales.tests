@@ -101,6 +101,18 @@ pub fn refusal(exit_code: u8, message: Str) -> CommandResult {
 
 // Sales that the tests of several subjects go on from.
 
+// Unit 3A for 100,000, with a second dated installment.
+pub fn unit_3a_with_top_up() -> SaleFile {
+  installments = `
+    [
+      {"name": "deposit", "amount": 20000, "due": {"on": "2026-01-01"}},
+      {"name": "top-up", "amount": 10000, "due": {"on": "2026-03-10"}},
+      {"name": "balance", "amount": 70000, "due": {"milestone": "roof"}}
+    ]
+    `
+  unit_3a().with_term("price", "100000").with_term("installments", installments)
+}
+
 pub fn example_with_interest() -> SaleFile { example().with_interest(buyer: "12", developer: "3") }
 
 // The developer retains 60 of a forfeit of 100, and the first late payment would have been a cure.
