@@ -2,9 +2,8 @@
 # Replays a sale far larger than any real one, in which every milestone brings a suspension, a
 # default, a notice, a cure and a resale. The history is given newest first.
 import datetime
-import json
-import os
-import subprocess
+
+from command import report
 
 MILESTONES = 1000
 PAYMENTS_EACH = 100
@@ -44,19 +43,7 @@ for i in range(MILESTONES):
     ]
     history += [{"on": date(200 * i + day), "action": action} for day, action in actions]
 
-
-def report(day):
-    text = subprocess.run(
-        [os.environ["PROGRAM"], "--on", day],
-        input=json.dumps({"terms": terms, "history": history[::-1]}),
-        stdout=subprocess.PIPE,
-        text=True,
-        check=True,
-    ).stdout
-    return [" ".join(line.split()) for line in text.splitlines()]
-
-
-rows = report(date(200 * MILESTONES))
+rows = report({"terms": terms, "history": history[::-1]}, date(200 * MILESTONES))
 for row in ["Buyer buyer 999", "Paid 100,000.00", "Behind neither side", "handover yes"]:
     assert row in rows, row
 assert sum(row.startswith("Suspended") for row in rows) == MILESTONES
@@ -65,6 +52,6 @@ assert sum(row.startswith("Suspended") for row in rows) == MILESTONES
 # milestone is 11 days late, and credited on the installments before it.
 terms["interest"] = {"buyer_percent": 36.5, "developer_percent": 0.01}
 history += [{"on": date(200 * i + 140), "action": "interest_waiver"} for i in range(MILESTONES)]
-rows = report("9999-12-31")
+rows = report({"terms": terms, "history": history[::-1]}, "9999-12-31")
 for row in ["charged 6,350.00", "credited 150.53", "waived 6,199.47", "handover yes"]:
     assert row in rows, row

@@ -2,9 +2,9 @@
 # Replays the example with far more agreed delays, late payments and returns than any real sale.
 import datetime
 import json
-import os
 import pathlib
-import subprocess
+
+from command import report
 
 COUNT = 100_000
 
@@ -18,19 +18,7 @@ sale["history"] += [
     {"on": str(canceled + datetime.timedelta(day)), "action": action} for day, action in actions
 ]
 
-
-def report(day="9999-12-31"):
-    text = subprocess.run(
-        [os.environ["PROGRAM"], "--on", day],
-        input=json.dumps(sale),
-        stdout=subprocess.PIPE,
-        text=True,
-        check=True,
-    ).stdout
-    return [" ".join(line.split()) for line in text.splitlines()]
-
-
-rows = report()
+rows = report(sale, "9999-12-31")
 for row in ["Paid 255,000.50", "Paid since 100,000.00", "Refund 215,000.50", "Retained 40,000.00"]:
     assert row in rows, row
 assert sum(row.startswith("late ") for row in rows) == COUNT
@@ -44,7 +32,7 @@ sale["history"] += [
     *[{"on": "2027-01-03", "action": {"payment": {"receipt": each, "amount": 0.01}}} for each in early],
     *[{"on": "2027-01-05", "action": {"returned_payment": each}} for each in early],
 ]
-rows = report()
+rows = report(sale, "9999-12-31")
 for row in ["Paid 155,001.50", "Paid since 1.00", "Refund 115,001.50", "Retained 40,000.00"]:
     assert row in rows, row
 first = rows.index("Returned Date Amount") + 1
@@ -54,4 +42,4 @@ assert rows[first : rows.index("", first)] == [
 ]
 
 # On an earlier day, the late payments after the first and all their returns are left out.
-assert "Left out 199,998 later events, through 9000-01-01" in report(str(canceled))
+assert "Left out 199,998 later events, through 9000-01-01" in report(sale, str(canceled))

@@ -2,9 +2,8 @@
 # Replays a sale of 9 trillion at the highest rates, with far more installments than any real one,
 # to the end of the calendar. Its interest is checked against a sum that's made day by day.
 import datetime
-import json
-import os
-import subprocess
+
+from command import report
 
 COUNT = 100_000
 EACH = 90_000_000
@@ -46,14 +45,7 @@ for day in range(1, (datetime.date.max - SIGNED).days + 1):
     overdue += min(COUNT, day) - payments
     paid += payments
 
-report = subprocess.run(
-    [os.environ["PROGRAM"], "--on", "9999-12-31"],
-    input=json.dumps({"terms": terms, "history": history}),
-    stdout=subprocess.PIPE,
-    text=True,
-    check=True,
-).stdout
-rows = [" ".join(line.split()) for line in report.splitlines()]
+rows = report({"terms": terms, "history": history}, "9999-12-31")
 
 for name, installment_days in [("charged", overdue), ("credited", paid)]:
     cents = installment_days * EACH * 100 // 365
