@@ -1,5 +1,6 @@
 // One contract, as it stands today. `record` is the only way to act on it.
-part defaults, interest, returns, transfers, proofs/contract, proofs/interest
+part advancing, defaults, installments, interest, milestones, payments, returns, transfers
+part proofs/installments, proofs/interest
 
 import ./building { Building }
 import ./calendar { BuyerClock, Day, Days, Span, covers, running_days }
@@ -183,99 +184,6 @@ pub spec fn Contract.cents_for_installments(self) -> Int {
 // What went toward the price before any ending.
 pub spec fn Contract.cents_toward_price(self) -> Int {
   @ledger.toward_price.units - @paid_since_end.units
-}
-
-// Lets time pass, with nothing done by either side. A contract that has ended stays on its last
-// day, and `day` only dates the payments and returns that are recorded next.
-pub fn Contract.advance_to(edit self, day: Day) {
-  require day >= @today()
-
-  claim identical(self, Contract {
-    ..old self,
-    clock: @clock,
-    calendar_day: day,
-    accrual: @accrual,
-  })
-
-  claim if @ending is none { @today() == day } else { identical(@clock, old @clock) }
-
-  // A new day is suspended exactly when some work that isn't certified is too late.
-  claim if @ending is none and day > old @clock.today and day > @terms.signed {
-    @clock.is_suspended() == any _, stage in @building.stages {
-      stage.work is :awaited and Int(day) - Int(stage.promised) > @terms.suspend_after_days
-    }
-  }
-
-  // So is each day in between, and the days that had already passed stay as they were.
-  claim every other: Int {
-    covers(@clock.suspensions, other)
-      == if other <= Int(old @clock.today) {
-        covers(old @clock.suspensions, other)
-      } else {
-        other <= Int(@clock.today) and @is_too_late_on(other)
-      }
-  }
-
-  // Each day that passes bears interest on what's overdue, and on what's paid for late work.
-  claim if @ending is none and @terms.interest is not none {
-    @accrual.overdue
-        == old @accrual.overdue + (old self).cent_days_overdue(@clock.suspensions, Int(day))
-      and @accrual.paid_for_late_work
-        == old @accrual.paid_for_late_work + (old self).cent_days_late(Int(day))
-  } else {
-    identical(@accrual, old @accrual)
-  }
-
-  // A buyer is charged for no suspended day, and on no more than the arrears that they're left in.
-  claim @accrual.overdue - old @accrual.overdue
-    <= running_days(@clock.suspensions, Int(old @clock.today), Int(@clock.today))
-      * max(0, @cents_overdue(@terms.installments, 0) - @ledger.toward_price.units)
-
-  if @ending is none {
-    spec before = self
-    suspended_from = @first_day_too_late()
-    if @terms.interest is none {
-      @clock.advance_to(day, suspended_from)
-    } else {
-      running = @running_days_until(day)
-      proof late_days_add_up(self, Int(day), @building.oldest_promise())
-      @accrual.pass(running, @late_days_until(day), @ledger.toward_price, @terms.price)
-      @clock.advance_to(day, suspended_from)
-
-      // The clock suspends just the days that the accrual left out.
-      prove before.runs_for(running, @clock.suspensions, Int(day))
-      proof time_runs_on(before, @clock.suspensions, running, Int(day))
-      proof overdue_days_add_up(before, @clock.suspensions, running, Int(day))
-      prove every later: Int {
-        @cents_overdue(@terms.installments, @accrual.dues.today - later)
-          == before.cents_overdue(@terms.installments, before.accrual.dues.today - later)
-      }
-
-      prove @foresees_overdue()
-      proof arrears_bound_charges(
-        before,
-        @clock.suspensions,
-        Int(day),
-        max(0, @cents_overdue(@terms.installments, 0) - @ledger.toward_price.units),
-      )
-    }
-  }
-
-  @calendar_day = day
-}
-
-// Building is too far behind on this day, if nothing more is certified or agreed before it.
-pub spec fn Contract.is_too_late_on(self, day: Int) -> Bool {
-  day > Int(@terms.signed) and any _, stage in @building.stages {
-    stage.work is :awaited and day - Int(stage.promised) > @terms.suspend_after_days
-  }
-}
-
-// Returns the day from which the buyer's duties are suspended, unless more work is certified or a
-// delay is agreed. A day is judged as it begins, so the day of that certificate is still suspended.
-fn Contract.first_day_too_late(self) -> Day? {
-  promised = try @building.oldest_promise()
-  max(promised.plus(@terms.suspend_after_days), @terms.signed).plus(1)
 }
 
 // Records something that was done today. After an ending, that can only be a payment or a return.
@@ -527,198 +435,8 @@ pub spec fn Contract.keeps_ending_of(self, before: Contract) -> Bool {
 
 spec fn Contract.is_in_force(self) -> Bool { @ending is none and @clock.today >= @terms.signed }
 
-spec fn Contract.may_agree_to(self, delay: Delay) -> Bool {
-  @is_in_force()
-    and @building.stages.has(delay.milestone)
-    and not @delays.has((@clock.today, delay))
-}
-
 // Returns why the contract isn't in force today, or none if it is.
 fn Contract.closed_refusal(self) -> Refusal? {
   if @ending is not none { return :ended }
   if @today() < @terms.signed { :not_signed } else { none }
-}
-
-// Returns why a milestone's installments can't be called for today, or none if they can.
-pub fn Contract.payment_notice_refusal(self, milestone: Str) -> Refusal? {
-  if @closed_refusal() is some(refusal) { return refusal }
-  if @building.call_refusal(milestone) is some(refusal) { return refusal }
-  if @has_installment_at(milestone) { none } else { :nothing_to_call }
-}
-
-fn Contract.give_payment_notice(edit self, milestone: Str) {
-  claim if fails { identical(self, old self) }
-  claim identical(self, Contract { ..old self, building: @building, accrual: @accrual })
-
-  if @payment_notice_refusal(milestone) is some(refusal) { fail refusal }
-  @building.call(milestone, @today())
-
-  // Even with no days to pay, a notice on a suspended day waits for a running one.
-  days = max(@terms.days_to_pay, Int(@clock.is_suspended()))
-  @accrual.call(@terms, milestone, days)
-  spec today = @accrual.dues.today
-  prove every day: Int {
-    every each in @terms.installments {
-      is_called = each.due is :milestone(name) and name == milestone
-      @is_overdue(each, today - day)
-        == if is_called { day > today + days } else { (old self).is_overdue(each, today - day) }
-    }
-  }
-
-  prove every day: Int {
-    @cents_overdue(@terms.installments, today - day)
-      == (old self).cents_overdue(@terms.installments, today - day)
-        + cents_called(@terms, milestone, day > today + days)
-  }
-
-  prove @terms.interest is none or @foresees_overdue()
-}
-
-fn Contract.take_payment(edit self, payment: Payment) {
-  claim if fails { identical(self, old self) }
-  claim succeeds
-    == (payment.interest <= payment.amount
-      and (old @ledger).has_room_for(payment.receipt, payment.amount))
-  claim if old @ending is none { @keeps_to_notice_of(old self) }
-  claim @keeps_ending_of(old self)
-  claim identical(self, Contract {
-    ..old self,
-    ledger: @ledger,
-    paid_since_end: @paid_since_end,
-    notice_to_buyer: @notice_to_buyer,
-    ending: @ending,
-  })
-
-  // No payment goes beyond the price and leaves the buyer owing interest.
-  claim if @ending is none and @ledger.toward_price > max(@terms.price, old @ledger.toward_price) {
-    @cents_of_balance() <= 0
-  }
-
-  // While any of the price is unpaid, no more of a payment goes to interest than it names.
-  claim if succeeds and @ledger.toward_price < @terms.price {
-    @ledger.toward_price.units - old @ledger.toward_price.units
-      >= payment.amount.units - payment.interest.units
-  }
-
-  if payment.interest > payment.amount { fail Refusal.interest_over_amount }
-  beyond_price = shortfall(payment.amount, shortfall(@terms.price, @ledger.toward_price))
-  interest = min(max(payment.interest, beyond_price), @interest_owed())
-  @ledger.add(Entry {
-    on: @calendar_day,
-    payer: @buyer,
-    receipt: payment.receipt,
-    amount: payment.amount,
-    interest,
-    is_after_end: @ending is not none,
-  })
-
-  if @ending is not none {
-    @paid_since_end += payment.amount
-    if edit @ending is some(:canceled(_, _, settlement)) { settlement.refund += payment.amount }
-  } else if @notice_to_buyer is some(notice) and @ledger.toward_price >= notice.total_demanded {
-    @notice_to_buyer = none
-  }
-}
-
-fn Contract.has_installment_at(self, milestone: Str) -> Bool {
-  @terms.installments.any(installment => installment.due is :milestone(name) and name == milestone)
-}
-
-// Returns the last day on which an installment is paid on time, or none if it hasn't been
-// triggered.
-internal fn Contract.due_day(self, installment: Installment) -> Day? {
-  claim if installment.due is :milestone(name) {
-    match @building.work(name) {
-      :awaited | :certified(_) => result is none
-      :called(certified, notice) =>
-        result is some(day) and certified <= notice and Int(notice) + @terms.days_to_pay <= Int(day)
-    }
-  }
-
-  claim if result is some(day) {
-    @falls_due_on(installment, day)
-  } else {
-    @time_to_pay(installment) is none
-  }
-
-  match installment.due {
-    :on(day) => @clock.deadline(@terms.signed, day.days_since(@terms.signed))
-    :milestone(name) => @clock.deadline(try @building.notice_day(name), @terms.days_to_pay)
-  }
-}
-
-// The day from which an installment's time is counted, and the running days that it has, or none if
-// it isn't triggered.
-pub spec fn Contract.time_to_pay(self, installment: Installment) -> (Int, Int)? {
-  match installment.due {
-    :on(agreed) => (Int(@terms.signed), Int(agreed) - Int(@terms.signed))
-    :milestone(name) => {
-      :called(_, notice) = @building.work(name) else return none
-
-      // Even with no days to pay, a notice on a suspended day waits for a running one.
-      (Int(notice), max(@terms.days_to_pay, Int(covers(@clock.suspensions, Int(notice)))))
-    }
-  }
-}
-
-// A due day is never suspended, and no suspended day counts toward it.
-pub spec fn Contract.falls_due_on(self, installment: Installment, day: Day) -> Bool {
-  @time_to_pay(installment) is some((start, days))
-    and start <= Int(day)
-    and not covers(@clock.suspensions, Int(day))
-    and running_days(@clock.suspensions, start, Int(day)) == days
-}
-
-pub spec fn Contract.has_fallen_due(self, installment: Installment) -> Bool {
-  @time_to_pay(installment) is some((start, days))
-    and start <= Int(@clock.today)
-    and running_days(@clock.suspensions, start, Int(@clock.today)) >= days
-}
-
-pub spec fn Contract.cents_fallen_due(self, installments: [Installment]) -> Int {
-  installments.sum(each => if @has_fallen_due(each) { each.amount.units } else { 0 })
-}
-
-// Returns the total of the installments that have fallen due, whether they're paid or not.
-fn Contract.fallen_due(self) -> Money {
-  claim result.units <= @demandable_cents(@terms.installments)
-  claim result.units == @cents_fallen_due(@terms.installments)
-
-  var total: Money = 0
-  for at, installment in @terms.installments {
-    invariant total.units <= @demandable_cents(@terms.installments[..at])
-
-    day = @due_day(installment) else continue
-    proof fallen_due_from_due_day(self, installment, day)
-    if day <= @today() { total += installment.amount }
-  }
-
-  total
-}
-
-// Returns what the buyer has to pay today.
-pub fn Contract.due_now(self) -> Money {
-  claim result.units <= max(0, @demandable_cents(@terms.installments) - @ledger.toward_price.units)
-  claim if @clock.is_suspended() { result == 0 }
-  claim if @ending is none and not @clock.is_suspended() {
-    result.units == max(0, @cents_fallen_due(@terms.installments) - @ledger.toward_price.units)
-  }
-
-  claim if @ending is not none { result == 0 }
-
-  if @clock.is_suspended() or @ending is not none { return 0 }
-  shortfall(@fallen_due(), @ledger.toward_price)
-}
-
-// The most that the buyer could fairly have been asked for by today, out of these installments.
-spec fn Contract.demandable_cents(self, installments: [Installment]) -> Int {
-  installments.sum(each => if @is_demandable(each) { each.amount.units } else { 0 })
-}
-
-spec fn Contract.is_demandable(self, installment: Installment) -> Bool {
-  match installment.due {
-    :on(day) => day <= @clock.today
-    :milestone(name) => @building.work(name) is :called(_, notice)
-      and Int(notice) + @terms.days_to_pay <= Int(@clock.today)
-  }
 }

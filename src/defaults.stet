@@ -51,44 +51,6 @@ spec fn Contract.is_past_grace(self, milestone: Str) -> Bool {
     and Int(@clock.today) - Int(stage.promised) > @terms.developer_default.grace_days
 }
 
-// Returns what's unpaid of the installments that fell due more than `days` running days ago.
-pub fn Contract.arrears(self, days: Days = 0) -> Money {
-  claim result.units <= max(0, @demandable_cents(@terms.installments) - @ledger.toward_price.units)
-  claim if @ending is not none { result == 0 }
-  claim if @ending is none {
-    result.units == max(0, @cents_overdue(@terms.installments, days) - @ledger.toward_price.units)
-  }
-
-  if @ending is not none { return 0 }
-  shortfall(@fallen_due_over(days), @ledger.toward_price)
-}
-
-fn Contract.fallen_due_over(self, days: Days) -> Money {
-  claim result.units <= @demandable_cents(@terms.installments)
-  claim result.units == @cents_overdue(@terms.installments, days)
-
-  var total: Money = 0
-  for at, installment in @terms.installments {
-    invariant total.units <= @demandable_cents(@terms.installments[..at])
-
-    day = @due_day(installment) else continue
-    proof overdue_from_due_day(self, installment, day, days)
-    if @clock.days_since(day) > days { total += installment.amount }
-  }
-
-  total
-}
-
-// The buyer has had this installment's time to pay, and more than `days` running days besides.
-spec fn Contract.is_overdue(self, installment: Installment, days: Int) -> Bool {
-  @time_to_pay(installment) is some((start, days_to_pay))
-    and running_days(@clock.suspensions, start, Int(@clock.today)) > days_to_pay + days
-}
-
-spec fn Contract.cents_overdue(self, installments: [Installment], days: Int) -> Int {
-  installments.sum(each => if @is_overdue(each, days) { each.amount.units } else { 0 })
-}
-
 pub fn Contract.standing(self, side: Side) -> Standing {
   // Once a contract has ended, nobody is behind or has anything to cure.
   claim (result is :ended) == (@ending is not none)
