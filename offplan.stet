@@ -37,7 +37,7 @@ pub type NoticeToDeveloper = contract.NoticeToDeveloper
 pub type Resale = contract.Resale
 pub type Interest = contract.Interest
 pub type Ending = contract.Ending
-pub type Settlement = money.Settlement
+pub type Settlement = contract.Settlement
 pub type Building = building.Building
 pub type Stage = building.Stage
 pub type Work = building.Work

@@ -1,5 +1,5 @@
 // One contract, as it stands today. `record` is the only way to act on it.
-part advancing, defaults, installments, interest, milestones, payments, returns, transfers
+part advancing, defaults, endings, installments, interest, milestones, payments, returns, transfers
 part proofs/installments, proofs/interest
 
 import ./building { Building }
@@ -7,9 +7,7 @@ import ./calendar { BuyerClock, Day, Days, Span, covers, running_days }
 import ./dues { Dues }
 import ./events { Action, Delay, Payment, Refusal, Side }
 import ./ledger { Entry, Ledger }
-import ./money {
-  Cash, CentDays, Money, Percent, Settlement, interest_on, reaches_share, settle, shortfall,
-}
+import ./money { Cash, CentDays, Money, Percent, interest_on, reaches_share, shortfall }
 import ./names { name_key }
 import ./terms { Flaw, Installment, Terms }
 
@@ -69,7 +67,9 @@ pub type Contract {
   }
 
   // A notice of default never outlives the failing that it's about.
-  claim if @notice_to_buyer is some(notice) { @cents_toward_price() < notice.total_demanded.units }
+  claim if @notice_to_buyer is some(notice) {
+    @cents_toward_price_before_end() < notice.total_demanded.units
+  }
   claim if @notice_to_buyer is some(notice) { notice.payments_before <= @ledger.entries.size }
   claim if @notice_to_developer is some(notice) {
     notice.milestones.size > 0 and every name in notice.milestones {
@@ -101,7 +101,7 @@ pub type Contract {
 
   // After a handover, none of the price or the interest is unpaid but what the bank has returned.
   claim if @ending is some(:handed_over(_)) {
-    @cents_toward_price() + @ledger.cents_returned()
+    @cents_toward_price_before_end() + @ledger.cents_returned()
         >= @terms.price.units + max(0, @cents_of_balance())
       and @cents_of_balance()
         <= @ledger.entries.sum(entry => entry.interest.units - entry.cents_to_interest())
@@ -131,8 +131,6 @@ pub type Contract {
       accrual: @accrual,
     })
   }
-
-pub type Ending = canceled(on: Day, by: Side, settlement: Settlement) | handed_over(on: Day)
 
 // Opens a contract with no history. `today` may be before the signing.
 pub fn Contract.new(take terms: Terms, today: Day) -> Contract fails Flaw {
@@ -171,20 +169,6 @@ pub fn Contract.new(take terms: Terms, today: Day) -> Contract fails Flaw {
 }
 
 pub fn Contract.today(self) -> Day { @clock.today }
-
-// Returns what covers the installments. Money that comes after a cancellation doesn't.
-internal fn Contract.price_paid(self) -> Money {
-  @ledger.toward_price - if @ending is some(:canceled(_, _, _)) { @paid_since_end } else { 0 }
-}
-
-pub spec fn Contract.cents_for_installments(self) -> Int {
-  if @ending is some(:handed_over(_)) { @ledger.toward_price.units } else { @cents_toward_price() }
-}
-
-// What went toward the price before any ending.
-pub spec fn Contract.cents_toward_price(self) -> Int {
-  @ledger.toward_price.units - @paid_since_end.units
-}
 
 // Records something that was done today. After an ending, that can only be a payment or a return.
 pub fn Contract.record(edit self, action: Action) fails Refusal {
@@ -415,21 +399,6 @@ pub spec fn Contract.shows(self, action: Action, day: Day) -> Bool {
     :handover => @ending is some(:handed_over(on)) and on == day
     :payment(_) | :returned_payment(_) | :default_notice_by(_) | :resale_to(_) | :interest_waiver =>
       true
-  }
-}
-
-// Any ending that stood `before` still does, and retains what it did or all the money that's left
-// from before it.
-pub spec fn Contract.keeps_ending_of(self, before: Contract) -> Bool {
-  ending = before.ending else return true
-  match ending {
-    :canceled(day, by, settlement) => @ending is some(:canceled(day_now, by_now, settlement_now))
-      and day_now == day
-      and by_now == by
-      and settlement_now.retained.units
-        == min(settlement.retained.units, @ledger.total.units - @paid_since_end.units)
-      and settlement_now.compensation == settlement.compensation
-    :handed_over(_) => @ending == ending
   }
 }
 

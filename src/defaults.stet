@@ -208,34 +208,6 @@ pub fn Contract.cancellation_refusal(self, by: Side) -> Refusal? {
   }
 }
 
-// What the developer claims if this side cancels. Below zero, it's what the developer owes.
-spec fn Contract.cents_claimed(self, by: Side) -> Int {
-  forfeit = @terms.price.units * @terms.forfeit_percent.units / 10_000
-  (if by is :developer { forfeit + @cents_charged() - @waived.units } else { 0 })
-    - @cents_credited()
-}
-
-spec fn Contract.cents_retained(self, by: Side) -> Int {
-  min(max(0, @cents_claimed(by)), @ledger.total.units - @paid_since_end.units)
-}
-
-// Returns what each side would keep if this one canceled for the other's default. Money that
-// came after an ending is always refunded.
-pub fn Contract.settlement(self, by: Side) -> Settlement {
-  claim result.refund + result.retained == @ledger.total
-  claim result.retained.units == @cents_retained(by)
-  claim result.compensation.units == max(0, -@cents_claimed(by))
-
-  interest = @interest()
-  claimed: Cash = match by {
-    :buyer => -interest.credited
-    :developer => interest.charged - interest.waived - interest.credited + @terms.forfeit()
-  }
-
-  retained = claimed.clamp(0, @ledger.total - @paid_since_end)
-  Settlement { ..settle(@ledger.total, retained), compensation: max(0, -claimed) }
-}
-
 fn Contract.cancel(edit self, by: Side) {
   claim succeeds == (old self).may_cancel(by)
   claim identical(self, Contract { ..old self, ending: @ending })

@@ -1,7 +1,6 @@
-import ./contract { Contract, Standing }
+import ./contract { Contract, Settlement, Standing }
 import ./calendar { Day }
 import ./events { Delay, Refusal, Side }
-import ./money { Settlement }
 import ./schedule
 import ./samples {
   act, buyer_under_notice, developer_under_notice, foundation_called, pay, sample_contract,

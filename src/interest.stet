@@ -165,19 +165,3 @@ fn Contract.waive_interest(edit self) {
   if @waiver_refusal() is some(refusal) { fail refusal }
   @waived += @interest_owed()
 }
-
-// Returns what the developer owes the buyer, on top of any refund, now that the contract has ended.
-// Until then it's zero.
-pub fn Contract.compensation(self) -> Money {
-  claim result.units == match @ending {
-    none => 0
-    some(:canceled(_, by, _)) => max(0, -@cents_claimed(by))
-    some(:handed_over(_)) => max(0, -@cents_of_balance())
-  }
-
-  ending = @ending else return 0
-  match ending {
-    :canceled(_, _, settlement) => settlement.compensation
-    :handed_over(_) => max(0, -@interest().balance())
-  }
-}

@@ -1,7 +1,7 @@
 import ./calendar { Day }
-import ./contract { Contract, Interest }
+import ./contract { Contract, Interest, Settlement }
 import ./events { Delay, Refusal }
-import ./money { Cash, Settlement }
+import ./money { Cash }
 import ./samples { act, interest_contract, interest_terms, pay, sample_contract }
 import ./terms { InterestRates }
 

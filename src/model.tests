@@ -2,10 +2,10 @@
 // counts down each period. It shares none of Contract's code, and works in cents.
 import random
 import ./calendar { Day }
-import ./contract { Contract, Ending, Interest, Resale, Standing }
+import ./contract { Contract, Ending, Interest, Resale, Settlement, Standing }
 import ./events { Action, Delay, Event, Payment, Side }
 import ./ledger { Entry, Return }
-import ./money { Cash, Hundredths, Settlement }
+import ./money { Cash, Hundredths }
 import ./sale { RefusedEvent, Sale }
 import ./schedule { Line, Status }
 import ./terms { DefaultTerms, Installment, InterestRates, Milestone, Terms, Trigger }

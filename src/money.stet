@@ -1,4 +1,4 @@
-// Exact amounts of money, in the contract's one currency, and how they're divided on cancellation.
+// Exact amounts of money, in the contract's one currency, and shares of them.
 
 pub type Cash = Decimal(2)
 pub type Money = Cash where it >= 0
@@ -9,10 +9,6 @@ pub type Percent = Hundredths where 0 <= it <= 100
 
 // The `units` of a Percent that's 100.
 const whole = 10_000
-
-// What each side keeps of the buyer's payments when a contract is canceled, and what the developer
-// owes on top of the refund.
-pub data Settlement { refund: Money, retained: Money, compensation: Money = 0 }
 
 // Returns this share of an amount, without any fraction of a cent.
 pub fn share(amount: Money, percent: Percent) -> Money {
@@ -42,14 +38,4 @@ pub fn interest_on(cent_days: CentDays, rate: Percent) -> Money? {
 // Returns what's left to pay of `owed`.
 pub fn shortfall(owed: Money, paid: Money) -> Money {
   if owed > paid { owed - paid } else { 0 }
-}
-
-// The developer retains the forfeit, as far as the payments cover it, and refunds the rest.
-pub fn settle(paid: Money, forfeit: Money) -> Settlement {
-  claim result.refund + result.retained == paid
-  claim result.retained <= forfeit
-  claim result.retained == forfeit or result.refund == 0
-
-  retained = min(paid, forfeit)
-  Settlement { refund: paid - retained, retained }
 }

@@ -13,7 +13,3 @@ expect interest_on(i128(Int.max_value()) * 366, 100) is none
 
 expect shortfall(10, 4) == 6
 expect shortfall(10, 12) == 0
-
-expect settle(100, 30) == Settlement { refund: 70, retained: 30 }
-expect settle(20, 30) == Settlement { refund: 0, retained: 20 }
-expect settle(100, 0) == Settlement { refund: 100, retained: 0 }

@@ -41,7 +41,7 @@ fn Contract.take_payment(edit self, payment: Payment) {
 
   if @ending is not none {
     @paid_since_end += payment.amount
-    if edit @ending is some(:canceled(_, _, settlement)) { settlement.refund += payment.amount }
+    settle_again(edit @ending, @ledger.total, @paid_since_end)
   } else if @notice_to_buyer is some(notice) and @ledger.toward_price >= notice.total_demanded {
     @notice_to_buyer = none
   }

@@ -1,8 +1,8 @@
 // Writes out a contract's position for the staff of a sales gallery.
 import unicode
-import ./contract { Contract, Ending }
+import ./contract { Contract, Ending, Settlement }
 import ./events { Event, Refusal, Side }
-import ./money { Money, Settlement }
+import ./money { Money }
 import ./schedule
 
 type Row = List<Text>

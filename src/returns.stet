@@ -34,11 +34,7 @@ fn Contract.return_payment(edit self, receipt: Str) {
 
   if @ending is not none {
     if is_after_end { @paid_since_end -= amount }
-    if edit @ending is some(:canceled(_, _, settlement)) {
-      // Money that came since is the buyer's, and doesn't stand in for what was retained.
-      settlement.retained = min(settlement.retained, @ledger.total - @paid_since_end)
-      settlement.refund = @ledger.total - settlement.retained
-    }
+    settle_again(edit @ending, @ledger.total, @paid_since_end)
   } else if edit @notice_to_buyer is some(notice) and at < notice.payments_before {
     // A notice didn't ask for money that counted as paid when it was given, so the buyer can't be
     // canceled on for that money without a new one.

@@ -1,8 +1,7 @@
 import ./calendar { Day }
-import ./contract { Contract, Interest }
+import ./contract { Contract, Interest, Settlement }
 import ./events { Payment, Refusal }
 import ./ledger { Return }
-import ./money { Settlement }
 import ./samples {
   developer_under_notice, act, buyer_under_notice, foundation_called, interest_contract, pay,
   sample_contract,

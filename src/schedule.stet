@@ -40,7 +40,7 @@ pub fn lines(contract: Contract) -> List<Line> {
   // The lines share out what went toward the price before any cancellation, and none gets any until
   // those above it are paid in full.
   claim result.sum(line => line.paid.units)
-    == min(contract.cents_for_installments(), contract.terms.price.units)
+    == min(contract.cents_paid_for_installments(), contract.terms.price.units)
   claim is_paid_from_top(result)
 
   // Those that are due today or overdue ask for just what's due now.
@@ -54,7 +54,7 @@ pub fn lines(contract: Contract) -> List<Line> {
   }
 
   dated = by_due_day(contract)
-  var schedule = List<Line>(), unspent: Money = contract.price_paid()
+  var schedule = List<Line>(), unspent: Money = contract.paid_for_installments()
   for at, (due, installment) in dated {
     invariant is_listed_so_far(schedule, contract, dated[..at], unspent.units)
     invariant if at < dated.size and dated[at].0 is some(day) and day <= contract.today() {

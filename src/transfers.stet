@@ -74,48 +74,3 @@ fn Contract.hand_over(edit self) {
   if @handover_refusal() is some(refusal) { fail refusal }
   @ending = :handed_over(@today())
 }
-
-// How far the money toward the price is above what it has to cover. From a handover on, that
-// includes any interest that's unpaid.
-spec fn Contract.cents_in_excess(self) -> Int {
-  interest = if @ending is some(:handed_over(_)) { max(0, @cents_of_balance()) } else { 0 }
-  @ledger.toward_price.units - @terms.price.units - interest
-}
-
-// What the unit costs the buyer in all.
-spec fn Contract.cents_of_cost(self) -> Int {
-  @terms.price.units + @cents_charged() - @cents_credited() - @waived.units
-}
-
-// Returns what was paid beyond the price and, after a handover, beyond any unpaid interest.
-pub fn Contract.overpaid(self) -> Money {
-  claim result.units == max(0, @cents_in_excess())
-
-  // A buyer who has the keys, and gets this back with the compensation, has paid just the cost.
-  claim if @ending is some(:handed_over(_)) and result > 0 {
-    @ledger.total.units - result.units - @compensation().units == @cents_of_cost()
-  }
-
-  max(0, @excess())
-}
-
-// Returns what's missing of the price and the interest after a handover, since a payment was
-// returned. It bears no interest, and isn't in `due_now`.
-pub fn Contract.still_owed(self) -> Money {
-  claim result.units
-    == if @ending is some(:handed_over(_)) { max(0, -@cents_in_excess()) } else { 0 }
-
-  // A buyer who has the keys is asked for no more than the bank took back, and for just what makes
-  // up the cost.
-  claim result.units <= @ledger.cents_returned()
-  claim if @ending is some(:handed_over(_)) and @cents_in_excess() <= 0 {
-    @ledger.total.units + result.units - @compensation().units == @cents_of_cost()
-  }
-
-  if @ending is some(:handed_over(_)) { max(0, -@excess()) } else { 0 }
-}
-
-fn Contract.excess(self) -> Cash {
-  interest: Money = if @ending is some(:handed_over(_)) { max(0, @interest().balance()) } else { 0 }
-  @ledger.toward_price - @terms.price - interest
-}

@@ -7,7 +7,7 @@ spec fn is_listed_so_far(
   done: [(Day?, Installment)],
   unspent: Int,
 ) -> Bool {
-  paid = contract.cents_for_installments()
+  paid = contract.cents_paid_for_installments()
   is_asking = contract.ending is none and not contract.clock.is_suspended()
   asked = if is_asking { cents_fallen_due(contract, done) - paid } else { 0 }
   schedule.size == done.size
