@@ -31,6 +31,11 @@ pub spec fn Building.work(self, milestone: Str) -> Work {
   if @stages.get(milestone) is some(stage) { stage.work } else { :awaited }
 }
 
+// The work on every other milestone is as it was `before`.
+internal spec fn Building.keeps_other_work_of(self, before: Building, milestone: Str) -> Bool {
+  every name: Text { name == milestone or @work(name) == before.work(name) }
+}
+
 internal fn Building.certify(edit self, milestone: Str, today: Day) {
   claim if fails { identical(self, old self) }
 

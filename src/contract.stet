@@ -9,7 +9,7 @@ import ./events { Action, Delay, Payment, Refusal, Side }
 import ./ledger { Entry, Ledger }
 import ./money { Cash, CentDays, Money, Percent, interest_on, reaches_share, shortfall }
 import ./names { name_key }
-import ./terms { Flaw, Installment, Terms }
+import ./terms { DefaultTerms, Flaw, Installment, Terms }
 
 pub type Contract {
   pub readonly terms: Terms,
@@ -171,123 +171,20 @@ pub fn Contract.new(take terms: Terms, today: Day) -> Contract fails Flaw {
 pub fn Contract.today(self) -> Day { @clock.today }
 
 // Records something that was done today. After an ending, that can only be a payment or a return.
+//
+// Each action has three things, side by side in its subject's file: a `may_` spec for when it's
+// accepted, a `has_` spec for all that it changes, and the method that carries it out.
 pub fn Contract.record(edit self, action: Action) fails Refusal {
-  claim if fails { identical(self, old self) }
-  claim if old @ending is not none and action is not :payment(_) | :returned_payment(_) { fails }
+  claim succeeds == (old self).may_record(action)
+  claim if succeeds { @has_recorded(old self, action) } else { identical(self, old self) }
+
+  // The rest hold whatever the action's own rules say. No action changes the terms or the time.
   claim identical(@terms, old @terms)
     and @clock == old @clock
     and @calendar_day == old @calendar_day
 
-  // These are accepted exactly when they're open.
-  claim match action {
-    :default_notice_by(side) => succeeds == (old self).may_give_notice(side)
-    :cancellation_by(side) => succeeds == (old self).may_cancel(side)
-    :resale_to(buyer) =>
-      succeeds == ((old self).may_resell() and name_key(buyer) != name_key(old @buyer))
-    :handover => succeeds == (old self).may_hand_over()
-    :interest_waiver => succeeds == (old self).may_waive()
-    :agreed_delay(delay) => succeeds == (old self).may_agree_to(delay)
-    :returned_payment(receipt) => succeeds == (old self).may_return(receipt)
-    :certificate(_) | :payment_notice(_) | :payment(_) => true
-  }
-
-  // Money that has arrived is never turned away for the state that the contract is in.
-  claim if action is :payment(payment) {
-    succeeds
-      == (payment.interest <= payment.amount
-        and (old @ledger).has_room_for(payment.receipt, payment.amount))
-  }
-
-  // Nothing changes how or when a contract ended, or what a developer owes on canceling. What it
-  // retains never rises, and falls only as far as the money from before the cancellation is gone.
-  claim @keeps_ending_of(old self)
-
-  // Money that comes after an ending is counted apart, and cures nothing.
-  claim if succeeds and old @ending is not none and action is :payment(payment) {
-    @paid_since_end.units == old @paid_since_end.units + payment.amount.units
-      and identical(self, Contract {
-        ..old self,
-        ledger: @ledger,
-        paid_since_end: @paid_since_end,
-        ending: @ending,
-      })
-  } else if fails or action is not :returned_payment(_) {
-    @paid_since_end == old @paid_since_end
-  }
-
-  // A return takes its payment out of the sums, and works nothing backward.
-  claim if succeeds and action is :returned_payment(receipt) { @has_returned(old self, receipt) }
-
-  // Only time charges or credits interest. A waiver clears just what's owed, and a payment no more.
-  claim @accrual.overdue == old @accrual.overdue
-    and @accrual.paid_for_late_work == old @accrual.paid_for_late_work
-  claim if succeeds and action is :interest_waiver {
-    @cents_of_balance() == 0 and identical(self, Contract { ..old self, waived: @waived })
-  } else {
-    @waived == old @waived
-  }
-
   // What's accepted takes effect.
   claim if succeeds { @shows(action, @today()) }
-
-  // Only a certificate certifies work, and only a payment notice calls for its installments.
-  claim every name: Text {
-    @building.work(name) == (old self).building.work(name) or match @building.work(name) {
-      :awaited => false
-      :certified(day) => action == :certificate(name) and day == @today()
-      :called(certified, notice) => action == :payment_notice(name)
-        and notice == @today()
-        and (old self).building.work(name) == :certified(certified)
-    }
-  }
-
-  // Only an agreed delay moves a promised day.
-  claim if succeeds and action is :agreed_delay(delay) {
-    @building.is_postponed_from(old @building, delay.milestone, delay.days)
-  } else {
-    @building.keeps_promises_of(old @building)
-  }
-
-  // A delay is remembered once it's accepted, whatever comes after it, and no other is.
-  claim every day: Day, delay: Delay {
-    @delays.has((day, delay))
-      == ((old @delays).has((day, delay))
-        or (succeeds and action == :agreed_delay(delay) and day == @today()))
-  }
-
-  // Only a payment or a return changes the payment history, and a resale changes nothing but the
-  // buyer.
-  claim if action is not :payment(_) | :returned_payment(_) { identical(@ledger, old @ledger) }
-  claim if action is not :returned_payment(_) { @ledger.returns == old @ledger.returns }
-  claim if succeeds and action is :payment(payment) {
-    beyond_price = payment.amount - max(0, @terms.price - old @ledger.toward_price)
-    @ledger.entries
-      == old @ledger.entries + [
-        Entry {
-          on: @calendar_day,
-          payer: @buyer,
-          receipt: payment.receipt,
-          amount: payment.amount,
-          interest: min(max(payment.interest, beyond_price), (old self).interest_owed()),
-          is_after_end: @ending is not none,
-        },
-      ]
-  }
-
-  claim if succeeds and action is :payment(payment) {
-    @ledger.total.units == old @ledger.total.units + payment.amount.units
-  }
-
-  claim if succeeds and action is :resale_to(buyer) {
-    identical(self, Contract { ..old self, buyer, resales: @resales })
-  }
-
-  // Only a resale changes the buyer, and it's listed with its day, its seller and its buyer.
-  claim if succeeds and action is :resale_to(buyer) {
-    @resales == old @resales + [Resale { on: @today(), from: old @buyer, to: buyer }]
-  } else {
-    @buyer == old @buyer and @resales == old @resales
-  }
 
   // The developer can't move against a buyer whose duties are suspended.
   claim if @clock.is_suspended()
@@ -295,97 +192,57 @@ pub fn Contract.record(edit self, action: Action) fails Refusal {
     fails
   }
 
-  // A side's time to cure starts on the day that the other gives it notice, and at no other time.
-  claim if @notice_to_buyer is some(notice)
-      and @notice_to_buyer != old @notice_to_buyer
-      and action is not :returned_payment(_) {
-    action == :default_notice_by(:developer)
-      and notice.on == @today()
-      and notice.total_demanded.units <= @demandable_cents(@terms.installments)
-  }
-
-  claim if @notice_to_developer is some(notice) and notice.on != (old @notice_to_developer)?.on {
-    action == :default_notice_by(:buyer) and notice.on == @today()
-  }
-
-  // A notice to the developer covers the work that's past its grace period on the day that it's
-  // given. Nothing is added later, and nothing leaves it until it's put right.
-  claim if succeeds {
-    every name: Text {
-      @notice_covers(name)
-        == (@is_past_grace(name)
-          and (action == :default_notice_by(:buyer) or (old self).notice_covers(name)))
-    }
-  }
-
-  // A buyer gets a notice only for money that's past its grace period, and it demands no other.
-  claim if succeeds and action == :default_notice_by(:developer) {
-    @notice_to_buyer is some(notice)
-      and notice.on == @today()
-      and notice.payments_before == @ledger.entries.size
-      and notice.total_demanded.units
-        == (old self).cents_overdue(@terms.installments, @terms.buyer_default.grace_days)
-  }
-
-  // A notice to the buyer stands, as it was given, until what it demanded is paid.
-  claim if old @notice_to_buyer is some(notice)
-      and @ledger.toward_price < notice.total_demanded
-      and action is not :returned_payment(_) {
-    @notice_to_buyer == notice
-  }
-
   // Until an ending, nothing changes the day of a notice or how much has to be paid after it, and a
   // buyer who has paid that much is no longer under it.
   claim if old @ending is none { @keeps_to_notice_of(old self) }
 
-  // The keys are handed over only when the whole price is paid at that moment.
-  claim if old @ending is none and @ending is some(:handed_over(_)) {
-    @ledger.toward_price >= @terms.price
-  }
+  // A contract that has ended takes only money, and stays as it ended.
+  claim if old @ending is not none and action is not :payment(_) | :returned_payment(_) { fails }
+  claim @keeps_ending_of(old self)
 
-  // Nobody is canceled on until that time is over.
-  claim if old @ending is none and @ending is some(:canceled(day, by, _)) {
-    action == :cancellation_by(by) and day == @today() and match by {
-      :developer => @notice_to_buyer is some(notice)
-        and Int(day) - Int(notice.on) > @terms.buyer_default.cure_days
-      :buyer => @notice_to_developer is some(notice)
-        and Int(day) - Int(notice.on) > @terms.developer_default.cure_days
-    }
-  }
-
-  // Money may come or go at any time, and work may be certified before the buyer signs.
-  if @closed_refusal() is some(refusal) and action is not :payment(_) | :returned_payment(_) {
-    if not (refusal is :not_signed and action is :certificate(_)) { fail refusal }
-  }
-
-  today = @today()
-  grace_days = @terms.developer_default.grace_days
   match action {
-    :certificate(milestone) => {
-      @building.certify(milestone, today)
-      @notice_to_developer = uncured_part(@notice_to_developer, @building, today, grace_days)
-      prove every each in @terms.installments { @time_to_pay(each) == (old self).time_to_pay(each) }
-      prove @terms.interest is none or @foresees_overdue()
-    }
-    :agreed_delay(delay) => {
-      if @delays.has((today, delay)) { fail Refusal.repeated_delay }
-      @building.postpone(delay.milestone, delay.days)
-      @delays.add((today, delay))
-      @notice_to_developer = uncured_part(@notice_to_developer, @building, today, grace_days)
-      prove every each in @terms.installments { @time_to_pay(each) == (old self).time_to_pay(each) }
-      prove @terms.interest is none or @foresees_overdue()
-    }
+    :certificate(milestone) => @certify(milestone)
+    :agreed_delay(delay) => @agree_to(delay)
     :payment_notice(milestone) => @give_payment_notice(milestone)
     :payment(payment) => @take_payment(payment)
+    :returned_payment(receipt) => @return_payment(receipt)
+    :interest_waiver => @waive_interest()
     :default_notice_by(side) => @give_default_notice(side)
     :cancellation_by(side) => @cancel(side)
     :resale_to(buyer) => @resell(buyer)
     :handover => @hand_over()
-    :interest_waiver => @waive_interest()
-    :returned_payment(receipt) => @return_payment(receipt)
   }
+}
 
-  prove @terms.interest is none or @foresees_overdue()
+spec fn Contract.may_record(self, action: Action) -> Bool {
+  match action {
+    :certificate(milestone) => @may_certify(milestone)
+    :agreed_delay(delay) => @may_agree_to(delay)
+    :payment_notice(milestone) => @may_give_payment_notice(milestone)
+    :payment(payment) => @may_take_payment(payment)
+    :returned_payment(receipt) => @may_return(receipt)
+    :interest_waiver => @may_waive()
+    :default_notice_by(side) => @may_give_default_notice(side)
+    :cancellation_by(side) => @may_cancel(side)
+    :resale_to(buyer) => @may_resell_to(buyer)
+    :handover => @may_hand_over()
+  }
+}
+
+// This is `before`, with just the changes that the action makes.
+spec fn Contract.has_recorded(self, before: Contract, action: Action) -> Bool {
+  match action {
+    :certificate(milestone) => @has_certified(before, milestone)
+    :agreed_delay(delay) => @has_agreed_to(before, delay)
+    :payment_notice(milestone) => @has_given_payment_notice(before, milestone)
+    :payment(payment) => @has_taken_payment(before, payment)
+    :returned_payment(receipt) => @has_returned(before, receipt)
+    :interest_waiver => @has_waived(before)
+    :default_notice_by(side) => @has_given_default_notice(before, side)
+    :cancellation_by(side) => @has_canceled(before, side)
+    :resale_to(buyer) => @has_resold_to(before, buyer)
+    :handover => @has_handed_over(before)
+  }
 }
 
 // If this is a certificate, a payment notice, a delay or an ending, the contract has it, dated

@@ -51,6 +51,27 @@ spec fn Contract.is_past_grace(self, milestone: Str) -> Bool {
     and Int(@clock.today) - Int(stage.promised) > @terms.developer_default.grace_days
 }
 
+// A notice to the developer has the day that it had `before`. Nothing is added to it, and nothing
+// leaves it until it's put right.
+spec fn Contract.keeps_uncured_work_of(self, before: Contract) -> Bool {
+  (@notice_to_developer is none or @notice_to_developer?.on == before.notice_to_developer?.on)
+    and every name: Text {
+      @notice_covers(name) == (before.notice_covers(name) and @is_past_grace(name))
+    }
+}
+
+// Takes the work that's been put right out of a notice, which lapses if that's all of it.
+fn drop_cured_work(
+  edit notice: NoticeToDeveloper?,
+  building: Building,
+  today: Day,
+  terms: DefaultTerms,
+) {
+  given = notice else return
+  milestones = given.milestones.filter(name => building.is_late(name, today, terms.grace_days))
+  notice = if milestones.is_empty() { none } else { NoticeToDeveloper { on: given.on, milestones } }
+}
+
 pub fn Contract.standing(self, side: Side) -> Standing {
   // Once a contract has ended, nobody is behind or has anything to cure.
   claim (result is :ended) == (@ending is not none)
@@ -117,25 +138,6 @@ spec fn Contract.may_enforce(self, by: Side) -> Bool {
   @is_in_force() and (by is :buyer or not is_barred)
 }
 
-spec fn Contract.may_give_notice(self, by: Side) -> Bool {
-  @may_enforce(by) and match by {
-    :buyer => @notice_to_developer is none and @is_developer_in_default()
-    :developer => @notice_to_buyer is none
-      and @ledger.toward_price.units
-        < @cents_overdue(@terms.installments, @terms.buyer_default.grace_days)
-  }
-}
-
-spec fn Contract.may_cancel(self, by: Side) -> Bool {
-  @may_enforce(by) and match by {
-    :buyer => @notice_to_developer is some(notice)
-      and Int(@clock.today) - Int(notice.on) > @terms.developer_default.cure_days
-    :developer => @notice_to_buyer is some(notice)
-      and running_days(@clock.suspensions, Int(notice.on), Int(@clock.today))
-        > @terms.buyer_default.cure_days
-  }
-}
-
 // Returns why this side can't act on the other's default at all, or none if it can.
 fn Contract.enforcement_refusal(self, by: Side) -> Refusal? {
   claim (result is none) == @may_enforce(by)
@@ -146,9 +148,35 @@ fn Contract.enforcement_refusal(self, by: Side) -> Refusal? {
   if @developer_standing() is :on_time | :in_grace { none } else { :developer_in_default }
 }
 
+spec fn Contract.may_give_default_notice(self, by: Side) -> Bool {
+  @may_enforce(by) and match by {
+    :buyer => @notice_to_developer is none and @is_developer_in_default()
+    :developer => @notice_to_buyer is none
+      and @ledger.toward_price.units
+        < @cents_overdue(@terms.installments, @terms.buyer_default.grace_days)
+  }
+}
+
+// The other side's time to cure starts today. The notice is about all the work or the money that's
+// past its grace period, and about nothing else.
+spec fn Contract.has_given_default_notice(self, before: Contract, by: Side) -> Bool {
+  match by {
+    :buyer => @notice_to_developer?.on == @clock.today
+      and (every name: Text { @notice_covers(name) == @is_past_grace(name) })
+      and identical(self, Contract { ..before, notice_to_developer: @notice_to_developer })
+    :developer => @notice_to_buyer is some(notice)
+      and notice.on == @clock.today
+      and notice.payments_before == @ledger.entries.size
+      and notice.total_demanded.units
+        == before.cents_overdue(@terms.installments, @terms.buyer_default.grace_days)
+      and notice.total_demanded.units <= @demandable_cents(@terms.installments)
+      and identical(self, Contract { ..before, notice_to_buyer: @notice_to_buyer })
+  }
+}
+
 // Returns why this side can't give the other a notice of default today, or none if it can.
 pub fn Contract.default_notice_refusal(self, by: Side) -> Refusal? {
-  claim (result is none) == @may_give_notice(by)
+  claim (result is none) == @may_give_default_notice(by)
 
   if @enforcement_refusal(by) is some(refusal) { return refusal }
   match @standing(by.other()) {
@@ -160,13 +188,8 @@ pub fn Contract.default_notice_refusal(self, by: Side) -> Refusal? {
 }
 
 fn Contract.give_default_notice(edit self, by: Side) {
-  claim succeeds == (old self).may_give_notice(by)
-  claim if fails { identical(self, old self) }
-  claim identical(self, Contract {
-    ..old self,
-    notice_to_buyer: @notice_to_buyer,
-    notice_to_developer: @notice_to_developer,
-  })
+  claim succeeds == (old self).may_give_default_notice(by)
+  claim if succeeds { @has_given_default_notice(old self, by) } else { identical(self, old self) }
 
   if @default_notice_refusal(by) is some(refusal) { fail refusal }
   match by {
@@ -181,6 +204,31 @@ fn Contract.give_default_notice(edit self, by: Side) {
       payments_before: @ledger.entries.size,
     }
   }
+}
+
+spec fn Contract.may_cancel(self, by: Side) -> Bool {
+  @may_enforce(by) and match by {
+    :buyer => @notice_to_developer is some(notice)
+      and Int(@clock.today) - Int(notice.on) > @terms.developer_default.cure_days
+    :developer => @notice_to_buyer is some(notice)
+      and running_days(@clock.suspensions, Int(notice.on), Int(@clock.today))
+        > @terms.buyer_default.cure_days
+  }
+}
+
+// Nobody is canceled on until their time to cure is over.
+spec fn Contract.has_canceled(self, before: Contract, by: Side) -> Bool {
+  today = Int(@clock.today)
+  is_time_over = match by {
+    :buyer => @notice_to_developer is some(notice)
+      and today - Int(notice.on) > @terms.developer_default.cure_days
+    :developer =>
+      @notice_to_buyer is some(notice) and today - Int(notice.on) > @terms.buyer_default.cure_days
+  }
+
+  is_time_over
+    and @shows(:cancellation_by(by), @clock.today)
+    and identical(self, Contract { ..before, ending: @ending })
 }
 
 // Returns why this side can't cancel today, or none if it can.
@@ -210,21 +258,8 @@ pub fn Contract.cancellation_refusal(self, by: Side) -> Refusal? {
 
 fn Contract.cancel(edit self, by: Side) {
   claim succeeds == (old self).may_cancel(by)
-  claim identical(self, Contract { ..old self, ending: @ending })
-  claim if succeeds { @shows(:cancellation_by(by), @today()) } else { identical(self, old self) }
+  claim if succeeds { @has_canceled(old self, by) } else { identical(self, old self) }
 
   if @cancellation_refusal(by) is some(refusal) { fail refusal }
   @ending = :canceled(@today(), by, @settlement(by))
-}
-
-// Returns what's left of a notice now that building has moved on, or none if it's all put right.
-fn uncured_part(
-  notice: NoticeToDeveloper?,
-  building: Building,
-  today: Day,
-  grace_days: Days,
-) -> NoticeToDeveloper? {
-  given = try notice
-  milestones = given.milestones.filter(name => building.is_late(name, today, grace_days))
-  if milestones.is_empty() { none } else { NoticeToDeveloper { on: given.on, milestones } }
 }

@@ -7,9 +7,9 @@ pub type Ending = canceled(on: Day, by: Side, settlement: Settlement) | handed_o
 // owes on top of the refund.
 pub data Settlement { refund: Money, retained: Money, compensation: Money = 0 }
 
-// Any ending that stood `before` still does, and retains what it did or all the money that's left
-// from before it.
-pub spec fn Contract.keeps_ending_of(self, before: Contract) -> Bool {
+// Nothing changes how or when a contract ended, or what a developer owes on canceling. What it
+// retains never rises, and falls only as far as the money from before the cancellation is gone.
+spec fn Contract.keeps_ending_of(self, before: Contract) -> Bool {
   ending = before.ending else return true
   match ending {
     :canceled(day, by, settlement) => @ending is some(:canceled(day_now, by_now, settlement_now))

@@ -149,6 +149,11 @@ pub fn Contract.interest_owed(self) -> Money {
 
 spec fn Contract.may_waive(self) -> Bool { @is_in_force() and @cents_of_balance() > 0 }
 
+// A waiver clears just what's owed.
+spec fn Contract.has_waived(self, before: Contract) -> Bool {
+  @cents_of_balance() == 0 and identical(self, Contract { ..before, waived: @waived })
+}
+
 // Returns why no interest can be waived today, or none if it can.
 pub fn Contract.waiver_refusal(self) -> Refusal? {
   claim (result is none) == @may_waive()
@@ -159,8 +164,7 @@ pub fn Contract.waiver_refusal(self) -> Refusal? {
 
 fn Contract.waive_interest(edit self) {
   claim succeeds == (old self).may_waive()
-  claim identical(self, Contract { ..old self, waived: @waived })
-  claim if succeeds { @cents_of_balance() == 0 } else { identical(self, old self) }
+  claim if succeeds { @has_waived(old self) } else { identical(self, old self) }
 
   if @waiver_refusal() is some(refusal) { fail refusal }
   @waived += @interest_owed()

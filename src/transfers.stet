@@ -15,6 +15,16 @@ spec fn Contract.may_resell(self) -> Bool {
     and @cents_of_balance() <= 0
 }
 
+spec fn Contract.may_resell_to(self, buyer: Str) -> Bool {
+  @may_resell() and name_key(buyer) != name_key(@buyer)
+}
+
+// The resale is listed with its day, its seller and its buyer, and nothing else changes.
+spec fn Contract.has_resold_to(self, before: Contract, buyer: Str) -> Bool {
+  @resales == before.resales + [Resale { on: @clock.today, from: before.buyer, to: buyer }]
+    and identical(self, Contract { ..before, buyer, resales: @resales })
+}
+
 // Returns why the buyer can't sell the contract on today, or none if they can.
 pub fn Contract.resale_refusal(self) -> Refusal? {
   claim (result is none) == @may_resell()
@@ -30,13 +40,8 @@ pub fn Contract.resale_refusal(self) -> Refusal? {
 
 // The new buyer steps into the old one's place, with the same payments, deadlines and notices.
 fn Contract.resell(edit self, to: Str) {
-  claim succeeds == ((old self).may_resell() and name_key(to) != name_key(old @buyer))
-  claim if succeeds {
-    identical(self, Contract { ..old self, buyer: to, resales: @resales })
-      and @resales == old @resales + [Resale { on: @today(), from: old @buyer, to }]
-  } else {
-    identical(self, old self)
-  }
+  claim succeeds == (old self).may_resell_to(to)
+  claim if succeeds { @has_resold_to(old self, to) } else { identical(self, old self) }
 
   // Interest is the last reason that's given, even after the buyer's name.
   refusal = @resale_refusal()
@@ -56,6 +61,12 @@ spec fn Contract.may_hand_over(self) -> Bool {
     and every _, stage in @building.stages { stage.work is not :awaited }
 }
 
+// The keys are handed over only when the whole price is paid at that moment.
+spec fn Contract.has_handed_over(self, before: Contract) -> Bool {
+  @ledger.toward_price >= @terms.price
+    and identical(self, Contract { ..before, ending: :handed_over(@clock.today) })
+}
+
 // Returns why the keys can't be handed over today, or none if they can.
 pub fn Contract.handover_refusal(self) -> Refusal? {
   claim (result is none) == @may_hand_over()
@@ -68,8 +79,7 @@ pub fn Contract.handover_refusal(self) -> Refusal? {
 
 fn Contract.hand_over(edit self) {
   claim succeeds == (old self).may_hand_over()
-  claim identical(self, Contract { ..old self, ending: @ending })
-  claim if succeeds { @ending == :handed_over(@today()) } else { identical(self, old self) }
+  claim if succeeds { @has_handed_over(old self) } else { identical(self, old self) }
 
   if @handover_refusal() is some(refusal) { fail refusal }
   @ending = :handed_over(@today())
