@@ -200,7 +200,7 @@ fn Contract.give_default_notice(edit self, by: Side) {
     }
     :developer => @notice_to_buyer = NoticeToBuyer {
       on: @today(),
-      total_demanded: @fallen_due_over(@terms.buyer_default.grace_days),
+      total_demanded: @fallen_due(over: @terms.buyer_default.grace_days),
       payments_before: @ledger.entries.size,
     }
   }

@@ -24,13 +24,18 @@ pub fn Contract.arrears(self, days: Days = 0) -> Money {
   }
 
   if @ending is not none { return 0 }
-  shortfall(@fallen_due_over(days), @ledger.toward_price)
+  shortfall(@fallen_due(over: days), @ledger.toward_price)
 }
 
-// Returns the total of the installments that have fallen due, whether they're paid or not.
-fn Contract.fallen_due(self) -> Money {
+// Returns the total of the installments that have fallen due, whether they're paid or not. With
+// `over`, it counts only those that did more than that many running days ago.
+fn Contract.fallen_due(self, over: Days? = none) -> Money {
   claim result.units <= @demandable_cents(@terms.installments)
-  claim result.units == @cents_fallen_due(@terms.installments)
+  claim if over is some(days) {
+    result.units == @cents_overdue(@terms.installments, days)
+  } else {
+    result.units == @cents_fallen_due(@terms.installments)
+  }
 
   var total: Money = 0
   for at, installment in @terms.installments {
@@ -38,23 +43,9 @@ fn Contract.fallen_due(self) -> Money {
 
     day = @due_day(installment) else continue
     proof fallen_due_from_due_day(self, installment, day)
-    if day <= @today() { total += installment.amount }
-  }
-
-  total
-}
-
-fn Contract.fallen_due_over(self, days: Days) -> Money {
-  claim result.units <= @demandable_cents(@terms.installments)
-  claim result.units == @cents_overdue(@terms.installments, days)
-
-  var total: Money = 0
-  for at, installment in @terms.installments {
-    invariant total.units <= @demandable_cents(@terms.installments[..at])
-
-    day = @due_day(installment) else continue
-    proof overdue_from_due_day(self, installment, day, days)
-    if @clock.days_since(day) > days { total += installment.amount }
+    proof overdue_from_due_day(self, installment, day, over else 0)
+    is_counted = if over is some(days) { @clock.days_since(day) > days } else { day <= @today() }
+    if is_counted { total += installment.amount }
   }
 
   total
