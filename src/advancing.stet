@@ -48,36 +48,31 @@ pub fn Contract.advance_to(edit self, day: Day) {
       * max(0, @cents_overdue(@terms.installments, 0) - @ledger.toward_price.units)
 
   if @ending is none {
-    spec before = self
     suspended_from = @first_day_too_late()
-    if @terms.interest is none {
-      @clock.advance_to(day, suspended_from)
-    } else {
-      running = @running_days_until(day)
-      proof late_days_add_up(self, Int(day), @building.oldest_promise())
-      @accrual.pass(running, @late_days_until(day), @ledger.toward_price, @terms.price)
-      @clock.advance_to(day, suspended_from)
-
-      // The clock suspends just the days that the accrual left out.
-      prove before.runs_for(running, @clock.suspensions, Int(day))
-      proof time_runs_on(before, @clock.suspensions, running, Int(day))
-      proof overdue_days_add_up(before, @clock.suspensions, running, Int(day))
-      prove every later: Int {
-        @cents_overdue(@terms.installments, @accrual.dues.today - later)
-          == before.cents_overdue(@terms.installments, before.accrual.dues.today - later)
-      }
-
-      prove @foresees_overdue()
-      proof arrears_bound_charges(
-        before,
-        @clock.suspensions,
-        Int(day),
-        max(0, @cents_overdue(@terms.installments, 0) - @ledger.toward_price.units),
-      )
+    if @terms.interest is not none {
+      (running, late) = (@running_days_until(day), @late_days_until(day))
+      @accrual.pass(running, late, @ledger.toward_price, @terms.price)
     }
+
+    @clock.advance_to(day, suspended_from)
   }
 
   @calendar_day = day
+
+  // The clock has suspended just the days that the accrual left out.
+  proof {
+    if @ending is none and @terms.interest is not none {
+      running = @accrual.dues.today - old @accrual.dues.today
+      late_days_add_up(old self, Int(day), @building.oldest_promise())
+      charges_add_up(old self, @clock.suspensions, running, Int(day))
+      prove every later: Int {
+        @cents_overdue(@terms.installments, @accrual.dues.today - later)
+          == (old self).cents_overdue(@terms.installments, old @accrual.dues.today - later)
+      }
+
+      prove @foresees_overdue()
+    }
+  }
 }
 
 // Building is too far behind on this day, if nothing more is certified or agreed before it.

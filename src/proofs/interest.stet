@@ -46,6 +46,34 @@ spec fn Contract.days_run(self, running: Int, end: Int) -> Int {
   min(running, max(0, end - max(Int(@clock.today), Int(@terms.signed))))
 }
 
+// What `advance_to` needs to know of the charges through `end`, when `running` of those days aren't
+// suspended.
+proof fn charges_add_up(contract: Contract, suspensions: [Span], running: Int, end: Int) {
+  spec today = Int(contract.clock.today)
+  spec paid = contract.ledger.toward_price.units
+  spec arrears = max(0, contract.cents_due_before(suspensions, end) - paid)
+
+  require end >= today and contract.runs_for(running, suspensions, end)
+  require contract.terms.interest is not none and contract.days_run(running, end) == running
+  require contract.accrual.dues.today + running <= Int.max_value()
+
+  claim every each in contract.terms.installments {
+    if contract.time_to_pay(each) is some((start, _)) {
+      running_days(suspensions, start, end)
+        == running_days(contract.clock.suspensions, start, today) + running
+    }
+  }
+
+  claim contract.cent_days_overdue(suspensions, end)
+    == contract.accrual.dues.cent_days(running, paid)
+  claim contract.cent_days_overdue(suspensions, end)
+    <= running_days(suspensions, today, end) * arrears
+
+  time_runs_on(contract, suspensions, running, end)
+  overdue_days_add_up(contract, suspensions, running, end)
+  arrears_bound_charges(contract, suspensions, end, arrears)
+}
+
 // Every installment that's triggered gains the same running days.
 proof fn time_runs_on(contract: Contract, suspensions: [Span], running: Int, end: Int) {
   spec today = Int(contract.clock.today)
