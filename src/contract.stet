@@ -185,6 +185,9 @@ pub fn Contract.record(edit self, action: Action) fails Refusal {
 
   // What's accepted takes effect.
   claim if succeeds { @shows(action, @today()) }
+  claim if succeeds and action is :returned_payment(receipt) {
+    @ledger.returns.last() is some(returned) and name_key(returned.receipt) == name_key(receipt)
+  }
 
   // The developer can't move against a buyer whose duties are suspended.
   claim if @clock.is_suspended()
@@ -230,7 +233,7 @@ spec fn Contract.may_record(self, action: Action) -> Bool {
 }
 
 // This is `before`, with just the changes that the action makes.
-spec fn Contract.has_recorded(self, before: Contract, action: Action) -> Bool {
+internal spec fn Contract.has_recorded(self, before: Contract, action: Action) -> Bool {
   match action {
     :certificate(milestone) => @has_certified(before, milestone)
     :agreed_delay(delay) => @has_agreed_to(before, delay)

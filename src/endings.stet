@@ -9,7 +9,7 @@ pub data Settlement { refund: Money, retained: Money, compensation: Money = 0 }
 
 // Nothing changes how or when a contract ended, or what a developer owes on canceling. What it
 // retains never rises, and falls only as far as the money from before the cancellation is gone.
-spec fn Contract.keeps_ending_of(self, before: Contract) -> Bool {
+internal spec fn Contract.keeps_ending_of(self, before: Contract) -> Bool {
   ending = before.ending else return true
   match ending {
     :canceled(day, by, settlement) => @ending is some(:canceled(day_now, by_now, settlement_now))

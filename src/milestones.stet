@@ -7,7 +7,8 @@ spec fn Contract.may_certify(self, milestone: Str) -> Bool {
 }
 
 spec fn Contract.has_certified(self, before: Contract, milestone: Str) -> Bool {
-  @building.work(milestone) == :certified(@clock.today)
+  before.building.work(milestone) is :awaited
+    and @building.work(milestone) == :certified(@clock.today)
     and @building.keeps_other_work_of(before.building, milestone)
     and @building.keeps_promises_of(before.building)
     and @keeps_uncured_work_of(before)

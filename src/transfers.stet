@@ -21,8 +21,9 @@ spec fn Contract.may_resell_to(self, buyer: Str) -> Bool {
 
 // The resale is listed with its day, its seller and its buyer, and nothing else changes.
 spec fn Contract.has_resold_to(self, before: Contract, buyer: Str) -> Bool {
-  @resales == before.resales + [Resale { on: @clock.today, from: before.buyer, to: buyer }]
-    and identical(self, Contract { ..before, buyer, resales: @resales })
+  @buyer == buyer
+    and @resales == before.resales + [Resale { on: @clock.today, from: before.buyer, to: @buyer }]
+    and identical(self, Contract { ..before, buyer: @buyer, resales: @resales })
 }
 
 // Returns why the buyer can't sell the contract on today, or none if they can.
