@@ -21,7 +21,7 @@ Options is cli.Cli { file as "FILE", on as "--on DATE" }
 fn run(options: Options) -> Text {
   input = io.reader_or_stdin(options.file?.path()).read_all()
   decoded = json.decode_strict<Sale>(input)
-  report(decoded.replay(options.on), decoded.history)
+  report(decoded.replay(options.on), decoded.left_out(options.on))
 }
 
 fn complain(exit_code: u8, message: Str) -> u8 {

@@ -1,42 +1,36 @@
 // Writes out a contract's position for the staff of a sales gallery.
 import unicode
-import ./contract { Contract, Ending, Settlement }
-import ./events { Event, Refusal, Side }
+import ./building { Stage }
+import ./calendar { Day }
+import ./contract { Contract, Ending }
+import ./events { Refusal, Side }
 import ./money { Money }
+import ./sale { LeftOut }
 import ./schedule
 
 type Row = List<Text>
 
-// `history` is what the contract was replayed from, with any events that are dated after it.
-pub fn report(contract: Contract, history: [Event]) -> Text {
-  sections: List<Text> = if contract.ending is some(ending) {
-    var rows = ending_rows(ending, contract.paid_since_end)
-    if has_interest(contract) { rows.push(["Compensation", amount(contract.compensation())]) }
-    [
-      summary(contract, rows, history),
-      interest(contract),
-      payments(contract),
-      returns(contract),
-      resales(contract),
-    ]
-  } else {
-    [
-      summary(contract, position_rows(contract), history),
-      milestones(contract),
-      installments(contract),
-      interest(contract),
-      payments(contract),
-      returns(contract),
-      resales(contract),
-      actions(contract),
-      settlements(contract),
-    ]
+data Column { heading: Text, cells: List<Text>, align: unicode.Align }
+
+pub fn report(contract: Contract, left_out: LeftOut? = none) -> Text {
+  is_open = contract.ending is none
+  has_interest = contract.terms.interest is not none
+
+  var sections: List<Text> = [summary(contract, has_interest, left_out)]
+  if is_open {
+    sections.append([milestones(contract), installments(contract)])
+  }
+
+  if has_interest { sections.push(interest(contract)) }
+  sections.append([payments(contract, has_interest), returns(contract), resales(contract)])
+  if is_open {
+    sections.append([actions(contract), settlements(contract, has_interest)])
   }
 
   sections.filter(section => not section.is_empty()).join("\n")
 }
 
-fn summary(contract: Contract, more_rows: [Row], history: [Event]) -> Text {
+fn summary(contract: Contract, has_interest: Bool, left_out: LeftOut?) -> Text {
   var rows: List<Row> = [
     ["Unit", contract.terms.unit],
     ["Buyer", contract.buyer],
@@ -48,28 +42,32 @@ fn summary(contract: Contract, more_rows: [Row], history: [Event]) -> Text {
   if overpaid > 0 { rows.push(["Overpaid", amount(overpaid)]) }
   still_owed = contract.still_owed()
   if still_owed > 0 { rows.push(["Still owed", amount(still_owed)]) }
-  rows.extend(more_rows)
+  rows.append(match contract.ending {
+    none => position_rows(contract)
+    some(ending) => ending_rows(contract, ending, has_interest)
+  })
 
-  // One of these may have a mistyped date, and belong in the report.
-  later = history.map(event => event.on).filter(day => day > contract.calendar_day)
-  if later.max() is some(last) {
-    rows.push(["Left out", "{later.size.with_noun("later event")}, through {last}"])
+  if left_out is some(later) {
+    rows.push(["Left out", "{later.count.with_noun("later event")}, through {later.last}"])
   }
 
   unicode.format_table(rows, [])
 }
 
-fn ending_rows(ending: Ending, paid_since: Money) -> List<Row> {
-  var rows: List<Row> = match ending {
-    :handed_over(day) => [["Handed over", "{day}"]]
-    :canceled(day, by, settlement) => [
-      ["Canceled", "{day}, by the {by.name}"],
-      ["Refund", amount(settlement.refund)],
-      ["Retained", amount(settlement.retained)],
-    ]
+fn ending_rows(contract: Contract, ending: Ending, has_interest: Bool) -> List<Row> {
+  var rows = List<Row>()
+  match ending {
+    :handed_over(day) => rows.push(["Handed over", "{day}"])
+    :canceled(day, by, _) => rows.push(["Canceled", "{day}, by the {by.name}"])
   }
 
-  if paid_since > 0 { rows.insert(1, ["Paid since", amount(paid_since)]) }
+  if contract.paid_since_end > 0 { rows.push(["Paid since", amount(contract.paid_since_end)]) }
+  if ending is :canceled(_, _, settlement) {
+    rows.push(["Refund", amount(settlement.refund)])
+    rows.push(["Retained", amount(settlement.retained)])
+  }
+
+  if has_interest { rows.push(["Compensation", amount(contract.compensation())]) }
   rows
 }
 
@@ -112,28 +110,35 @@ fn standing(contract: Contract, side: Side, days_late: Int) -> Text {
 }
 
 fn milestones(contract: Contract) -> Text {
-  var rows = List<Row>()
-  for name, stage in contract.building.stages {
-    days_late = stage.days_late(contract.today())
-    status = match stage.work {
-      :awaited => if days_late > 0 { "{days_late.with_noun("day")} late" } else { "awaited" }
-      :certified(day) => "certified {day}"
-      :called(day, notice) => "certified {day}, notice given {notice}"
-    }
+  stages = contract.building.stages
+  section([
+    column("Milestone", stages.keys()),
+    column("Promised", stages.map((_, stage) => "{stage.promised}")),
+    column("Status", stages.map((_, stage) => work_status(stage, contract.today()))),
+  ])
+}
 
-    rows.push([name, "{stage.promised}", status])
+fn work_status(stage: Stage, today: Day) -> Text {
+  days_late = stage.days_late(today)
+  match stage.work {
+    :awaited => if days_late > 0 { "{days_late.with_noun("day")} late" } else { "awaited" }
+    :certified(day) => "certified {day}"
+    :called(day, notice) => "certified {day}, notice given {notice}"
   }
-
-  section(["Milestone", "Promised", "Status"], rows)
 }
 
 fn installments(contract: Contract) -> Text {
-  rows = schedule.lines(contract).map(line => installment_row(line))
-  section(["Installment", "Amount", "Paid", "Status"], rows, [:left, :right, :right])
+  lines = schedule.lines(contract)
+  section([
+    column("Installment", lines.map(line => line.name)),
+    amounts("Amount", lines.map(line => line.amount)),
+    amounts("Paid", lines.map(line => line.paid)),
+    column("Status", lines.map(line => installment_status(line.status))),
+  ])
 }
 
-fn installment_row(line: schedule.Line) -> Row {
-  status = match line.status {
+fn installment_status(status: schedule.Status) -> Text {
+  match status {
     :paid => "paid"
     :awaiting_certificate => "awaits the certificate"
     :awaiting_notice => "awaits the payment notice"
@@ -144,110 +149,116 @@ fn installment_row(line: schedule.Line) -> Row {
     :canceled => "canceled"
     :still_owed => "still owed"
   }
-
-  [line.name, amount(line.amount), amount(line.paid), status]
 }
 
-fn has_interest(contract: Contract) -> Bool { contract.terms.interest is not none }
-
 fn interest(contract: Contract) -> Text {
-  if not has_interest(contract) { return "" }
   totals = contract.interest()
-  var rows: List<Row> = [
-    ["charged", amount(totals.charged)],
-    ["credited", amount(totals.credited)],
-    ["waived", amount(totals.waived)],
-    ["paid", amount(totals.paid)],
+  var rows: List<(Text, Money)> = [
+    ("charged", totals.charged),
+    ("credited", totals.credited),
+    ("waived", totals.waived),
+    ("paid", totals.paid),
   ]
 
   if contract.ending is none {
     balance = totals.balance()
-    rows.push([
-      if balance < 0 { "owed to the buyer" } else { "owed by the buyer" },
-      amount(balance.abs()),
-    ])
+    rows.push((if balance < 0 { "owed to the buyer" } else { "owed by the buyer" }, balance.abs()))
   }
 
-  section(["Interest", "Amount"], rows, [:left, :right])
+  section([column("Interest", rows.map(row => row.0)), amounts("Amount", rows.map(row => row.1))])
 }
 
-fn payments(contract: Contract) -> Text {
-  var rows = List<Row>()
-  for entry in contract.ledger.entries {
-    var row: Row = [entry.receipt, "{entry.on}", amount(entry.amount), entry.payer]
-    if has_interest(contract) { row.insert(3, amount(entry.interest)) }
-    rows.push(row)
+fn payments(contract: Contract, has_interest: Bool) -> Text {
+  entries = contract.ledger.entries
+  var columns: List<Column> = [
+    column("Receipt", entries.map(entry => entry.receipt)),
+    column("Date", entries.map(entry => "{entry.on}")),
+    amounts("Amount", entries.map(entry => entry.amount)),
+  ]
+
+  if has_interest {
+    columns.push(amounts("Interest", entries.map(entry => entry.interest)))
   }
 
-  if has_interest(contract) {
-    section(["Receipt", "Date", "Amount", "Interest", "Payer"], rows, [
-      :left,
-      :left,
-      :right,
-      :right,
-    ])
-  } else {
-    section(["Receipt", "Date", "Amount", "Payer"], rows, [:left, :left, :right])
-  }
+  columns.push(column("Payer", entries.map(entry => entry.payer)))
+  section(columns)
 }
 
 fn returns(contract: Contract) -> Text {
-  var rows = List<Row>()
-  for returned in contract.ledger.returns {
-    rows.push([returned.receipt, "{returned.on}", amount(returned.amount)])
-  }
-
-  section(["Returned", "Date", "Amount"], rows, [:left, :left, :right])
+  listed = contract.ledger.returns
+  section([
+    column("Returned", listed.map(returned => returned.receipt)),
+    column("Date", listed.map(returned => "{returned.on}")),
+    amounts("Amount", listed.map(returned => returned.amount)),
+  ])
 }
 
 fn resales(contract: Contract) -> Text {
-  var rows = List<Row>()
-  for resale in contract.resales { rows.push(["{resale.on}", resale.from, resale.to]) }
-  section(["Resold", "From", "To"], rows)
+  section([
+    column("Resold", contract.resales.map(resale => "{resale.on}")),
+    column("From", contract.resales.map(resale => resale.from)),
+    column("To", contract.resales.map(resale => resale.to)),
+  ])
 }
 
 fn actions(contract: Contract) -> Text {
-  var rows = List<Row>()
+  var rows = List<(Text, Refusal?)>()
   for name, _ in contract.building.stages {
     if contract.payment_notice_refusal(name) is none {
-      rows.push(action_row("payment notice for {name}", none))
+      rows.push(("payment notice for {name}", none))
     }
   }
 
-  rows.push(action_row("resale", contract.resale_refusal()))
-  rows.push(action_row("handover", contract.handover_refusal()))
+  rows.push(("resale", contract.resale_refusal()))
+  rows.push(("handover", contract.handover_refusal()))
   for by in Side.all {
-    rows.push(action_row("default notice by the {by.name}", contract.default_notice_refusal(by)))
-    rows.push(action_row("cancellation by the {by.name}", contract.cancellation_refusal(by)))
+    rows.push(("default notice by the {by.name}", contract.default_notice_refusal(by)))
+    rows.push(("cancellation by the {by.name}", contract.cancellation_refusal(by)))
   }
 
-  section(["Action", "Open"], rows)
+  section([
+    column("Action", rows.map(row => row.0)),
+    column("Open", rows.map(row => answer(row.1))),
+  ])
 }
 
-fn action_row(action: Str, refusal: Refusal?) -> Row {
-  [action, if refusal is some(reason) { "no: {reason.message}" } else { "yes" }]
+fn answer(refusal: Refusal?) -> Text {
+  if refusal is some(reason) { "no: {reason.message}" } else { "yes" }
 }
 
-fn settlements(contract: Contract) -> Text {
-  var rows = List<Row>()
-  for by in Side.all {
-    Settlement { refund, retained, compensation } = contract.settlement(by)
-    var row: Row = ["by the {by.name}", amount(refund), amount(retained)]
-    if has_interest(contract) { row.push(amount(compensation)) }
-    rows.push(row)
+fn settlements(contract: Contract, has_interest: Bool) -> Text {
+  projected = Side.all.map(by => contract.settlement(by))
+  var columns: List<Column> = [
+    column("If canceled", Side.all.map(by => "by the {by.name}")),
+    amounts("Refund", projected.map(each => each.refund)),
+    amounts("Retained", projected.map(each => each.retained)),
+  ]
+
+  if has_interest {
+    columns.push(amounts("Compensation", projected.map(each => each.compensation)))
   }
 
-  var heading: Row = ["If canceled", "Refund", "Retained"]
-  if has_interest(contract) { heading.push("Compensation") }
-  section(heading, rows, [:left, :right, :right, :right])
+  section(columns)
+}
+
+fn column(heading: Str, take cells: List<Text>) -> Column {
+  Column { heading, cells, align: :left }
+}
+
+fn amounts(heading: Str, cells: [Money]) -> Column {
+  Column { heading, cells: cells.map(money => amount(money)), align: :right }
 }
 
 // Returns a table, or nothing if it has no rows.
-fn section(take heading: Row, rows: [Row], alignments: [unicode.Align] = []) -> Text {
-  if rows.is_empty() { return "" }
-  var lines: List<Row> = [heading]
-  lines.extend(rows)
-  unicode.format_table(lines, alignments)
+fn section(take columns: List<Column>) -> Text {
+  count = columns[0].cells.size
+  if count == 0 { return "" }
+  var rows: List<Row> = [columns.map(each => each.heading)]
+  for at in 0..count {
+    rows.push(List.filled_by(columns.size, place => replace(edit columns[place].cells[at], "")))
+  }
+
+  unicode.format_table(rows, columns.map(each => each.align))
 }
 
 fn amount(money: Money) -> Text { money.text().with_commas() }

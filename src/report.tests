@@ -5,7 +5,7 @@ test "both sides are behind, and the buyer's duties are suspended" {
   var contract = buyer_under_notice()
   pay(edit contract, 130, 120)
   contract.advance_to(365)
-  expect report(contract, []) == """
+  expect report(contract) == """
     Unit          12B
     Buyer         Ana
     Price         1,000.00
@@ -48,26 +48,26 @@ test "both sides are behind, and the buyer's duties are suspended" {
 
 test "the report says who is behind" {
   var contract = foundation_called()
-  expect report(contract, []).contains("Behind        neither side\n")
+  expect report(contract).contains("Behind        neither side\n")
   contract.advance_to(115)
-  expect report(contract, [])
+  expect report(contract)
     .contains("Behind        the buyer\nBuyer is      1 day late, within the grace period\n")
   pay(edit contract, 301, 500)
-  expect report(contract, []).contains("Behind        the developer\n")
+  expect report(contract).contains("Behind        the developer\n")
 }
 
 test "a certificate opens its payment notice" {
   var contract = sample_contract()
-  expect not report(contract, []).contains("payment notice for")
+  expect not report(contract).contains("payment notice for")
   contract.record(:certificate("roof"))
-  expect report(contract, []).contains("\npayment notice for roof          yes\n")
+  expect report(contract).contains("\npayment notice for roof          yes\n")
 }
 
 test "a canceled contract shows its settlement" {
   var contract = buyer_under_notice()
   pay(edit contract, 130, 120)
   act(edit contract, 146, :cancellation_by(:developer))
-  expect report(contract, [])
+  expect report(contract)
     .contains("Canceled  1970-05-27, by the developer\nRefund    70.00\nRetained  150.00\n")
 }
 
@@ -77,7 +77,7 @@ test "a unit that was handed over shows its resales, and any overpayment" {
   contract.record(:resale_to("Ben"))
   act(edit contract, 290, :certificate("roof"))
   contract.record(:handover)
-  expect report(contract, []) == """
+  expect report(contract) == """
     Unit         12B
     Buyer        Ben
     Price        1,000.00

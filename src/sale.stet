@@ -71,6 +71,16 @@ pub fn Sale.replay(self, day: Day) -> Contract fails Flaw | RefusedEvent {
   contract
 }
 
+// The events that are dated after a replay's day: how many there are, and the day of the last.
+internal data LeftOut { count: Size, last: Day }
+
+// Returns what a replay up to `day` leaves out, if anything. One of those events may have a
+// mistyped date, and belong in it.
+internal fn Sale.left_out(self, day: Day) -> LeftOut? {
+  later = @history.map(event => event.on).filter(on => on > day)
+  LeftOut { count: later.size, last: try later.max() }
+}
+
 // Returns the places in the history of the events up to `day`, in the order in which they happened.
 fn Sale.order_up_to(self, day: Day) -> List<Size> {
   claim every at in result { at < @history.size and @history[at].on <= day }
