@@ -65,19 +65,36 @@ fn ending_rests_on(model: Model, entry: Entry) -> Bool {
   }
 }
 
-// Says what kind of return this would be, so that a test can tell that it has tried each.
-fn kind_of_return(model: Model, receipt: Str) -> Text {
-  entry = model.entries.first_where(each => each.receipt == receipt) else return "unknown"
-  if entry.is_returned { return "repeated" }
-  if entry.is_after_end { return "paid after the end" }
+// The test has to try each of these many times.
+type ReturnKind =
+  | unknown
+  | repeated
+  | plain
+  | before_signing
+  | paid_before_notice
+  | paid_after_notice
+  | after_cancellation
+  | needed_for_cancellation
+  | after_handover
+  | needed_for_handover
+  | paid_after_end
+
+fn kind_of_return(model: Model, receipt: Str) -> ReturnKind {
+  entry = model.entries.first_where(each => each.receipt == receipt) else return :unknown
+  if entry.is_returned { return :repeated }
+  if entry.is_after_end { return :paid_after_end }
   if model.ending is some(ending) {
-    how = if ending is :handed_over(_) { "handover" } else { "cancellation" }
-    return if ending_rests_on(model, entry) { "needed for a {how}" } else { "after a {how}" }
+    return match (ending, ending_rests_on(model, entry)) {
+      (:canceled(_, _, _), false) => :after_cancellation
+      (:canceled(_, _, _), true) => :needed_for_cancellation
+      (:handed_over(_), false) => :after_handover
+      (:handed_over(_), true) => :needed_for_handover
+    }
   }
 
-  if model.today < Int(model.terms.signed) { return "before the signing" }
-  if model.demanded <= 0 { return "plain" }
-  if model.paid_on_notice.has(receipt) { "paid after a notice" } else { "paid before a notice" }
+  if model.today < Int(model.terms.signed) { return :before_signing }
+  if model.demanded <= 0 { return :plain }
+  if model.paid_on_notice.has(receipt) { :paid_after_notice } else { :paid_before_notice }
 }
 
 test "a contract agrees with the model, whatever is tried" {
@@ -87,7 +104,7 @@ test "a contract agrees with the model, whatever is tried" {
   // Returns take extra steps, which leaves as many days, and as many of the other actions on each.
   steps = if has_returns { 100 } else { 80 }
   var accepted = List<Action>(), before_signing = List<Action>(), paid_after = List<Ending>()
-  var repeated_delays = 0, returns = Map<Text, Int>()
+  var repeated_delays = 0, returns = List<ReturnKind>()
   for seed in 0..1500 {
     var rng = random.new(u64(seed))
     var model = random_start(edit rng, has_interest)
@@ -100,7 +117,7 @@ test "a contract agrees with the model, whatever is tried" {
       }
 
       action = random_attempt(edit rng, model, step, has_returns)
-      if action is :returned_payment(receipt) { returns.increment(kind_of_return(model, receipt)) }
+      if action is :returned_payment(receipt) { returns.push(kind_of_return(model, receipt)) }
       if model.allows(action) {
         if model.ending is some(ending) { paid_after.push(ending) }
         contract.record(action)
@@ -139,7 +156,7 @@ test "a contract agrees with the model, whatever is tried" {
   }
 
   if has_returns {
-    expect returns.size == 11 and returns.all((_, count) => count >= 30)
+    for kind in ReturnKind.all { expect returns.count(each => each == kind) >= 30 }
   }
 
   // Money comes after each kind of ending too.

@@ -116,27 +116,37 @@ pub fn Model.credited(self) -> Int { @credited_parts / parts_in_cent }
 
 pub fn Model.balance(self) -> Int { @charged() - @credited() - @waived - @interest_paid }
 
-// 0 is on time, 1 in grace, 2 in default, 3 under notice and 4 uncured.
-fn Model.trouble(self, side: Side) -> Int {
-  if side is :developer {
-    if @jobs.any(job => job.is_named) {
-      return if @developer_cure_left < 0 { 4 } else { 3 }
-    }
+// How far a side has gone toward losing the contract.
+type Trouble = on_time | in_grace | in_default | under_notice | uncured
 
-    return Int(@is_building_late(0)) + Int(@is_building_late(@terms.developer_default.grace_days))
-  }
-
-  // A suspended day doesn't use up any of the time to cure, but it can come after the last of it.
-  if @demanded > 0 {
-    return if @buyer_cure_left < 0 or (@buyer_cure_left == 0 and @is_suspended) { 4 } else { 3 }
-  }
-
-  Int(@unpaid(1) > 0) + Int(@unpaid(@terms.buyer_default.grace_days + 1) > 0)
+fn Model.trouble(self, side: Side) -> Trouble {
+  if side is :buyer { @buyer_trouble() } else { @developer_trouble() }
 }
 
-fn Model.may_enforce(self, by: Side, trouble: Int) -> Bool {
-  if by is :buyer { return @trouble(:developer) == trouble }
-  @trouble(:buyer) == trouble and not @is_suspended and @trouble(:developer) < 2
+fn Model.buyer_trouble(self) -> Trouble {
+  if @demanded > 0 {
+    // A suspended day doesn't use up any of the time to cure, but it can come after the last of it.
+    is_time_over = @buyer_cure_left < 0 or (@buyer_cure_left == 0 and @is_suspended)
+    return if is_time_over { :uncured } else { :under_notice }
+  }
+
+  if @unpaid(@terms.buyer_default.grace_days + 1) > 0 { return :in_default }
+  if @unpaid(1) > 0 { :in_grace } else { :on_time }
+}
+
+fn Model.developer_trouble(self) -> Trouble {
+  if @jobs.any(job => job.is_named) {
+    return if @developer_cure_left < 0 { :uncured } else { :under_notice }
+  }
+
+  if @is_building_late(@terms.developer_default.grace_days) { return :in_default }
+  if @is_building_late(0) { :in_grace } else { :on_time }
+}
+
+// This side may take the step that needs the other to be in this trouble.
+fn Model.may_enforce(self, by: Side, needed: Trouble) -> Bool {
+  if by is :buyer { return @developer_trouble() == needed }
+  @buyer_trouble() == needed and not @is_suspended and @developer_trouble() is :on_time | :in_grace
 }
 
 fn Model.may_return(self, receipt: Str) -> Bool {
@@ -171,8 +181,8 @@ pub fn Model.allows(self, action: Action) -> Bool {
     :payment(payment) =>
       payment.interest <= payment.amount and @entries.all(entry => entry.receipt != payment.receipt)
     :agreed_delay(delay) => not @delays_today.has(delay)
-    :default_notice_by(side) => @may_enforce(side, 2)
-    :cancellation_by(side) => @may_enforce(side, 4)
+    :default_notice_by(side) => @may_enforce(side, :in_default)
+    :cancellation_by(side) => @may_enforce(side, :uncured)
     :resale_to(buyer) =>
       buyer != @buyer and @unpaid(1) == 0 and @paid * 10_000 >= price * @terms.resale_percent.units
     :handover => @paid >= price and @jobs.all(job => job.is_certified)
@@ -261,11 +271,11 @@ pub fn Model.standing(self, side: Side) -> Standing {
   if @ending is not none { return :ended }
   cure_by = Day(if side is :buyer { @buyer_cure_by } else { @today + @developer_cure_left })
   match @trouble(side) {
-    0 => :on_time
-    1 => :in_grace
-    2 => :in_default
-    3 => :under_notice(cure_by)
-    else => :uncured(cure_by)
+    :on_time => :on_time
+    :in_grace => :in_grace
+    :in_default => :in_default
+    :under_notice => :under_notice(cure_by)
+    :uncured => :uncured(cure_by)
   }
 }
 
