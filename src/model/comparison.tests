@@ -1,5 +1,4 @@
 // Compares Contract and Sale.replay with the day-by-day model, on random histories.
-import random
 import ../calendar { Day }
 import ../contract { Contract, Ending, Interest }
 import ../events { Action, Event, Side }
@@ -7,7 +6,7 @@ import ../ledger { Entry }
 import ../money { Cash }
 import ../sale { RefusedEvent, Sale }
 import ../schedule
-import ./generators { random_attempt, random_life, random_start, shuffled }
+import ./generators { Generator, Variety }
 import ./model { Model }
 
 fn expect_same(contract: Contract, model: Model) {
@@ -98,25 +97,22 @@ fn kind_of_return(model: Model, receipt: Str) -> ReturnKind {
 }
 
 test "a contract agrees with the model, whatever is tried" {
-  has_interest = each(false, true)
-  has_returns = each(false, true)
-
-  // Returns take extra steps, which leaves as many days, and as many of the other actions on each.
-  steps = if has_returns { 100 } else { 80 }
+  variety = each(Variety.all)
   var accepted = List<Action>(), before_signing = List<Action>(), paid_after = List<Ending>()
   var repeated_delays = 0, returns = List<ReturnKind>()
   for seed in 0..1500 {
-    var rng = random.new(u64(seed))
-    var model = random_start(edit rng, has_interest)
+    var draw = Generator.new(variety, seed)
+    var model = draw.start()
     var contract = Contract.new(model.terms, Day(model.today))
-    for step in 0..steps {
-      if rng.below(2) == 0 and (not has_returns or rng.below(5) > 0) {
-        for _ in 0..=rng.below(4) { model.next_day() }
+    for step in 0..variety.steps {
+      // Time passes on about 40 of the steps, however many there are.
+      if draw.below(variety.steps) < 40 {
+        for _ in 0..=draw.below(4) { model.next_day() }
         contract.advance_to(model.date())
         expect_same(contract, model)
       }
 
-      action = random_attempt(edit rng, model, step, has_returns)
+      action = draw.action(model, step)
       if action is :returned_payment(receipt) { returns.push(kind_of_return(model, receipt)) }
       if model.allows(action) {
         if model.ending is some(ending) { paid_after.push(ending) }
@@ -151,11 +147,11 @@ test "a contract agrees with the model, whatever is tried" {
   expect before_signing.count(action => action is :certificate(_)) >= 50
   expect before_signing.count(action => action is :payment(_)) >= 50
   expect repeated_delays >= 30
-  if has_interest {
+  if variety.has_interest {
     expect accepted.count(action => action is :interest_waiver) >= 50
   }
 
-  if has_returns {
+  if variety.has_returns {
     for kind in ReturnKind.all { expect returns.count(each => each == kind) >= 30 }
   }
 
@@ -167,13 +163,12 @@ test "a contract agrees with the model, whatever is tried" {
 }
 
 test "a shuffled history is replayed as the model lived it, up to any day" {
-  has_interest = each(false, true)
-  has_returns = each(false, true)
+  variety = each(Variety.all)
   var endings = List<Ending>()
   for seed in 0..500 {
-    var rng = random.new(u64(seed))
-    life = random_life(edit rng, has_interest, has_returns)
-    sale = Sale { terms: life.terms, history: shuffled(edit rng, life.events) }
+    var draw = Generator.new(variety, seed)
+    life = draw.life()
+    sale = Sale { terms: life.terms, history: draw.shuffled(life.events) }
     for (day, model) in life.evenings { expect_same(sale.replay(day), model) }
     if life.evenings.last() is some((_, model)) and model.ending is some(ending) {
       endings.push(ending)
@@ -187,24 +182,19 @@ test "a shuffled history is replayed as the model lived it, up to any day" {
 }
 
 test "an event that the model forbids stops the replay from its day on, and is named" {
-  has_interest = each(false, true)
-  has_returns = each(false, true)
+  variety = each(Variety.all)
   var refused = 0
   for seed in 0..500 {
-    var rng = random.new(u64(seed))
-    life = random_life(edit rng, has_interest, has_returns)
-    evening = 1 + rng.below(life.evenings.size - 1)
+    var draw = Generator.new(variety, seed)
+    life = draw.life()
+    evening = 1 + draw.below(life.evenings.size - 1)
     (day, model) = life.evenings[evening]
-    wrong = Event {
-      on: day,
-      action: random_attempt(edit rng, model, life.events.size, has_returns),
-    }
-
+    wrong = Event { on: day, action: draw.action(model, life.events.size) }
     if model.allows(wrong.action) { continue }
 
-    sale = Sale { terms: life.terms, history: shuffled(edit rng, life.events + [wrong]) }
+    sale = Sale { terms: life.terms, history: draw.shuffled(life.events + [wrong]) }
     at = sale.history.find_last_where(event => event.on == day) else panic("it was just added")
-    _ = sale.replay(day.plus(rng.below(20))) catch RefusedEvent(event) {
+    _ = sale.replay(day.plus(draw.below(20))) catch RefusedEvent(event) {
       expect event.number == at + 1 and event.on == day
       expect_same(sale.replay(day.plus(-1)), life.evenings[evening - 1].1)
       refused += 1

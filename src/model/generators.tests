@@ -6,34 +6,77 @@ import ../money { Cash, Hundredths }
 import ../terms { DefaultTerms, Installment, InterestRates, Milestone, Terms, Trigger }
 import ./model { Model }
 
-// Amounts that bear interest are larger, so that it isn't all rounded away.
-fn random_amount(edit rng: random.Rng, most: Size, has_interest: Bool) -> Cash {
-  Cash.units((1 + rng.below(most)) * if has_interest { 250 } else { 1 })
+// Each comparison is made on every variety of sale. Amounts are multiples of `cents`, and those
+// that bear interest are larger, so that it isn't all rounded away. Returns take extra `steps`,
+// which leaves as many of the other actions.
+pub table Variety | has_interest: Bool | has_returns: Bool | cents: Int | steps: Size {
+  plain           | false              | false             | 1          | 80
+  with_interest   | true               | false             | 250        | 80
+  with_returns    | false              | true              | 1          | 100
+  with_both       | true               | true              | 250        | 100
 }
 
-fn random_rate(edit rng: random.Rng) -> Hundredths {
-  Hundredths.units(if rng.below(8) == 0 { 10_000 * rng.below(2) } else { rng.below(10_001) })
+type Move =
+  | certificate
+  | agreed_delay
+  | payment
+  | payment_notice
+  | default_notice
+  | cancellation
+  | resale
+  | handover
+  | interest_waiver
+  | returned_payment
+
+// How often a move is tried, against the others. With returns there are more payments too, so that
+// sales still get as far as a handover.
+fn Variety.weight_of(self, move: Move) -> Size {
+  match move {
+    :certificate | :agreed_delay | :cancellation | :resale | :handover => 1
+    :payment_notice => 2
+    :default_notice => 4
+    :payment => if @has_returns { 2 } else { 1 }
+    :returned_payment => if @has_returns { 2 } else { 0 }
+    :interest_waiver => if @has_interest { 1 } else { 0 }
+  }
 }
 
-fn random_terms(edit rng: random.Rng, has_interest: Bool) -> Terms {
-  signed = rng.below(41) - 20
+pub type Generator { variety: Variety, rng: random.Rng, moves: List<Move> }
+
+pub fn Generator.new(variety: Variety, seed: Size) -> Generator {
+  moves = Move.all.flat_map(move => List.filled(variety.weight_of(move), move))
+  Generator { variety, rng: random.new(u64(seed)), moves }
+}
+
+pub fn Generator.below(edit self, limit: Size) -> Size { @rng.below(limit) }
+
+fn Generator.amount(edit self, most: Size) -> Cash {
+  Cash.units((1 + @below(most)) * @variety.cents)
+}
+
+fn Generator.rate(edit self) -> Hundredths {
+  Hundredths.units(if @below(8) == 0 { 10_000 * @below(2) } else { @below(10_001) })
+}
+
+fn Generator.terms(edit self) -> Terms {
+  signed = @below(41) - 20
 
   // Some buildings are far behind even before the signing.
-  var milestones = List<Milestone>(), promised = signed - if rng.below(8) == 0 { 25 } else { 3 }
-  for at in 0..=rng.below(3) {
-    promised += rng.below(25)
+  var milestones = List<Milestone>(), promised = signed - if @below(8) == 0 { 25 } else { 3 }
+  for at in 0..=@below(3) {
+    promised += @below(25)
     milestones.push(Milestone { name: "{at}", promised: Day(promised) })
   }
 
   var installments = List<Installment>()
-  for at in 0..=rng.below(5) {
-    due: Trigger = if rng.below(2) == 0 {
-      :on(Day(signed + rng.below(40)))
+  for at in 0..=@below(5) {
+    due: Trigger = if @below(2) == 0 {
+      :on(Day(signed + @below(40)))
     } else {
-      :milestone("{rng.below(milestones.size)}")
+      :milestone("{@below(milestones.size)}")
     }
 
-    amount = random_amount(edit rng, 9, has_interest)
+    amount = @amount(9)
     installments.push(Installment { name: "{at}", amount, due })
   }
 
@@ -44,17 +87,14 @@ fn random_terms(edit rng: random.Rng, has_interest: Bool) -> Terms {
     price: installments.sum(installment => installment.amount),
     milestones,
     installments,
-    days_to_pay: rng.below(5),
-    suspend_after_days: rng.below(8),
-    buyer_default: DefaultTerms { grace_days: rng.below(4), cure_days: rng.below(6) },
-    developer_default: DefaultTerms { grace_days: rng.below(8), cure_days: rng.below(6) },
-    forfeit_percent: Hundredths.units(rng.below(10_001)),
-    resale_percent: Hundredths.units(rng.below(10_001)),
-    interest: if has_interest {
-      InterestRates {
-        buyer_percent: random_rate(edit rng),
-        developer_percent: random_rate(edit rng),
-      }
+    days_to_pay: @below(5),
+    suspend_after_days: @below(8),
+    buyer_default: DefaultTerms { grace_days: @below(4), cure_days: @below(6) },
+    developer_default: DefaultTerms { grace_days: @below(8), cure_days: @below(6) },
+    forfeit_percent: Hundredths.units(@below(10_001)),
+    resale_percent: Hundredths.units(@below(10_001)),
+    interest: if @variety.has_interest {
+      InterestRates { buyer_percent: @rate(), developer_percent: @rate() }
     } else {
       none
     },
@@ -62,57 +102,52 @@ fn random_terms(edit rng: random.Rng, has_interest: Bool) -> Terms {
 }
 
 // Half of the histories begin before the signing.
-pub fn random_start(edit rng: random.Rng, has_interest: Bool) -> Model {
-  terms = random_terms(edit rng, has_interest)
-  Model.new(terms, Int(terms.signed) - if rng.below(2) == 0 { 0 } else { 1 + rng.below(20) })
+pub fn Generator.start(edit self) -> Model {
+  terms = @terms()
+  Model.new(terms, Int(terms.signed) - if @below(2) == 0 { 0 } else { 1 + @below(20) })
 }
 
-fn random_payment(edit rng: random.Rng, receipt: Str, has_interest: Bool) -> Payment {
-  amount = random_amount(edit rng, 6, has_interest)
-  if not has_interest { return Payment { receipt, amount } }
-  parts = [0, rng.below(10), rng.below(amount.units), amount.units, amount.units + rng.below(2)]
-  Payment { receipt, amount, interest: Cash.units(parts[rng.below(parts.size)]) }
+fn Generator.payment(edit self, receipt: Str) -> Payment {
+  amount = @amount(6)
+  if not @variety.has_interest { return Payment { receipt, amount } }
+  parts = [0, @below(10), @below(amount.units), amount.units, amount.units + @below(2)]
+  Payment { receipt, amount, interest: Cash.units(parts[@below(parts.size)]) }
 }
 
-fn random_action(edit rng: random.Rng, terms: Terms, step: Int) -> Action {
-  receipt = if rng.below(8) == 0 { "reused" } else { "{step}" }
-  milestone = "{rng.below(terms.milestones.size)}"
-  side = Side.all[rng.below(2)]
-  match rng.below(if terms.interest is none { 12 } else { 13 }) {
-    0 => :certificate(milestone)
-    1 => :agreed_delay(Delay { milestone, days: rng.below(6) })
-    2 => :payment(random_payment(edit rng, receipt, terms.interest is not none))
-    3 | 4 => :payment_notice(milestone)
-    5..=8 => :default_notice_by(side)
-    9 => :cancellation_by(side)
-    10 => :resale_to("{rng.below(2)}")
-    11 => :handover
-    else => :interest_waiver
+// Draws something to try, which the model may or may not allow. `step` makes a new receipt.
+pub fn Generator.action(edit self, model: Model, step: Int) -> Action {
+  receipt = if @below(8) == 0 { "reused" } else { "{step}" }
+  milestone = "{@below(model.terms.milestones.size)}"
+  side = Side.all[@below(2)]
+  pick = @below(@moves.size)
+  match @moves[pick] {
+    :certificate => :certificate(milestone)
+    :agreed_delay => :agreed_delay(Delay { milestone, days: @below(6) })
+    :payment_notice => :payment_notice(milestone)
+    :payment => :payment(@payment(receipt))
+    :returned_payment => {
+      entry = model.entries.get(@below(model.entries.size + 1))
+      :returned_payment(if entry is some(known) { known.receipt } else { "unknown" })
+    }
+    :interest_waiver => :interest_waiver
+    :default_notice => :default_notice_by(side)
+    :cancellation => :cancellation_by(side)
+    :resale => :resale_to("{@below(2)}")
+    :handover => :handover
   }
-}
-
-// With returns there are more payments too, so that sales still get as far as a handover.
-pub fn random_attempt(edit rng: random.Rng, model: Model, step: Int, has_returns: Bool) -> Action {
-  if not has_returns or rng.below(5) > 0 { return random_action(edit rng, model.terms, step) }
-  if rng.below(3) == 0 {
-    return :payment(random_payment(edit rng, "{step}", model.terms.interest is not none))
-  }
-
-  entry = model.entries.get(rng.below(model.entries.size + 1))
-  :returned_payment(if entry is some(known) { known.receipt } else { "unknown" })
 }
 
 // A history that the model allows, and the model at the end of each of its days.
 pub data Life { terms: Terms, events: List<Event>, evenings: List<(Day, Model)> }
 
-pub fn random_life(edit rng: random.Rng, has_interest: Bool, has_returns: Bool) -> Life {
-  var model = random_start(edit rng, has_interest)
+pub fn Generator.life(edit self) -> Life {
+  var model = @start()
   var events = List<Event>()
   var evenings = List<(Day, Model)>()
   first = model.today
   for day in first..first + 80 {
-    for _ in 0..rng.below(4) {
-      action = random_attempt(edit rng, model, events.size, has_returns)
+    for _ in 0..@below(4) {
+      action = @action(model, events.size)
       if model.allows(action) {
         model.apply(action)
         events.push(Event { on: Day(day), action })
@@ -127,11 +162,11 @@ pub fn random_life(edit rng: random.Rng, has_interest: Bool, has_returns: Bool) 
 }
 
 // Puts the events in any order that keeps those of one day as they were.
-pub fn shuffled(edit rng: random.Rng, events: [Event]) -> List<Event> {
+pub fn Generator.shuffled(edit self, events: [Event]) -> List<Event> {
   var history = List<Event>()
   for event in events {
     earliest = (history.find_last_where(other => other.on == event.on) else -1) + 1
-    history.insert(earliest + rng.below(history.size - earliest + 1), event)
+    history.insert(earliest + @below(history.size - earliest + 1), event)
   }
 
   history
