@@ -1,4 +1,5 @@
-// One contract, as it stands today. `record` is the only way to act on it.
+// One contract, as it stands today. `record` is the only way to act on it. Each subject's code and
+// rules are in its own part, and this file has what holds across them.
 part advancing, defaults, endings, installments, interest, milestones, payments, returns, transfers
 part proofs/installments, proofs/interest
 
@@ -28,15 +29,6 @@ pub type Contract {
   waived: Money = 0,
 }
   claim @terms.installments.sum(each => each.amount.units) == @terms.price.units
-  claim @paid_since_end <= @ledger.toward_price
-  claim if @ending is none { @paid_since_end == 0 and @calendar_day == @clock.today }
-
-  // What's paid since an ending is the payments that came after it, less those that were returned.
-  claim @paid_since_end.units
-    == @ledger.entries.sum(entry => if entry.is_after_end { entry.cents() } else { 0 })
-  claim every entry in @ledger.entries {
-    if entry.is_after_end { @ending is not none and entry.interest == 0 }
-  }
 
   // A payment notice is never older than its certificate.
   claim every name: Text {
@@ -69,8 +61,9 @@ pub type Contract {
   // A notice of default never outlives the failing that it's about.
   claim if @notice_to_buyer is some(notice) {
     @cents_toward_price_before_end() < notice.total_demanded.units
+      and notice.payments_before <= @ledger.entries.size
   }
-  claim if @notice_to_buyer is some(notice) { notice.payments_before <= @ledger.entries.size }
+
   claim if @notice_to_developer is some(notice) {
     notice.milestones.size > 0 and every name in notice.milestones {
       @building.stages.get(name) is some(stage)
@@ -79,6 +72,16 @@ pub type Contract {
     }
   }
 
+  // What's paid since an ending is the payments that came after it, less those that were returned.
+  claim @paid_since_end <= @ledger.toward_price
+  claim if @ending is none { @paid_since_end == 0 and @calendar_day == @clock.today }
+  claim @paid_since_end.units
+    == @ledger.entries.sum(entry => if entry.is_after_end { entry.cents() } else { 0 })
+  claim every entry in @ledger.entries {
+    if entry.is_after_end { @ending is not none and entry.interest == 0 }
+  }
+
+  // A cancellation divides all that was paid, and the developer keeps no more than its claim.
   claim if @ending is some(:canceled(_, by, settlement)) {
     settlement.refund + settlement.retained == @ledger.total
       and (settlement.retained.units - @cents_charged()) * 10_000

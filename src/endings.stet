@@ -9,7 +9,7 @@ pub data Settlement { refund: Money, retained: Money, compensation: Money = 0 }
 
 // Nothing changes how or when a contract ended, or what a developer owes on canceling. What it
 // retains never rises, and falls only as far as the money from before the cancellation is gone.
-internal spec fn Contract.keeps_ending_of(self, before: Contract) -> Bool {
+pub spec fn Contract.keeps_ending_of(self, before: Contract) -> Bool {
   ending = before.ending else return true
   match ending {
     :canceled(day, by, settlement) => @ending is some(:canceled(day_now, by_now, settlement_now))
@@ -25,7 +25,7 @@ internal spec fn Contract.keeps_ending_of(self, before: Contract) -> Bool {
 spec fn Contract.cents_paid_before_end(self) -> Int { @ledger.total.units - @paid_since_end.units }
 
 // The same, without those that went to interest.
-spec fn Contract.cents_toward_price_before_end(self) -> Int {
+pub spec fn Contract.cents_toward_price_before_end(self) -> Int {
   @ledger.toward_price.units - @paid_since_end.units
 }
 

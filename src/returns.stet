@@ -7,7 +7,7 @@ spec fn Contract.may_return(self, receipt: Str) -> Bool {
 }
 
 // This is `before` with that payment returned. Nothing has begun, ended or been undone.
-spec fn Contract.has_returned(self, before: Contract, receipt: Str) -> Bool {
+pub spec fn Contract.has_returned(self, before: Contract, receipt: Str) -> Bool {
   before.ledger.place_of(receipt) is some(at)
     and @ledger.is_after_return(before.ledger, at, @calendar_day)
     and (@ending is none) == (before.ending is none)
