@@ -14,13 +14,13 @@ spec fn is_step(before: Contract, event: Event, after: Contract) -> Bool {
 proof fn event_is_kept(before: Contract, event: Event, after: Contract) {
   require is_step(before, event, after)
 
-  claim is_kept(event, after) by { cases event.action }
+  claim is_kept(event, after)
 }
 
 proof fn event_stays_kept(earlier: Event, before: Contract, event: Event, after: Contract) {
   require is_kept(earlier, before) and is_step(before, event, after)
 
-  claim is_kept(earlier, after) by { cases event.action }
+  claim is_kept(earlier, after)
 }
 
 proof fn contract_stays_vouched_for(
@@ -35,13 +35,7 @@ proof fn contract_stays_vouched_for(
 
   claim sale.vouches_for(after, day)
 
-  event = sale.history[at]
-  prove sale.vouches_for_payments(after, day) by { cases event.action }
-  prove sale.vouches_for_returns(after, day) by { cases event.action }
-  prove sale.vouches_for_resales(after) by { cases event.action }
-  prove sale.vouches_for_certificates_and_payment_notices(after) by { cases event.action }
-  prove sale.vouches_for_default_notices(after) by { cases event.action }
-  prove sale.vouches_for_ending(after) by { cases event.action }
+  prove sale.vouches_for_certificates_and_payment_notices(after)
 }
 
 proof fn money_stays_counted(sale: Sale, before: Contract, at: Int, after: Contract) {
