@@ -25,7 +25,7 @@ RefusedEvent is Shown {
 pub fn Sale.replay(self, day: Day) -> Contract fails Flaw | RefusedEvent {
   claim if succeeds { @is_as_of(result, day) }
 
-  // No event is lost, none is made up, and the same agreed delay never counts twice.
+  // No event that leaves a record is lost, none is made up, and no agreed delay counts twice.
   claim if succeeds {
     every event in @history { event.on > day or is_kept(event, result) }
   }

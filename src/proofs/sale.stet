@@ -1,7 +1,8 @@
 // How one more event keeps a contract in agreement with its history.
 part of sale
 
-// The contract was `before`, on the event's day, and has just accepted the event.
+// The contract was `before`, on the event's day, and has just accepted the event. This is what
+// `Contract.record` claims, so far as the lemmas need it.
 spec fn is_step(before: Contract, event: Event, after: Contract) -> Bool {
   before.calendar_day == event.on
     and (before.ending is none or event.action is :payment(_) | :returned_payment(_))
